@@ -1,0 +1,49 @@
+// The members of a class, and what each of them did at college.
+import json { Json }
+
+// A person's position in the roster.
+pub type Id = Size
+
+pub const max_class_size = 1000
+pub const last_year = 7
+
+// How many letters someone has offered to write. It's zero for those who haven't volunteered.
+pub type Offer = Int where 0 <= it <= max_class_size
+
+// A year of study, so 2 is the second year.
+pub type Year = Int where 1 <= it <= last_year
+
+// The points are for each year that two people shared. Small, daily groups earn the most.
+pub table Kind | heading: Str | points: Int {
+  staircase    | "Staircase"  | 5
+  house        | "House"      | 3
+  boat         | "Boat"       | 5
+  choir        | "Choir"      | 3
+  team         | "Team"       | 3
+  society      | "Society"    | 2
+  subject      | "Subject"    | 2
+}
+
+pub data Pursuit {
+  kind: Kind,
+  // This is empty if the roster only says "yes", as it may where a college has one choir.
+  name: Text,
+  // These are in order. If there are none, it lasted for the person's whole time at college.
+  years: List<Year> = [],
+}
+
+pub data Person {
+  name: Text,
+  offer: Offer = 0,
+  is_silent: Bool = false,
+  address: Text = "",
+  pursuits: List<Pursuit> = [],
+}
+
+pub Person is Json
+
+// A name that makes sense without its column, such as "Staircase D" for "D".
+pub fn Pursuit.title(self) -> Text {
+  if @name.is_empty() { return @kind.heading }
+  if @kind != :subject and @name.char_count() <= 3 { "{@kind.heading} {@name}" } else { @name }
+}
