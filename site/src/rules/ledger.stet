@@ -1,0 +1,136 @@
+// The record of who writes to whom. Its claims are the rules that no change may break. It never
+// chooses a writer, which is left to plan.stet.
+import json { Json }
+import ./people { Id, Offer, Person }
+
+pub type Ledger {
+  pub readonly people: List<Person>,
+  // Each classmate's writer, or none if the classmate is unplaced.
+  pub readonly writers: List<Id?>,
+  // The classmates who are to stay with their present writer.
+  pub readonly pinned: Set<Id> = Set(),
+  pub readonly forbidden: Set<(Id, Id)> = Set(),
+  // Each writer who has withdrawn, with the names that they had then.
+  pub readonly withdrawn: Map<Id, List<Id>> = Map(),
+}
+  // Every classmate has one writer or none.
+  claim @writers.size == @people.size
+  // A writer is another member of the class, who hasn't withdrawn.
+  claim every classmate, entry in @writers {
+    if entry is some(writer) {
+      writer < @people.size and writer != classmate and not @withdrawn.has(writer)
+    }
+  }
+  // Nobody has more letters than they offered to write.
+  // allow(slow-guard): a roster has at most a thousand people.
+  claim every writer, person in @people { @writers.count(it => it == writer) <= person.offer }
+  // Neither of a forbidden pair writes to the other.
+  claim every pair in @forbidden {
+    pair.0 < @people.size
+      and pair.1 < @people.size
+      and @writers[pair.0] != pair.1
+      and @writers[pair.1] != pair.0
+  }
+  claim every classmate in @pinned { classmate < @people.size and @writers[classmate] is not none }
+  claim every writer, names in @withdrawn {
+    writer < @people.size and names.all(name => name < @people.size)
+  }
+
+pub Ledger is Json
+
+pub fn Ledger.new(take people: List<Person>) -> Ledger {
+  writers: List<Id?> = List.filled(people.size, none)
+  Ledger { people, writers }
+}
+
+pub fn Ledger.size(self) -> Size { @people.size }
+
+pub fn Ledger.name(self, id: Id) -> Str { @people[id].name }
+
+pub fn Ledger.load(self, writer: Id) -> Size { @writers.count(it => it == writer) }
+
+pub fn Ledger.is_writing(self, id: Id) -> Bool {
+  id < @people.size and @people[id].offer > 0 and not @withdrawn.has(id)
+}
+
+pub fn Ledger.is_forbidden(self, one: Id, other: Id) -> Bool {
+  @forbidden.has((one, other)) or @forbidden.has((other, one))
+}
+
+// Whether the pair is allowed at all, however full the writer's page is.
+pub fn Ledger.may_write(self, writer: Id, classmate: Id) -> Bool {
+  @is_writing(writer) and writer != classmate and not @is_forbidden(writer, classmate)
+}
+
+pub fn Ledger.can_take(self, writer: Id, classmate: Id) -> Bool {
+  @may_write(writer, classmate) and @load(writer) < @people[writer].offer
+}
+
+pub fn Ledger.ids(self) -> List<Id> { List.filled_by(@people.size, id => id) }
+
+pub fn Ledger.active_writers(self) -> List<Id> { @ids().filter(id => @is_writing(id)) }
+
+// The classmates that a writer has, or for none, those who are unplaced.
+pub fn Ledger.names_of(self, writer: Id?) -> List<Id> {
+  claim every id: Id {
+    result.has(id) == (id < @people.size and @writers[id] == writer)
+  }
+
+  claim every i in 1..result.size { result[i - 1] < result[i] }
+
+  var names = List<Id>()
+  for classmate, entry in @writers {
+    if entry == writer { names.push(classmate) }
+  }
+
+  names
+}
+
+// Gives an unplaced classmate to this writer if the rules allow it, and otherwise does nothing.
+pub fn Ledger.try_place(edit self, writer: Id, classmate: Id) {
+  if @writers[classmate] is none and @can_take(writer, classmate) { @writers[classmate] = writer }
+}
+
+pub fn Ledger.release(edit self, classmate: Id) {
+  @unpin(classmate)
+  @writers[classmate] = none
+}
+
+pub fn Ledger.pin(edit self, classmate: Id) {
+  if @writers[classmate] is not none { _ = @pinned.add(classmate) }
+}
+
+pub fn Ledger.unpin(edit self, classmate: Id) { _ = @pinned.swap_remove(classmate) }
+
+// This overrides a pin.
+pub fn Ledger.forbid(edit self, one: Id, other: Id) {
+  if @writers[one] == other { @release(one) }
+  if @writers[other] == one { @release(other) }
+  if not @is_forbidden(one, other) { _ = @forbidden.add((one, other)) }
+}
+
+pub fn Ledger.allow(edit self, one: Id, other: Id) {
+  _ = @forbidden.swap_remove((one, other))
+  _ = @forbidden.swap_remove((other, one))
+}
+
+pub fn Ledger.withdraw(edit self, writer: Id) {
+  if not @is_writing(writer) { return }
+  names = @names_of(writer)
+  for classmate in 0..@people.size {
+    if @writers[classmate] == writer { @release(classmate) }
+  }
+
+  @withdrawn[writer] = names
+}
+
+// Returns the names that the writer had when they withdrew.
+pub fn Ledger.reinstate(edit self, writer: Id) -> List<Id> {
+  @withdrawn.swap_remove(writer) else []
+}
+
+pub fn Ledger.set_offer(edit self, writer: Id, offer: Offer) {
+  require @load(writer) <= offer
+
+  @people[writer].offer = offer
+}
