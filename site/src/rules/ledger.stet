@@ -86,6 +86,10 @@ pub fn Ledger.names_of(self, writer: Id?) -> List<Id> {
   names
 }
 
+pub fn Ledger.silent_load(self, writer: Id) -> Size {
+  @names_of(writer).count(id => @people[id].is_silent)
+}
+
 // Gives an unplaced classmate to this writer if the rules allow it, and otherwise does nothing.
 pub fn Ledger.try_place(edit self, writer: Id, classmate: Id) {
   if @writers[classmate] is none and @can_take(writer, classmate) { @writers[classmate] = writer }

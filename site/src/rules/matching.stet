@@ -1,0 +1,102 @@
+// Chooses writers for the unplaced, as the cheapest of the largest flows through this network:
+//
+//     source → classmate → (the writer's gate, if the classmate is long-silent) → writer → sink
+//
+// It only proposes. The ledger checks each pair, so a mistake here can't break a rule.
+import graph
+import ./ledger { Ledger }
+import ./people { Id, Person }
+import ./ties
+
+// Each cost dwarfs the next, so the aims come in this order. If there are too few letters, the
+// long-silent are the last to go without. Then they're spread evenly. Then as few people as can be
+// hear from a stranger. What's left goes to the closest ties.
+const priority_step = 1_200_000_000
+const silent_step = 1_000_000
+const stranger_cost = 10_000
+const point_cost = 20
+const move_cost = 1
+
+// A tie that's stronger than this counts as no better.
+const strongest_tie = 40
+
+// A writer's last letter costs this many points more than their first, which spreads the work.
+const full_page_points = 8
+
+const source = 0
+const sink = 1
+
+pub data Pair { writer: Id, classmate: Id }
+
+// Every edge carries one letter.
+data Edge { from: Int, to: Int, cost: Int, pair: Pair? = none }
+
+fn classmate_node(id: Id) -> Int { 2 + 3 * id }
+fn gate_node(id: Id) -> Int { 3 + 3 * id }
+fn writer_node(id: Id) -> Int { 4 + 3 * id }
+
+// Where two answers are equally good, it prefers the writers in `earlier`.
+pub fn propose(ledger: Ledger, earlier: [Id?]) -> List<Pair> {
+  writers = ledger.active_writers()
+  edges = ledger.names_of(none).flat_map(id => classmate_edges(ledger, id, writers, earlier[id]))
+    + writers.flat_map(id => writer_edges(ledger, id))
+  network = graph.Network.from_edges(2 + 3 * ledger.size(), edges.map(edge => (edge.from, edge.to)))
+    else panic("every edge joins two of the nodes")
+
+  capacities = List.filled(edges.size, u32(1))
+  costs = edges.map(edge => u32(edge.cost))
+  flow = network.min_cost_flow(source, sink, capacities, costs, ledger.size())
+
+  var pairs = List<Pair>()
+  for i, edge in edges {
+    if flow.edge_flows[i] > 0 and edge.pair is some(pair) { pairs.push(pair) }
+  }
+
+  pairs
+}
+
+fn classmate_edges(ledger: Ledger, classmate: Id, writers: [Id], earlier: Id?) -> List<Edge> {
+  person = ledger.people[classmate]
+  node = classmate_node(classmate)
+  var edges: List<Edge> = [Edge { from: source, to: node, cost: rank(person) * priority_step }]
+  for writer in writers {
+    if not ledger.may_write(writer, classmate) { continue }
+    edges.push(Edge {
+      from: node,
+      to: if person.is_silent { gate_node(writer) } else { writer_node(writer) },
+      cost: distance(ledger.people[writer], person)
+        + (if earlier == writer { 0 } else { move_cost }),
+      pair: Pair { writer, classmate },
+    })
+  }
+
+  edges
+}
+
+// Each further letter, and each further long-silent name, costs a writer more than the last.
+fn writer_edges(ledger: Ledger, writer: Id) -> List<Edge> {
+  (gate, node) = (gate_node(writer), writer_node(writer))
+  (offer, load) = (ledger.people[writer].offer, ledger.load(writer))
+  silent = ledger.silent_load(writer)
+
+  var edges = List<Edge>()
+  for extra in 0..offer - load {
+    fullness = (load + extra + 1) * full_page_points / offer
+    edges.push(Edge { from: gate, to: node, cost: (silent + extra) * silent_step })
+    edges.push(Edge { from: node, to: sink, cost: fullness * point_cost })
+  }
+
+  edges
+}
+
+// Volunteers need a letter least, since they already know about the reunion.
+fn rank(person: Person) -> Int {
+  if person.is_silent { 0 } else if person.offer == 0 { 1 } else { 2 }
+}
+
+// A familiar name matters twice as much to someone who has been silent.
+fn distance(writer: Person, classmate: Person) -> Int {
+  strength = min(ties.strength(writer, classmate), strongest_tie)
+  cost = if strength == 0 { stranger_cost } else { (strongest_tie - strength) * point_cost }
+  if classmate.is_silent { 2 * cost } else { cost }
+}
