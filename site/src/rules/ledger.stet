@@ -119,9 +119,22 @@ pub fn Ledger.allow(edit self, one: Id, other: Id) {
 }
 
 pub fn Ledger.withdraw(edit self, writer: Id) {
+  claim identical(@people, old @people) and identical(@forbidden, old @forbidden)
+  claim every id, entry in old @writers {
+    @writers[id] == if entry == writer { none } else { entry }
+  }
+
+  claim every id: Id {
+    @is_writing(id) == (id != writer and (old self).is_writing(id))
+  }
+
+  claim every id: Id { id == writer or @load(id) == (old self).load(id) }
+
   if not @is_writing(writer) { return }
   names = @names_of(writer)
   for classmate in 0..@people.size {
+    invariant every id: Id { id == writer or @load(id) == (old self).load(id) }
+
     if @writers[classmate] == writer { @release(classmate) }
   }
 

@@ -35,10 +35,11 @@ fn classmate_node(id: Id) -> Int { 2 + 3 * id }
 fn gate_node(id: Id) -> Int { 3 + 3 * id }
 fn writer_node(id: Id) -> Int { 4 + 3 * id }
 
-// Where two answers are equally good, it prefers the writers in `earlier`.
+// Where two answers are equally good, it prefers the writers in `earlier`, which may be empty.
 pub fn propose(ledger: Ledger, earlier: [Id?]) -> List<Pair> {
   writers = ledger.active_writers()
-  edges = ledger.names_of(none).flat_map(id => classmate_edges(ledger, id, writers, earlier[id]))
+  edges = ledger.names_of(none)
+      .flat_map(id => classmate_edges(ledger, id, writers, earlier.get(id) else none))
     + writers.flat_map(id => writer_edges(ledger, id))
   network = graph.Network.from_edges(2 + 3 * ledger.size(), edges.map(edge => (edge.from, edge.to)))
     else panic("every edge joins two of the nodes")

@@ -18,3 +18,22 @@ pub fn class_of(sketches: [Sketch]) -> List<Person> {
     person("P{i}", sketches[i].stairs.name, sketches[i].offer, sketches[i].is_silent)
   })
 }
+
+pub const ann = 0
+pub const bob = 1
+pub const cat = 2
+pub const dan = 3
+pub const eve = 4
+pub const fay = 5
+
+// Ann, Bob and Cat write. They each knew one of Dan, Eve and Fay best, and Cat knew Dan a little.
+pub fn six(offer: Offer) -> List<Person> {
+  [
+    person("Ann", "abx", offer),
+    person("Bob", "cdx", offer),
+    person("Cat", "aefx", offer),
+    person("Dan", "ab"),
+    person("Eve", "cd"),
+    person("Fay", "ef"),
+  ]
+}
