@@ -53,6 +53,10 @@ pub fn Ledger.is_writing(self, id: Id) -> Bool {
   id < @people.size and @people[id].offer > 0 and not @withdrawn.has(id)
 }
 
+pub fn Ledger.spare(self, writer: Id) -> Int {
+  if @is_writing(writer) { @people[writer].offer - @load(writer) } else { 0 }
+}
+
 pub fn Ledger.is_forbidden(self, one: Id, other: Id) -> Bool {
   @forbidden.has((one, other)) or @forbidden.has((other, one))
 }
@@ -63,7 +67,7 @@ pub fn Ledger.may_write(self, writer: Id, classmate: Id) -> Bool {
 }
 
 pub fn Ledger.can_take(self, writer: Id, classmate: Id) -> Bool {
-  @may_write(writer, classmate) and @load(writer) < @people[writer].offer
+  @may_write(writer, classmate) and @spare(writer) > 0
 }
 
 pub fn Ledger.ids(self) -> List<Id> { List.filled_by(@people.size, id => id) }
@@ -147,7 +151,7 @@ pub fn Ledger.reinstate(edit self, writer: Id) -> List<Id> {
 }
 
 pub fn Ledger.set_offer(edit self, writer: Id, offer: Offer) {
-  require @load(writer) <= offer
+  proved require @load(writer) <= offer
 
   @people[writer].offer = offer
 }

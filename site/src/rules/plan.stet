@@ -3,7 +3,8 @@
 import json { Json }
 import ./ledger { Ledger }
 import ./matching
-import ./people { Id, Offer, Person }
+import ./people { Id, Offer }
+import ./ties
 
 pub type Plan { pub readonly ledger: Ledger }
   claim is_settled(@ledger)
@@ -11,7 +12,7 @@ pub type Plan { pub readonly ledger: Ledger }
 pub Plan is Json
 
 // Whether someone is unplaced though a writer who may write to them has a letter to spare.
-fn is_overlooked(ledger: Ledger, classmate: Id) -> Bool {
+pub fn is_overlooked(ledger: Ledger, classmate: Id) -> Bool {
   ledger.writers[classmate] is none
     and any writer in 0..ledger.size() { ledger.can_take(writer, classmate) }
 }
@@ -113,4 +114,105 @@ pub fn Plan.reinstate(edit self, writer: Id) {
   }
 
   settle(edit @ledger, [])
+}
+
+// Whether a writer could be pinned to this classmate, if need be by giving up an unpinned name.
+pub fn Plan.can_pin(self, writer: Id, classmate: Id) -> Bool {
+  @ledger.writers[classmate] == writer
+    or @ledger.can_take(writer, classmate)
+    or (@ledger.may_write(writer, classmate) and not unpinned_names(@ledger, writer).is_empty())
+}
+
+pub fn Plan.pin(edit self, writer: Id, classmate: Id) {
+  claim if (old self).can_pin(writer, classmate) {
+    @ledger.writers[classmate] == writer and @ledger.pinned.has(classmate)
+  } else {
+    identical(self, old self)
+  }
+
+  claim every id in old @ledger.pinned { id == classmate or stays_pinned(old @ledger, @ledger, id) }
+  claim identical(@ledger.people, old @ledger.people)
+  claim identical(@ledger.forbidden, old @ledger.forbidden)
+
+  if not @can_pin(writer, classmate) { return }
+  if @ledger.writers[classmate] != writer and @ledger.spare(writer) == 0 {
+    give_up_a_name(edit @ledger, writer, @ledger.people[classmate].is_silent)
+  }
+
+  @ledger.release(classmate)
+  prove @ledger.can_take(writer, classmate)
+  @ledger.try_place(writer, classmate)
+  @ledger.pin(classmate)
+  settle(edit @ledger, [])
+}
+
+pub fn Plan.unpin(edit self, classmate: Id) { @ledger.unpin(classmate) }
+
+pub fn Plan.forbid(edit self, one: Id, other: Id) {
+  claim @ledger.is_forbidden(one, other)
+  claim every pair in old @ledger.forbidden { @ledger.forbidden.has(pair) }
+
+  @ledger.forbid(one, other)
+  settle(edit @ledger, [])
+}
+
+pub fn Plan.allow(edit self, one: Id, other: Id) {
+  @ledger.allow(one, other)
+  settle(edit @ledger, [])
+}
+
+pub fn Plan.raise_offer(edit self, writer: Id) {
+  claim identical(@ledger.forbidden, old @ledger.forbidden)
+
+  @ledger.set_offer(writer, Offer.of(@ledger.people[writer].offer + 1) else return)
+  settle(edit @ledger, [])
+}
+
+// An offer can't drop below the writer's pins, and one who'd write no letters withdraws instead.
+pub fn Plan.can_lower_offer(self, writer: Id) -> Bool {
+  offer = @ledger.people[writer].offer
+  offer > 1 and (@ledger.load(writer) < offer or not unpinned_names(@ledger, writer).is_empty())
+}
+
+pub fn Plan.lower_offer(edit self, writer: Id) {
+  claim every id in old @ledger.pinned { stays_pinned(old @ledger, @ledger, id) }
+  claim identical(@ledger.forbidden, old @ledger.forbidden)
+
+  if not @can_lower_offer(writer) { return }
+  offer = @ledger.people[writer].offer
+  if @ledger.load(writer) == offer { give_up_a_name(edit @ledger, writer, prefers_silent: false) }
+  @ledger.set_offer(writer, offer - 1)
+  settle(edit @ledger, [])
+}
+
+spec fn stays_pinned(before: Ledger, after: Ledger, id: Id) -> Bool {
+  after.pinned.has(id) and after.writers[id] == before.writers[id]
+}
+
+fn unpinned_names(ledger: Ledger, writer: Id) -> List<Id> {
+  ledger.names_of(writer).filter(id => not ledger.pinned.has(id))
+}
+
+// Frees the name that loses least by going to another writer. It swaps like for like where it can,
+// so that the long-silent stay evenly spread.
+fn give_up_a_name(edit ledger: Ledger, writer: Id, prefers_silent: Bool) {
+  claim has_same_terms(old ledger, ledger)
+  claim every id, entry in ledger.writers {
+    entry == (old ledger).writers[id] or (entry is none and not ledger.pinned.has(id))
+  }
+
+  claim unpinned_names(old ledger, writer).is_empty()
+    or ledger.load(writer) < (old ledger).load(writer)
+
+  chosen = unpinned_names(ledger, writer).min_by(
+    id => (ledger.people[id].is_silent != prefers_silent, loss_by_moving(ledger, writer, id))
+  )
+  ledger.release(chosen else return)
+}
+
+fn loss_by_moving(ledger: Ledger, writer: Id, classmate: Id) -> Int {
+  reader = ledger.people[classmate]
+  heirs = ledger.active_writers().filter(heir => ledger.can_take(heir, classmate))
+  next_best = heirs.map(heir => ties.strength(ledger.people[heir], reader)).max() else 0
+  ties.strength(ledger.people[writer], reader) - next_best
 }

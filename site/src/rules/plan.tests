@@ -1,4 +1,4 @@
-import ./samples { ann, bob, cat, dan, eve, fay, six }
+import ./samples { Sketch, ann, bob, cat, class_of, dan, eve, fay, person, six }
 
 fn planned(offer: Offer) -> Plan { Plan(Ledger(six(offer))) }
 
@@ -26,4 +26,82 @@ test "sharing afresh moves nobody if nothing has changed" {
   before = copy plan
   plan.share_afresh()
   expect plan == before
+}
+
+test "pinning to a full writer moves one of their names to make room" {
+  var plan = planned(1)
+  plan.pin(ann, eve)
+  expect last_three(plan) == [bob, ann, cat]
+  plan.share_afresh()
+  expect plan.ledger.writers[eve] == ann
+}
+
+test "a writer whose letters are all pinned takes no more pins, and can't offer fewer" {
+  var plan = planned(2)
+  plan.pin(ann, dan)
+  plan.pin(ann, eve)
+  expect not plan.can_pin(ann, fay) and not plan.can_lower_offer(ann)
+  plan.unpin(eve)
+  expect plan.can_pin(ann, fay) and plan.can_lower_offer(ann)
+  plan.lower_offer(ann)
+  expect plan.ledger.names_of(ann) == [dan]
+}
+
+test "a forbidden name goes to the next closest writer, and stays there once it's allowed" {
+  var plan = planned(4)
+  plan.forbid(ann, dan)
+  expect last_three(plan) == [cat, bob, cat]
+  expect not plan.can_pin(ann, dan)
+  plan.allow(ann, dan)
+  expect last_three(plan) == [cat, bob, cat]
+}
+
+test "a returning writer leaves a name that has been pinned since" {
+  var plan = planned(4)
+  plan.withdraw(ann)
+  plan.pin(cat, dan)
+  plan.reinstate(ann)
+  expect last_three(plan) == [cat, bob, cat]
+}
+
+type Member = Int where 0 <= it <= 5
+
+type Step =
+  | pin(Member, Member)
+  | unpin(Member)
+  | forbid(Member, Member)
+  | allow(Member, Member)
+  | withdraw(Member)
+  | reinstate(Member)
+  | raise(Member)
+  | lower(Member)
+  | share_afresh
+
+// This keeps its own list of who has been kept apart, in case the ledger forgets a pair.
+test "people who've been kept apart never meet" (sketches: [Sketch; 6], steps: List<Step>) {
+  var plan = Plan(Ledger(class_of(sketches)))
+  var apart = List<(Member, Member)>()
+  for step in steps {
+    match step {
+      :pin(writer, id) => plan.pin(writer, id)
+      :unpin(id) => plan.unpin(id)
+      :forbid(one, other) => {
+        plan.forbid(one, other)
+        apart.extend([(one, other), (other, one)])
+      }
+      :allow(one, other) => {
+        plan.allow(one, other)
+        apart.retain(pair => pair != (one, other) and pair != (other, one))
+      }
+      :withdraw(writer) => plan.withdraw(writer)
+      :reinstate(writer) => plan.reinstate(writer)
+      :raise(writer) => plan.raise_offer(writer)
+      :lower(writer) => plan.lower_offer(writer)
+      :share_afresh => plan.share_afresh()
+    }
+
+    expect apart.all(((one, other)) => not plan.ledger.names_of(one).has(other))
+  }
+
+  expect json.try_decode<Plan>(json.encode(plan)) == plan
 }

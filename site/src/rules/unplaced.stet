@@ -1,0 +1,43 @@
+// Why a classmate has no writer.
+import ./ledger { Ledger }
+import ./people { Id }
+import ./plan { Plan, is_overlooked }
+
+// These are for the officer's eyes only, since two of them give away a forbidden pair.
+pub table Reason  | text: Str {
+  no_writers      | "There's no volunteer to write to them."
+  all_forbidden   | "Every writer is forbidden to write to them."
+  all_full        | "Every writer has all the letters they offered."
+  spare_forbidden | "The only writers with a letter to spare are forbidden to write to them."
+  only_self       | "They're the only writer with a letter to spare."
+}
+
+pub fn reason(plan: Plan, classmate: Id) -> Reason {
+  require classmate < plan.ledger.size() and plan.ledger.writers[classmate] is none
+  claim is_true(result, plan.ledger, classmate)
+
+  ledger = plan.ledger
+  prove not is_overlooked(ledger, classmate)
+  prove every writer in 0..ledger.size() { not ledger.can_take(writer, classmate) }
+  others = ledger.active_writers().filter(writer => writer != classmate)
+  if others.is_empty() { return :no_writers }
+  if others.all(writer => ledger.is_forbidden(writer, classmate)) { return :all_forbidden }
+  if others.any(writer => ledger.spare(writer) > 0) { return :spare_forbidden }
+  if ledger.spare(classmate) > 0 { :only_self } else { :all_full }
+}
+
+spec fn is_true(reason: Reason, ledger: Ledger, classmate: Id) -> Bool {
+  every writer in 0..ledger.size() {
+    if ledger.is_writing(writer) {
+      is_full = ledger.load(writer) == ledger.people[writer].offer
+      is_barred = writer == classmate or ledger.is_forbidden(writer, classmate)
+      match reason {
+        :no_writers => writer == classmate
+        :all_forbidden => is_barred
+        :all_full => is_full
+        :spare_forbidden => is_full or is_barred
+        :only_self => is_full or writer == classmate
+      }
+    }
+  }
+}
