@@ -1,0 +1,92 @@
+// Reads and writes the roster's cells, such as "B (1); D (2-3)" in the Staircase column.
+import unicode
+import ./people { Kind, Pursuit, Year }
+
+const yes_words: List<Text> = ["yes", "y", "true", "x", "1", "✓"]
+
+const no_words: List<Text> = [
+  "", "no", "n", "false", "0", "-", "–", "—", "none", "n/a", "?", "unknown",
+]
+
+pub fn read_yes_or_no(cell: Str) -> Bool? {
+  word = unicode.name_key(cell)
+  if yes_words.has(word) { true } else if no_words.has(word) { false } else { none }
+}
+
+// Returns none if some brackets don't hold years of study.
+pub fn read_pursuits(kind: Kind, cell: Str) -> List<Pursuit>? {
+  var pursuits = List<Pursuit>()
+
+  // A comma only separates after a bracket, since a subject's name may have one.
+  separated = cell.replace("),", ");")
+  for part in separated.split(';') {
+    (written, brackets) = unicode.trim(part).cut('(')
+    var years = List<Year>()
+    if brackets is some(inside) { years = try read_years(try inside.strip_suffix(")")) }
+    if read_name(kind, unicode.trim(written), has_years: brackets is not none) is some(name) {
+      pursuits.push(Pursuit { kind, name, years })
+    }
+  }
+
+  pursuits
+}
+
+// Two people who both have "no" under Choir didn't sing together, so such a cell gives none.
+fn read_name(kind: Kind, written: Str, has_years: Bool) -> Text? {
+  if written.is_empty() and has_years { return "" }
+
+  // A staircase may really be called N, X or 1.
+  if kind == :staircase and written.size == 1 and written[0].to_digit(36) is not none {
+    return written
+  }
+
+  match read_yes_or_no(written) {
+    some(true) => ""
+    some(false) => none
+    none => written
+  }
+}
+
+// Reads "2", "1-3", "1, 3" or "1 & 3".
+fn read_years(text: Str) -> List<Year>? {
+  var years = Set<Year>()
+  plain = text.replace("–", "-").replace("&", ",")
+  for span in plain.split(',') {
+    (start, end) = span.cut('-')
+    first = try read_year(start)
+    last = try read_year(end else start)
+    if last < first { return none }
+    for year in first..=last { _ = years.add(year) }
+  }
+
+  years.keys().sorted()
+}
+
+fn read_year(text: Str) -> Year? { Year.of(try text.trim().to_int()) }
+
+// Joins a pursuit to an earlier mention of it, so that no tie is counted twice.
+pub fn add_pursuit(edit pursuits: List<Pursuit>, take added: Pursuit) {
+  key = unicode.name_key(added.name)
+  for edit known in pursuits {
+    if known.kind != added.kind or unicode.name_key(known.name) != key { continue }
+    if known.years.is_empty() or added.years.is_empty() {
+      known.years = []
+    } else {
+      known.years = (known.years + added.years.filter(year => not known.years.has(year))).sorted()
+    }
+
+    return
+  }
+
+  pursuits.push(added)
+}
+
+pub fn write_pursuits(pursuits: [Pursuit]) -> Text { pursuits.map(write_pursuit).join("; ") }
+
+fn write_pursuit(pursuit: Pursuit) -> Text {
+  name = if pursuit.name.is_empty() { "yes" } else { pursuit.name }
+  years = pursuit.years
+  last = years.last() else return name
+  if years.size > 1 and last - years[0] == years.size - 1 { return "{name} ({years[0]}-{last})" }
+  "{name} ({years.map(year => "{year}").join(" & ")})"
+}

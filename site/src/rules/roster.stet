@@ -1,0 +1,150 @@
+// Reads a roster that's pasted from a spreadsheet, and writes one back out for editing.
+import csv
+import unicode
+import ./cells
+import ./people { Kind, Offer, Person, last_year, max_class_size }
+
+pub data Roster { people: List<Person>, ignored_columns: List<Text> }
+pub data Problem { line: Size, message: Text }
+
+type Column = name | letters | silent | address | pursuit(Kind) | ignored
+
+// An unknown column makes no ties, or people would be paired for having the same title or gender.
+fn column_for(heading: Str) -> Column {
+  match unicode.name_key(heading) {
+    "name" | "full name" => :name
+    "letters" | "offer" => :letters
+    "silent" | "long-silent" | "long silent" => :silent
+    "address" => :address
+    "staircase" | "staircases" => :pursuit(:staircase)
+    "house" | "hall" | "dorm" => :pursuit(:house)
+    "boat" | "boats" | "crew" => :pursuit(:boat)
+    "choir" | "choirs" => :pursuit(:choir)
+    "team" | "teams" | "sport" | "sports" => :pursuit(:team)
+    "society" | "societies" | "club" | "clubs" => :pursuit(:society)
+    "subject" | "course" | "major" => :pursuit(:subject)
+    else => :ignored
+  }
+}
+
+data Row { line: Size, cells: List<Text> }
+
+// The rows that have something in them, with their cells trimmed.
+fn read_rows(text: Str) -> List<Row> fails Problem {
+  separator = csv.guess_separator(text.trim().cut('\n').0)
+  strict =
+    csv.repair(text, separator, csv.Leniency { quotes: :allow_stray, trim_around_quotes: true })
+  var reader = csv.reader(strict, separator)
+  var rows = List<Row>()
+  loop {
+    has_row = reader.next() catch e {
+      fail Problem { line: e.line, message: "This can't be read, because {e.kind.message()}." }
+    }
+
+    if not has_row { return rows }
+    row = Row { line: reader.line, cells: reader.row.map(cell => "{unicode.trim(cell)}") }
+    if row.cells.any(cell => not cell.is_empty()) { rows.push(row) }
+  }
+}
+
+fn Row.problem(self, message: Str) -> Problem { Problem { line: @line, message } }
+
+// It fails at the first row that's wrong, since skipping one would lose a classmate.
+pub fn read(text: Str) -> Roster fails Problem {
+  rows = read_rows(text)
+  header = rows.first()
+    else fail Problem { line: 1, message: "Paste a roster here, with its headings." }
+  columns = header.cells.map(heading => column_for(heading))
+  if not columns.has(:name) {
+    fail header.problem("The first row needs a heading called Name.")
+  }
+
+  for i, column in columns {
+    if column is not :pursuit(_) | :ignored and columns[..i].has(column) {
+      fail header.problem("The column “{header.cells[i]}” repeats an earlier one.")
+    }
+  }
+
+  if rows.size == 1 { fail header.problem("There's nobody under the headings.") }
+  Roster {
+    people: read_people(columns, rows[1..]),
+    ignored_columns: header.cells.filter(it => not it.is_empty() and column_for(it) == :ignored),
+  }
+}
+
+fn read_people(columns: [Column], rows: [Row]) -> List<Person> fails Problem {
+  if rows.get(max_class_size) is some(extra) {
+    fail extra.problem("A class can have up to {max_class_size.with_commas()} people.")
+  }
+
+  var people = List<Person>(), names = Set<Text>()
+  for row in rows {
+    person = read_person(columns, row)
+    if not names.add(unicode.name_key(person.name)) {
+      fail row.problem("{person.name} is listed twice. Tell namesakes apart with a middle initial.")
+    }
+
+    people.push(person)
+  }
+
+  people
+}
+
+fn read_person(columns: [Column], row: Row) -> Person fails Problem {
+  var person = Person { name: "" }
+  for i, cell in row.cells {
+    if cell.is_empty() { continue }
+    column = columns.get(i) else fail row.problem(
+      "There are more cells than headings. Put quotes around any that has a comma."
+    )
+    if read_cell(edit person, column, cell) is some(complaint) { fail row.problem(complaint) }
+  }
+
+  if person.name.is_empty() { fail row.problem("This row has no name.") }
+  person.pursuits.sort_by(pursuit => Int(pursuit.kind))
+  person
+}
+
+// Returns what's wrong with the cell, if anything is.
+fn read_cell(edit person: Person, column: Column, cell: Str) -> Text? {
+  match column {
+    :name => person.name = cell.words().list().join(" ")
+    :address => person.address = cell
+    :letters if cells.read_yes_or_no(cell) == false => {}
+    :letters => person.offer = read_offer(cell)
+      else return "Letters should be a number up to {max_class_size.with_commas()}, not “{cell}”."
+    :silent => person.is_silent =
+      cells.read_yes_or_no(cell) else return "Silent should be yes or no, not “{cell}”."
+    :pursuit(kind) => {
+      pursuits = cells.read_pursuits(kind, cell)
+        else return "The brackets in “{cell}” should hold years of study from 1 to {last_year}, as in (2) or (1-3)."
+      for pursuit in pursuits { cells.add_pursuit(edit person.pursuits, pursuit) }
+    }
+    :ignored => {}
+  }
+
+  none
+}
+
+fn read_offer(cell: Str) -> Offer? { Offer.of(try cell.to_int()) }
+
+pub fn write(people: [Person]) -> Text {
+  var out = csv.Writer.for_programs(',', line_ending: :lf)
+  for heading in ["Name", "Letters", "Silent"] { out.write_cell(heading) }
+  for kind in Kind.all { out.write_cell(kind.heading) }
+  out.write_cell("Address")
+
+  for person in people {
+    out.end_row()
+    out.write_cell(person.name)
+    out.write_cell(if person.offer > 0 { "{person.offer}" } else { "" })
+    out.write_cell(if person.is_silent { "yes" } else { "" })
+    for kind in Kind.all {
+      out.write_cell(cells.write_pursuits(person.pursuits.filter(it => it.kind == kind)))
+    }
+
+    out.write_cell(person.address)
+  }
+
+  out.take_text()
+}

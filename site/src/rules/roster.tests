@@ -1,0 +1,50 @@
+import ./people { Pursuit }
+
+test "rows from a spreadsheet are read by their headings, in any order" {
+  text = "\u{feff}Club|NAME|Gender|Letters|Silent|Society\r\nChess (1)| Ann  Lee |F|4|no|chess (3)\r\n|||\r\n|Bob|M||Y"
+  roster = read(text.replace("|", each("\t", ",", ";")))
+  chess = Pursuit { kind: :society, name: "Chess", years: [1, 3] }
+  expect roster.people == [
+    Person { name: "Ann Lee", offer: 4, pursuits: [chess] },
+    Person { name: "Bob", is_silent: true },
+  ]
+  expect roster.ignored_columns == ["Gender"]
+}
+
+fn complaint(text: Str) -> Text {
+  _ = read(text) catch e { return "{e.line}: {e.message}" }
+  "none"
+}
+
+expect complaint(" \n") == "1: Paste a roster here, with its headings."
+expect complaint("Ann,4") == "1: The first row needs a heading called Name."
+expect complaint("Name,Letters,Offer\nAnn") == "1: The column “Offer” repeats an earlier one."
+expect complaint("Name") == "1: There's nobody under the headings."
+expect complaint("Name,Letters\n\nAnn\n,3") == "4: This row has no name."
+expect complaint("Name\nAnn\nANN").starts_with("3: ANN is listed twice.")
+
+expect complaint("Name,Letters\nAnn,{each("-1", "2.5", "yes", "1001")}")
+  .starts_with("2: Letters should")
+
+expect complaint("Name,Silent\nAnn,1990") == "2: Silent should be yes or no, not “1990”."
+expect complaint("Name,Boat\nAnn,A (1985)").starts_with("2: The brackets in “A (1985)”")
+expect complaint("Name,Boat\nLee, Ann,A").starts_with("2: There are more cells")
+expect complaint("Name\n\"Ann\nBob").starts_with("2: This can't be read")
+
+test "a class can have a thousand people, and no more" {
+  text = write(List.filled_by(1000, i => Person { name: "P{i}" }))
+  expect read(text).people.size == 1000
+  expect complaint("{text}One more") == "1002: A class can have up to 1,000 people."
+}
+
+const scraps: List<Text> = [
+  "B", "b", " (1)", "(2-3)", "(1, 3)", ";", ",", "\"", "yes", "no", "é", " ", ")",
+]
+
+type Scrap = Int where 0 <= it < 13
+
+test "whatever is read is the same after being written out" (rows: List<[List<Scrap>; 4]>) {
+  lines = rows.map(row => row.map(cell => cell.map(i => scraps[i]).join("")).join("\t"))
+  roster = read("Name\tChoir\tStaircase\tAddress\n{lines.join("\n")}") catch _ { return }
+  expect read(write(roster.people)).people == roster.people
+}
