@@ -1,0 +1,40 @@
+// A class that's small enough to share out by hand, for the page tests.
+//
+//     Ann (5 letters): Bob, Cat, Dan, Gus (long-silent)
+//     Bob (3 letters): Ann, Eve, Hal (long-silent)
+//     Cat (3 letters): Fay (long-silent), Ivy (a stranger to all)
+import json
+import test_tabs { BrowserTab, css, open_blank_tab }
+import ./reunion { Reunion }
+import ./rules/ledger { Ledger }
+import ./rules/plan { Plan }
+import ./rules/roster
+
+pub const small_roster = """
+  Name,Letters,Silent,Staircase,Boat,Choir,Subject,Address
+  Ann,5,,A (1-2),,Chapel (1),Law
+  Bob,3,,B (1),First VIII (1-2),Chapel (1)
+  Cat,3,,C (3),,,Law
+  Dan,,,A (1-2); C (3)
+  Eve,,,,First VIII (2-3)
+  Fay,,yes,C (3)
+  Gus,,yes,A (2-3),,,Law,1 Mill Lane
+  Hal,,yes,B (1)
+  Ivy,,,A (3)
+  """
+
+pub fn open_small_class() -> BrowserTab {
+  plan = Plan(Ledger(roster.read(small_roster).people))
+  tab = open_blank_tab()
+  tab.store(:local, "reunion", json.encode(Reunion { title: "Small College", plan }))
+  tab.visit("/")
+  tab
+}
+
+// The desk's cards, as in "Ann: Bob Dan".
+pub fn cards(tab: BrowserTab) -> List<Text> {
+  writers = tab.texts(css(".writer h3"))
+  List.filled_by(writers.size, i => {
+    "{writers[i]}: {tab.texts(css(".writer:nth-child({i + 1}) .name")).join(" ")}"
+  })
+}

@@ -1,0 +1,55 @@
+// A card for each writer, with their names.
+import avatar { Avatar }
+import ../reunion
+import ../rules/figures
+import ../rules/people { Id }
+import ../rules/ties
+import ./marks { Seal }
+
+pub view Board() {
+  <section class="stack">
+    <h2>"The writers"</h2>
+    <div class="cards">
+      for writer in reunion.ledger.active_writers() {
+        <WriterCard writer={writer}>
+          <ul class="names">
+            for id in reunion.ledger.names_of(writer) { <li><NameRow id={id}/></li> }
+          </ul>
+        </WriterCard>
+      }
+    </div>
+  </section>
+}
+
+view WriterCard(writer: Id, children: view()) {
+  person = reunion.ledger.people.get(writer) else return
+
+  <article class="writer paper" aria-label="{person.name}'s names">
+    <header>
+      <Avatar name={person.name} class="cameo"/>
+      <div>
+        <h3>{person.name}</h3>
+        <small class="load muted">
+          "{reunion.ledger.load(writer)} of {person.offer.with_noun("letter", "letters")} · "
+          "{reunion.ledger.silent_load(writer)} long-silent"
+        </small>
+      </div>
+    </header>
+    children()
+  </article>
+}
+
+view NameRow(id: Id) {
+  person = reunion.ledger.people.get(id) else return
+  writer = reunion.ledger.writers[id] else return
+
+  <div class="entry">
+    <span class="line">
+      <span class="name">{person.name}</span>
+      if person.is_silent { <Seal/> }
+    </span>
+    <span class="reason" class.stranger={not figures.knew_their_writer(reunion.ledger, id)}>
+      {ties.reason(reunion.ledger.people[writer], person)}
+    </span>
+  </div>
+}

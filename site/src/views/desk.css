@@ -1,0 +1,14 @@
+.desk { display: grid; grid-template-columns: minmax(0, 1fr); gap: 2rem; }
+
+.totals { display: grid; grid-template-columns: repeat(4, 1fr); row-gap: 1rem; margin: 0; text-align: center; }
+.totals div { display: flex; flex-direction: column-reverse; justify-content: flex-end; padding: 0 0.75rem; }
+.totals div + div { border-left: 1px solid var(--rule); }
+.totals dd { margin: 0; font-size: 2.25rem; line-height: 1.15; }
+.totals dd.silent { color: var(--wax); }
+.totals dt { color: var(--muted-foreground); font-size: 1rem; font-style: italic; font-weight: normal; }
+
+@media (max-width: 40rem) {
+  .totals { grid-template-columns: 1fr 1fr; }
+  .totals div:nth-child(3) { border: 0; }
+  .totals dd { font-size: 1.75rem; }
+}

@@ -1,0 +1,32 @@
+// The officer's own view of the whole class.
+import ../reunion
+import ../rules/figures
+import ./board { Board }
+
+pub view Desk() {
+  <div class="desk">
+    <Totals/>
+    <Board/>
+  </div>
+}
+
+view Totals() {
+  live totals = figures.of(reunion.ledger)
+
+  <dl class="totals">
+    <div>
+      <dt>"classmates have a writer"</dt><dd>"{@totals.placed} of {reunion.ledger.size()}"</dd>
+    </div>
+    <div><dt>"will hear from someone they knew"</dt><dd>"{@totals.known}"</dd></div>
+    <div>
+      <dt>"of the {@totals.silent} long-silent to each writer"</dt>
+      <dd class="silent">{@totals.silent_each()}</dd>
+    </div>
+    <div>
+      <dt>
+        if @totals.spare == 1 { "letter to spare" } else { "letters to spare" }
+      </dt>
+      <dd>"{@totals.spare}"</dd>
+    </div>
+  </dl>
+}
