@@ -1,3 +1,4 @@
+import widgets/tooltips
 import ./reunion
 import ./views/desk { Desk }
 
@@ -9,5 +10,6 @@ view Page() {
       <p class="muted">"A letter for everyone in the class, from someone who knew them."</p>
     </header>
     <main><Desk/></main>
+    <tooltips.Tooltips/>
   </div>
 }

@@ -33,3 +33,14 @@ test "the desk shows each writer's names, with reasons and totals" {
     "same class, no closer tie on record",
   ]
 }
+
+test "each pile has an envelope for every letter offered" {
+  tab = open_small_class()
+  for i, expected in [(5, 1, 1), (3, 1, 0), (3, 1, 1)] {
+    pile = ".pile:nth-child({i + 1}) .envelope"
+    expect (tab.count(css(pile)), tab.count(css("{pile}.silent")), tab.count(css("{pile}.spare")))
+      == expected
+  }
+
+  expect tab.attribute(css(".pile:first-child .envelope:last-child"), "data-tip") == "Gus"
+}

@@ -2,10 +2,12 @@
 import ../reunion
 import ../rules/figures
 import ./board { Board }
+import ./piles { Piles }
 
 pub view Desk() {
   <div class="desk">
     <Totals/>
+    <Piles/>
     <Board/>
   </div>
 }
