@@ -63,3 +63,30 @@ h2 { font-size: 1.6rem; }
   font-weight: normal;
   print-color-adjust: exact;
 }
+
+/* A name, with its reason underneath. */
+.entry { display: grid; line-height: 1.25; overflow-wrap: anywhere; }
+.entry.moved { background: #fbecb4; }
+.line { display: flex; align-items: center; gap: 0.4rem; }
+
+.toolbar {
+  position: sticky;
+  top: 0;
+  z-index: 5;
+  display: flex;
+  align-items: center;
+  padding: 0 max(clamp(0.25rem, 3vw - 0.5rem, 2rem), 50% - 38rem);
+  border-top: 3px solid var(--gilt);
+  border-bottom: 1px solid var(--rule);
+  background: var(--cream);
+}
+
+.history { display: flex; margin-left: auto; }
+
+/* A dialog whose heading and buttons stay in place while its middle scrolls. */
+dialog.slip { display: flex; flex-direction: column; gap: 1rem; width: min(42rem, 100vw - 1rem); max-width: none; }
+dialog.slip > * { margin: 0; }
+dialog.slip > header { display: grid; justify-content: stretch; gap: 0.4rem; }
+dialog.slip h2 { font-size: 1.6rem; }
+dialog.slip .scrolls { overflow-y: auto; }
+dialog.slip > footer { display: flex; flex-wrap: wrap; justify-content: flex-end; gap: 0.5rem; }

@@ -1,15 +1,69 @@
+import icons { Icon }
+import widgets/shortcuts
+import widgets/toasts
 import widgets/tooltips
+import ./navigation
 import ./reunion
 import ./views/desk { Desk }
+import ./views/previews
+
+type Shortcut = undo | redo
 
 view Page() {
-  <div class="app light">
+  var listener = shortcuts.Listener()
+  live commands = [
+    shortcuts.Command { id: Shortcut.undo, label: "Undo", keys: "mod+z" },
+    shortcuts.Command { id: Shortcut.redo, label: "Redo", keys: "mod+shift+z" },
+  ]
+
+  fn press(key: KeyEvent) {
+    match @listener.press(key, @commands) else return {
+      :undo => reunion.step_back()
+      :redo => reunion.step_forward()
+    }
+  }
+
+  <div class="app light" on.keydown={press(event)}>
     <header class="masthead">
       <p class="eyebrow">{reunion.title}</p>
       <h1>"Who Writes " <em>"to"</em> " Whom"</h1>
       <p class="muted">"A letter for everyone in the class, from someone who knew them."</p>
     </header>
+    <Toolbar/>
     <main><Desk/></main>
+    <Overlay/>
+    <toasts.ToastList/>
     <tooltips.Tooltips/>
   </div>
+}
+
+view Toolbar() {
+  <div class="toolbar">
+    <div class="history">
+      <button
+        class="ghost"
+        aria-label="Undo"
+        disabled={not reunion.can_undo}
+        on.click={reunion.step_back()}
+      >
+        <Icon name={icons.undo_2}/><span class="wide-only">"Undo"</span>
+      </button>
+      <button
+        class="ghost"
+        aria-label="Redo"
+        disabled={not reunion.can_redo}
+        on.click={reunion.step_forward()}
+      >
+        <Icon name={icons.redo_2}/><span class="wide-only">"Redo"</span>
+      </button>
+    </div>
+  </div>
+}
+
+view Overlay() {
+  overlay = navigation.overlay else return
+
+  match overlay {
+    :withdrawal(writer) => <previews.Withdrawal writer={writer}/>
+  }
 }

@@ -38,3 +38,10 @@ pub fn cards(tab: BrowserTab) -> List<Text> {
     "{writers[i]}: {tab.texts(css(".writer:nth-child({i + 1}) .name")).join(" ")}"
   })
 }
+
+pub const at_first: List<Text> = ["Ann: Bob Cat Dan Gus", "Bob: Ann Eve Hal", "Cat: Fay Ivy"]
+
+pub fn withdraw(tab: BrowserTab, name: Str) {
+  tab.click("Withdraw {name}")
+  tab.click("Withdraw")
+}

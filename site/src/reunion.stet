@@ -1,14 +1,78 @@
 // The reunion that's being planned, which is saved in the browser.
 import json { Json }
 import storage
+import extra/undo { History }
+import widgets/toasts
+import ./navigation
+import ./rules/changes { Change }
 import ./rules/invented
+import ./rules/people { Id }
 import ./rules/plan { Plan }
 
 pub data Reunion { title: Text, plan: Plan }
 pub Reunion is Json
 
-live store = storage.slot("reunion", Reunion { title: invented.title, plan: invented.shared_out() })
+live store = storage.slot("reunion", first_reunion(), on.outside_change: forget_the_past())
+
+var history = History<Reunion>.new(max_steps: 100)
+
+// The names that the latest change moved, which the desk highlights.
+pub var just_moved = List<Id>()
 
 pub live title = @store.value.title
 pub live current = @store.value.plan
 pub live ledger = @current.ledger
+pub live can_undo = @history.can_undo()
+pub live can_redo = @history.can_redo()
+
+fn first_reunion() -> Reunion {
+  Reunion { title: invented.title, plan: invented.shared_out() }
+}
+
+// After another tab's change, Undo would erase its work, and an open dialog may be out of date.
+fn forget_the_past() {
+  @history.clear()
+  @just_moved = []
+  navigation.close()
+}
+
+// A tab that has been asleep may not have heard of another's change, and mustn't save over it.
+fn is_up_to_date() -> Bool {
+  shown = copy @store.value
+  @store.read_again()
+  if @store.value == shown { return true }
+  toasts.show("This was changed in another tab. Have a look, and try again.", kind: :warning)
+  false
+}
+
+fn save(next: Reunion) {
+  after = next.plan.ledger
+  is_same_class = after.people.map(it => it.name) == @ledger.people.map(it => it.name)
+  @just_moved = if is_same_class { changes.moved(@ledger, after) } else { [] }
+  @store.set(next)
+}
+
+fn save_as_step(next: Reunion) {
+  if next == @store.value { return }
+  @history.record(@store.value)
+  save(next)
+}
+
+pub fn make(change: Change) {
+  if not is_up_to_date() { return }
+  plan = change.applied_to(@current)
+  toasts.show(change.report(@ledger, plan.ledger))
+  save_as_step(Reunion { title: @title, plan })
+}
+
+pub fn step_back() {
+  if not is_up_to_date() { return }
+  var reunion = copy @store.value
+  if @history.undo(edit reunion) { save(reunion) }
+}
+
+pub fn step_forward() {
+  if not is_up_to_date() { return }
+  var reunion = copy @store.value
+  if @history.redo(edit reunion) { save(reunion) }
+}

@@ -5,5 +5,4 @@
 .writer h3 { font-size: 1.2rem; }
 
 .names { flex: 1; margin: 0; padding: 0; list-style: none; }
-.entry { display: grid; padding: 0.2rem 0.3rem; line-height: 1.25; }
-.line { display: flex; align-items: center; gap: 0.4rem; }
+.writer footer { display: flex; align-items: center; justify-content: space-between; padding-top: 0.5rem; border-top: 1px solid var(--rule); }

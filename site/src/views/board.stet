@@ -1,10 +1,9 @@
 // A card for each writer, with their names.
 import avatar { Avatar }
+import ../navigation
 import ../reunion
-import ../rules/figures
 import ../rules/people { Id }
-import ../rules/ties
-import ./marks { Seal }
+import ./marks { Name, Reason }
 
 pub view Board() {
   <section class="stack">
@@ -36,20 +35,23 @@ view WriterCard(writer: Id, children: view()) {
       </div>
     </header>
     children()
+    <footer>
+      <button
+        class="ghost small"
+        aria-label="Withdraw {person.name}"
+        on.click={navigation.open(:withdrawal(writer))}
+      >
+        "Withdraw…"
+      </button>
+    </footer>
   </article>
 }
 
 view NameRow(id: Id) {
   person = reunion.ledger.people.get(id) else return
-  writer = reunion.ledger.writers[id] else return
 
-  <div class="entry">
-    <span class="line">
-      <span class="name">{person.name}</span>
-      if person.is_silent { <Seal/> }
-    </span>
-    <span class="reason" class.stranger={not figures.knew_their_writer(reunion.ledger, id)}>
-      {ties.reason(reunion.ledger.people[writer], person)}
-    </span>
+  <div class="entry" class.moved={reunion.just_moved.has(id)}>
+    <span class="line"><Name person={person}/></span>
+    <Reason plan={reunion.current} id={id}/>
   </div>
 }

@@ -3,12 +3,15 @@ import ../reunion
 import ../rules/figures
 import ./board { Board }
 import ./piles { Piles }
+import ./trays
 
 pub view Desk() {
   <div class="desk">
     <Totals/>
     <Piles/>
+    <trays.Unplaced/>
     <Board/>
+    <trays.Withdrawn/>
   </div>
 }
 

@@ -1,4 +1,51 @@
+// Small pieces that several views share.
+import ../rules/figures
+import ../rules/people { Id, Person }
+import ../rules/plan { Plan }
+import ../rules/ties
+import ../rules/unplaced
+
 // A dot of sealing wax, which marks the long-silent wherever they're named.
 pub view Seal() {
   <span class="seal" role="img" aria-label="long-silent"></span>
+}
+
+pub view Name(person: Person) {
+  <span class="name">{person.name}</span>
+  if person.is_silent { <Seal/> }
+}
+
+// Why a classmate has their writer, or has none.
+pub view Reason(plan: Plan, id: Id) {
+  ledger = plan.ledger
+  person = ledger.people.get(id) else return
+
+  if ledger.writers[id] is some(writer) {
+    <span class="reason" class.stranger={not figures.knew_their_writer(ledger, id)}>
+      {ties.reason(ledger.people[writer], person)}
+    </span>
+  } else {
+    <span class="reason">{unplaced.reason(plan, id).text}</span>
+  }
+}
+
+// Where each of these names is in a plan.
+pub view Destinations(plan: Plan, names: [Id]) {
+  <ul class="destinations">
+    for id in names {
+      person = plan.ledger.people.get(id) else continue
+      <li>
+        <span class="line"><Name person={person}/></span>
+        <span class="muted" role="img" aria-label="goes to">"→"</span>
+        <span class="entry">
+          if plan.ledger.writers[id] is some(writer) {
+            <span class="heir">{plan.ledger.name(writer)}</span>
+          } else {
+            <span class="heir danger">"Unplaced"</span>
+          }
+          <Reason plan={plan} id={id}/>
+        </span>
+      </li>
+    }
+  </ul>
 }

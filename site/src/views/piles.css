@@ -28,3 +28,14 @@ figure { margin: 0; padding: 1.5rem 1rem 1rem; }
 figcaption { display: flex; flex-wrap: wrap; justify-content: center; gap: 0.25rem 1.5rem; color: var(--muted-foreground); font-size: 0.95rem; font-style: italic; }
 figcaption > span { display: flex; align-items: center; gap: 0.45rem; }
 figcaption .envelope { width: 22px; height: 14px; }
+
+/* A letter that has just changed hands drops onto its new pile. */
+.envelope.fresh { box-shadow: 0 0 0 2px #e2ac26; }
+
+@media (prefers-reduced-motion: no-preference) {
+  .envelope.fresh { animation: drop 0.6s ease-out; }
+}
+
+@keyframes drop {
+  from { opacity: 0; transform: translateY(-3rem) rotate(-10deg); }
+}

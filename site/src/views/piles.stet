@@ -46,6 +46,7 @@ view Pile(writer: Id) {
         <span
           class="envelope"
           class.silent={ledger.people[id].is_silent}
+          class.fresh={reunion.just_moved.has(id)}
           data-tip={ledger.name(id)}
         ></span>
       }

@@ -1,0 +1,10 @@
+// Which part of the page is in view. None of this is saved.
+import ./rules/people { Id }
+
+pub type Overlay = withdrawal(writer: Id)
+
+pub var overlay: Overlay? = none
+
+pub fn open(chosen: Overlay) { @overlay = chosen }
+
+pub fn close() { @overlay = none }

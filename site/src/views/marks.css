@@ -1,0 +1,11 @@
+.destinations { margin: 0; padding: 0; list-style: none; }
+
+.destinations li {
+  display: grid;
+  grid-template-columns: 2fr auto 3fr;
+  align-items: baseline;
+  gap: 0.75rem;
+  margin: 0;
+  padding: 0.4rem 0;
+  border-top: 1px solid var(--rule);
+}
