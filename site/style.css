@@ -12,6 +12,7 @@
   --muted-foreground: #675a48;
   --muted: #ebe1ca;
   --accent: #ebe1ca;
+  --secondary: #ece1c6;
   --card: var(--cream);
   --popover: var(--cream);
   --border: var(--rule);

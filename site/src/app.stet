@@ -4,6 +4,7 @@ import widgets/toasts
 import widgets/tooltips
 import ./navigation
 import ./reunion
+import ./views/classmate { Classmate }
 import ./views/desk { Desk }
 import ./views/previews
 
@@ -64,6 +65,7 @@ view Overlay() {
   overlay = navigation.overlay else return
 
   match overlay {
+    :classmate(id) => <Classmate id={id}/>
     :withdrawal(writer) => <previews.Withdrawal writer={writer}/>
   }
 }

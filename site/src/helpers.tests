@@ -45,3 +45,10 @@ pub fn withdraw(tab: BrowserTab, name: Str) {
   tab.click("Withdraw {name}")
   tab.click("Withdraw")
 }
+
+// Presses one button in a classmate's dialog.
+pub fn decide(tab: BrowserTab, classmate: Str, button: Str) {
+  tab.click(css("button.name", text: classmate))
+  tab.click(button)
+  tab.click("Done")
+}

@@ -60,6 +60,7 @@ fn save_as_step(next: Reunion) {
 
 pub fn make(change: Change) {
   if not is_up_to_date() { return }
+  if change.refusal(@current) is some(why) { return toasts.show(why, kind: :warning) }
   plan = change.applied_to(@current)
   toasts.show(change.report(@ledger, plan.ledger))
   save_as_step(Reunion { title: @title, plan })

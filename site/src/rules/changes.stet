@@ -3,15 +3,40 @@ import ./ledger { Ledger }
 import ./people { Id }
 import ./plan { Plan }
 
-pub type Change = withdraw(writer: Id) | reinstate(writer: Id)
+pub type Change =
+  | pin(writer: Id, classmate: Id)
+  | unpin(classmate: Id)
+  | forbid(one: Id, other: Id)
+  | allow(one: Id, other: Id)
+  | withdraw(writer: Id)
+  | reinstate(writer: Id)
 
 pub fn Change.applied_to(self, take plan: Plan) -> Plan {
   match self {
+    :pin(writer, classmate) => plan.pin(writer, classmate)
+    :unpin(classmate) => plan.unpin(classmate)
+    :forbid(one, other) => plan.forbid(one, other)
+    :allow(one, other) => plan.allow(one, other)
     :withdraw(writer) => plan.withdraw(writer)
     :reinstate(writer) => plan.reinstate(writer)
   }
 
   plan
+}
+
+// Why this change can't be made, if it can't.
+pub fn Change.refusal(self, plan: Plan) -> Text? {
+  :pin(writer, classmate) = self else return none
+  if plan.can_pin(writer, classmate) { return none }
+
+  name = plan.ledger.name(writer)
+  if plan.ledger.may_write(writer, classmate) {
+    "All of {name}'s letters are pinned. Unpin one, or raise the offer."
+  } else if writer == classmate {
+    "Nobody writes their own letter."
+  } else {
+    "{name} isn't to write to {plan.ledger.name(classmate)}."
+  }
 }
 
 // The classmates whose writer differs between two sharings of one class.
@@ -25,12 +50,16 @@ pub fn moved(before: Ledger, after: Ledger) -> List<Id> {
 
 // Says what was done, and who else moved because of it.
 pub fn Change.report(self, before: Ledger, after: Ledger) -> Text {
-  others = moved(before, after)
+  others = moved(before, after).filter(id => not (self is :pin(_, pinned) and pinned == id))
   ([@headline(after)] + describe_moves(after, others)).join(" ")
 }
 
 fn Change.headline(self, after: Ledger) -> Text {
   match self {
+    :pin(writer, classmate) => "{after.name(classmate)} is pinned to {after.name(writer)}."
+    :unpin(classmate) => "{after.name(classmate)} is no longer pinned."
+    :forbid(_, _) => "Quietly noted."
+    :allow(_, _) => "That pair is allowed again."
     :withdraw(writer) => "{after.name(writer)} has withdrawn."
     :reinstate(writer) => "{after.name(writer)} is writing again."
   }

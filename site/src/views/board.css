@@ -6,3 +6,4 @@
 
 .names { flex: 1; margin: 0; padding: 0; list-style: none; }
 .writer footer { display: flex; align-items: center; justify-content: space-between; padding-top: 0.5rem; border-top: 1px solid var(--rule); }
+.entry { padding: 0.2rem 0.3rem; }

@@ -3,7 +3,7 @@ import avatar { Avatar }
 import ../navigation
 import ../reunion
 import ../rules/people { Id }
-import ./marks { Name, Reason }
+import ./marks { NameButton, Reason }
 
 pub view Board() {
   <section class="stack">
@@ -48,10 +48,8 @@ view WriterCard(writer: Id, children: view()) {
 }
 
 view NameRow(id: Id) {
-  person = reunion.ledger.people.get(id) else return
-
   <div class="entry" class.moved={reunion.just_moved.has(id)}>
-    <span class="line"><Name person={person}/></span>
+    <NameButton id={id}/>
     <Reason plan={reunion.current} id={id}/>
   </div>
 }

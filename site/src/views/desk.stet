@@ -12,6 +12,7 @@ pub view Desk() {
     <trays.Unplaced/>
     <Board/>
     <trays.Withdrawn/>
+    <trays.KeptApart/>
   </div>
 }
 

@@ -9,3 +9,8 @@
   padding: 0.4rem 0;
   border-top: 1px solid var(--rule);
 }
+
+button.name { width: auto; cursor: pointer; text-align: left; }
+button.name:hover { color: var(--navy); text-decoration: underline; }
+.pin { display: flex; color: var(--navy); font-size: 0.85rem; rotate: 30deg; }
+.pin :global(svg) { fill: currentColor; }

@@ -1,4 +1,7 @@
 // Small pieces that several views share.
+import icons { Icon }
+import ../navigation
+import ../reunion
 import ../rules/figures
 import ../rules/people { Id, Person }
 import ../rules/plan { Plan }
@@ -13,6 +16,19 @@ pub view Seal() {
 pub view Name(person: Person) {
   <span class="name">{person.name}</span>
   if person.is_silent { <Seal/> }
+}
+
+// A name that opens the classmate's dialog.
+pub view NameButton(id: Id) {
+  person = reunion.ledger.people.get(id) else return
+
+  <span class="line">
+    <button class="plain name" on.click={navigation.open(:classmate(id))}>{person.name}</button>
+    if person.is_silent { <Seal/> }
+    if reunion.ledger.pinned.has(id) {
+      <span class="pin" role="img" aria-label="pinned"><Icon name={icons.pin}/></span>
+    }
+  </span>
 }
 
 // Why a classmate has their writer, or has none.

@@ -6,3 +6,10 @@
 .unplaced li { margin: 0; }
 
 .bequests { display: grid; grid-template-columns: repeat(auto-fill, minmax(min(28rem, 100%), 1fr)); gap: 1rem; }
+
+.apart { max-width: 32rem; }
+.apart ul { margin: 0.5rem 0 0; padding: 0; }
+
+@media print {
+  .apart { display: none; }
+}

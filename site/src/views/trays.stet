@@ -1,6 +1,6 @@
 // The parts of the desk that only show when there's something in them.
 import ../reunion
-import ./marks { Destinations, Name, Reason }
+import ./marks { Destinations, NameButton, Reason }
 
 pub view Unplaced() {
   live names = reunion.ledger.names_of(none)
@@ -10,9 +10,8 @@ pub view Unplaced() {
     <h2>"{@names.size} unplaced"</h2>
     <ul>
       for id in @names {
-        person = reunion.ledger.people.get(id) else continue
         <li class="entry">
-          <span class="line"><Name person={person}/></span>
+          <NameButton id={id}/>
           <Reason plan={reunion.current} id={id}/>
         </li>
       }
@@ -44,4 +43,28 @@ pub view Withdrawn() {
       }
     </div>
   </section>
+}
+
+// This starts folded, in case a volunteer is looking over the officer's shoulder.
+pub view KeptApart() {
+  if reunion.ledger.forbidden.size == 0 { return }
+  <details class="apart">
+    <summary>"Private notes"</summary>
+    <p class="muted">"These pairs are kept apart. No writer's page says so."</p>
+    <ul>
+      for pair in reunion.ledger.forbidden key pair {
+        names = "{reunion.ledger.name(pair.0)} and {reunion.ledger.name(pair.1)}"
+        <li class="row">
+          <span>{names}</span>
+          <button
+            class="small end"
+            aria-label="Allow {names}"
+            on.click={reunion.make(:allow(pair.0, pair.1))}
+          >
+            "Allow"
+          </button>
+        </li>
+      }
+    </ul>
+  </details>
 }

@@ -1,0 +1,54 @@
+import test_tabs { css }
+import ./helpers { at_first, cards, decide, open_small_class }
+
+with test_tabs
+
+test "a classmate's dialog lists the other writers, closest first" {
+  tab = open_small_class()
+  tab.click(css("button.name", text: "Gus"))
+  expect tab.texts(css(".life")) == ["Staircase A in second and third years · Law"]
+  expect tab.texts(css(".candidates .name")) == ["Ann", "Cat", "Bob"]
+  expect tab.texts(css(".candidates small")) == ["4 of 5", "2 of 3", "3 of 3"]
+  expect tab.texts(css(".candidates .writing .name")) == ["Ann"]
+  expect tab.texts(css(".candidates .reason"))
+    == ["same staircase in second year; read Law together", "read Law together", "no tie on record"]
+}
+
+test "pinning to a full writer says who made room" {
+  tab = open_small_class()
+  decide(tab, "Ivy", "Pin Bob")
+  expect cards(tab) == ["Ann: Bob Cat Dan Gus", "Bob: Eve Hal Ivy", "Cat: Ann Fay"]
+  expect tab.is_visible("Ivy is pinned to Bob. Ann goes to Cat.")
+  expect tab.texts(css(".line:has(.pin) .name")) == ["Ivy"]
+  decide(tab, "Ivy", "Unpin Bob")
+  expect tab.count(css(".pin")) == 0 and cards(tab)[1] == "Bob: Eve Hal Ivy"
+}
+
+test "a pin beyond a writer's offer is refused" {
+  tab = open_small_class()
+  for name in ["Ann", "Eve", "Hal", "Ivy"] { decide(tab, name, "Pin Bob") }
+  expect tab.is_visible("All of Bob's letters are pinned. Unpin one, or raise the offer.")
+  expect cards(tab) == at_first
+}
+
+test "a forbidden pair is parted, can't be pinned, and is only listed in the private notes" {
+  tab = open_small_class()
+  tab.click(css("button.name", text: "Dan"))
+  tab.click("Pin Ann")
+  tab.click("Forbid Ann")
+  expect tab.is_disabled("Pin Ann")
+  tab.reload()
+  expect cards(tab) == ["Ann: Bob Cat Gus", "Bob: Ann Eve Hal", "Cat: Dan Fay Ivy"]
+  expect not tab.is_visible("Ann and Dan") and tab.count(css(".pin")) == 0
+  tab.click("Private notes")
+  expect tab.is_visible("Ann and Dan")
+}
+
+test "someone who's forbidden every writer is unplaced until one is allowed" {
+  tab = open_small_class()
+  for writer in ["Ann", "Bob", "Cat"] { decide(tab, "Ivy", "Forbid {writer}") }
+  expect tab.texts(css(".unplaced .reason")) == ["Every writer is forbidden to write to them."]
+  tab.click("Private notes")
+  tab.click("Allow Cat and Ivy")
+  expect cards(tab) == at_first
+}
