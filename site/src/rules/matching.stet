@@ -17,6 +17,10 @@ const stranger_cost = 10_000
 const point_cost = 20
 const move_cost = 1
 
+// A repair can't swap names that are already placed, so strict evenness would often cost a silent
+// classmate the only writer who knew them. This lets that writer take one name more than is even.
+const silent_step_in_repair = 12_000
+
 // A tie that's stronger than this counts as no better.
 const strongest_tie = 40
 
@@ -25,6 +29,9 @@ const full_page_points = 8
 
 const source = 0
 const sink = 1
+
+// Where two sharings of the whole class are equally good, the earlier writers are preferred.
+pub type Occasion = whole_class(earlier: List<Id?>) | repair
 
 pub data Pair { writer: Id, classmate: Id }
 
@@ -35,12 +42,13 @@ fn classmate_node(id: Id) -> Int { 2 + 3 * id }
 fn gate_node(id: Id) -> Int { 3 + 3 * id }
 fn writer_node(id: Id) -> Int { 4 + 3 * id }
 
-// Where two answers are equally good, it prefers the writers in `earlier`, which may be empty.
-pub fn propose(ledger: Ledger, earlier: [Id?]) -> List<Pair> {
+pub fn propose(ledger: Ledger, occasion: Occasion) -> List<Pair> {
+  earlier: List<Id?> = if occasion is :whole_class(before) { before } else { [] }
+  step = if occasion is :repair { silent_step_in_repair } else { silent_step }
   writers = ledger.active_writers()
   edges = ledger.names_of(none)
       .flat_map(id => classmate_edges(ledger, id, writers, earlier.get(id) else none))
-    + writers.flat_map(id => writer_edges(ledger, id))
+    + writers.flat_map(id => writer_edges(ledger, id, step))
   network = graph.Network.from_edges(2 + 3 * ledger.size(), edges.map(edge => (edge.from, edge.to)))
     else panic("every edge joins two of the nodes")
 
@@ -75,7 +83,7 @@ fn classmate_edges(ledger: Ledger, classmate: Id, writers: [Id], earlier: Id?) -
 }
 
 // Each further letter, and each further long-silent name, costs a writer more than the last.
-fn writer_edges(ledger: Ledger, writer: Id) -> List<Edge> {
+fn writer_edges(ledger: Ledger, writer: Id, step: Int) -> List<Edge> {
   (gate, node) = (gate_node(writer), writer_node(writer))
   (offer, load) = (ledger.people[writer].offer, ledger.load(writer))
   silent = ledger.silent_load(writer)
@@ -83,7 +91,7 @@ fn writer_edges(ledger: Ledger, writer: Id) -> List<Edge> {
   var edges = List<Edge>()
   for extra in 0..offer - load {
     fullness = (load + extra + 1) * full_page_points / offer
-    edges.push(Edge { from: gate, to: node, cost: (silent + extra) * silent_step })
+    edges.push(Edge { from: gate, to: node, cost: (silent + extra) * step })
     edges.push(Edge { from: node, to: sink, cost: fullness * point_cost })
   }
 

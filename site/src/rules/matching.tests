@@ -1,8 +1,8 @@
 import ./samples { Few, Sketch, Stairs, class_of, person }
 
-fn matched(people: List<Person>) -> Ledger {
+fn matched(people: List<Person>, occasion: Occasion = :whole_class([])) -> Ledger {
   var ledger = Ledger(people)
-  for pair in propose(ledger, ledger.writers) {
+  for pair in propose(ledger, occasion) {
     expect ledger.can_take(pair.writer, pair.classmate)
     ledger.try_place(pair.writer, pair.classmate)
   }
@@ -24,6 +24,12 @@ test "the long-silent are spread evenly, even if one writer knew them all" {
   silent = List.filled_by(4, i => person("Silent {i}", "a", is_silent: true))
   ledger = matched([person("Ann", "a", offer: 9), person("Bob", "b", offer: 9)] + silent)
   expect ledger.silent_load(0) == 2 and ledger.silent_load(1) == 2
+}
+
+test "in a repair, the writer who knew them all takes one more than is even, and only one" {
+  silent = List.filled_by(6, i => person("Silent {i}", "a", is_silent: true))
+  ledger = matched([person("Ann", "a", offer: 9), person("Bob", "b", offer: 9)] + silent, :repair)
+  expect ledger.silent_load(0) == 4 and ledger.silent_load(1) == 2
 }
 
 test "the only letter goes to the long-silent classmate and not to the old friend" {

@@ -40,10 +40,10 @@ spec fn only_fills(before: Ledger, after: Ledger) -> Bool {
     }
 }
 
-fn settle(edit ledger: Ledger, earlier: [Id?]) {
+fn settle(edit ledger: Ledger, occasion: matching.Occasion) {
   claim is_settled(ledger) and only_fills(old ledger, ledger)
 
-  for pair in matching.propose(ledger, earlier) {
+  for pair in matching.propose(ledger, occasion) {
     invariant only_fills(old ledger, ledger)
 
     ledger.try_place(pair.writer, pair.classmate)
@@ -71,7 +71,7 @@ fn first_with_room(ledger: Ledger, classmate: Id) -> Id? {
 pub fn Plan.new(take ledger: Ledger) -> Plan {
   claim has_same_terms(old ledger, result.ledger)
 
-  settle(edit ledger, [])
+  settle(edit ledger, :whole_class([]))
   Plan { ledger }
 }
 
@@ -85,7 +85,7 @@ pub fn Plan.share_afresh(edit self) {
     if not @ledger.pinned.has(classmate) { @ledger.release(classmate) }
   }
 
-  settle(edit @ledger, earlier)
+  settle(edit @ledger, :whole_class(earlier))
 }
 
 pub fn Plan.withdraw(edit self, writer: Id) {
@@ -99,7 +99,7 @@ pub fn Plan.withdraw(edit self, writer: Id) {
   claim identical(@ledger.forbidden, old @ledger.forbidden)
 
   @ledger.withdraw(writer)
-  settle(edit @ledger, [])
+  settle(edit @ledger, :repair)
 }
 
 // The writer gets back the names they had, unless one has been pinned or forbidden since.
@@ -113,7 +113,7 @@ pub fn Plan.reinstate(edit self, writer: Id) {
     @ledger.try_place(writer, classmate)
   }
 
-  settle(edit @ledger, [])
+  settle(edit @ledger, :repair)
 }
 
 // Whether a writer could be pinned to this classmate, if need be by giving up an unpinned name.
@@ -143,7 +143,7 @@ pub fn Plan.pin(edit self, writer: Id, classmate: Id) {
   prove @ledger.can_take(writer, classmate)
   @ledger.try_place(writer, classmate)
   @ledger.pin(classmate)
-  settle(edit @ledger, [])
+  settle(edit @ledger, :repair)
 }
 
 pub fn Plan.unpin(edit self, classmate: Id) { @ledger.unpin(classmate) }
@@ -153,19 +153,19 @@ pub fn Plan.forbid(edit self, one: Id, other: Id) {
   claim every pair in old @ledger.forbidden { @ledger.forbidden.has(pair) }
 
   @ledger.forbid(one, other)
-  settle(edit @ledger, [])
+  settle(edit @ledger, :repair)
 }
 
 pub fn Plan.allow(edit self, one: Id, other: Id) {
   @ledger.allow(one, other)
-  settle(edit @ledger, [])
+  settle(edit @ledger, :repair)
 }
 
 pub fn Plan.raise_offer(edit self, writer: Id) {
   claim identical(@ledger.forbidden, old @ledger.forbidden)
 
   @ledger.set_offer(writer, Offer.of(@ledger.people[writer].offer + 1) else return)
-  settle(edit @ledger, [])
+  settle(edit @ledger, :repair)
 }
 
 // An offer can't drop below the writer's pins, and one who'd write no letters withdraws instead.
@@ -182,7 +182,7 @@ pub fn Plan.lower_offer(edit self, writer: Id) {
   offer = @ledger.people[writer].offer
   if @ledger.load(writer) == offer { give_up_a_name(edit @ledger, writer, prefers_silent: false) }
   @ledger.set_offer(writer, offer - 1)
-  settle(edit @ledger, [])
+  settle(edit @ledger, :repair)
 }
 
 spec fn stays_pinned(before: Ledger, after: Ledger, id: Id) -> Bool {
