@@ -66,6 +66,7 @@ view Overlay() {
 
   match overlay {
     :classmate(id) => <Classmate id={id}/>
+    :fresh_sharing => <previews.FreshSharing/>
     :withdrawal(writer) => <previews.Withdrawal writer={writer}/>
   }
 }

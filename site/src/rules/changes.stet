@@ -10,6 +10,9 @@ pub type Change =
   | allow(one: Id, other: Id)
   | withdraw(writer: Id)
   | reinstate(writer: Id)
+  | raise_offer(writer: Id)
+  | lower_offer(writer: Id)
+  | share_afresh
 
 pub fn Change.applied_to(self, take plan: Plan) -> Plan {
   match self {
@@ -19,6 +22,9 @@ pub fn Change.applied_to(self, take plan: Plan) -> Plan {
     :allow(one, other) => plan.allow(one, other)
     :withdraw(writer) => plan.withdraw(writer)
     :reinstate(writer) => plan.reinstate(writer)
+    :raise_offer(writer) => plan.raise_offer(writer)
+    :lower_offer(writer) => plan.lower_offer(writer)
+    :share_afresh => plan.share_afresh()
   }
 
   plan
@@ -62,6 +68,9 @@ fn Change.headline(self, after: Ledger) -> Text {
     :allow(_, _) => "That pair is allowed again."
     :withdraw(writer) => "{after.name(writer)} has withdrawn."
     :reinstate(writer) => "{after.name(writer)} is writing again."
+    :raise_offer(writer) | :lower_offer(writer) =>
+      "{after.name(writer)} offers {after.people[writer].offer.with_noun("letter", "letters")}."
+    :share_afresh => "Shared out afresh."
   }
 }
 

@@ -1,5 +1,6 @@
 // A card for each writer, with their names.
 import avatar { Avatar }
+import icons { Icon }
 import ../navigation
 import ../reunion
 import ../rules/people { Id }
@@ -7,7 +8,15 @@ import ./marks { NameButton, Reason }
 
 pub view Board() {
   <section class="stack">
-    <h2>"The writers"</h2>
+    <header class="row">
+      <div>
+        <h2>"The writers"</h2>
+        <p class="muted">"Choose a name to pin or forbid a pair."</p>
+      </div>
+      <button class="end" on.click={navigation.open(:fresh_sharing)}>
+        <Icon name={icons.shuffle}/>"Share out afresh…"
+      </button>
+    </header>
     <div class="cards">
       for writer in reunion.ledger.active_writers() {
         <WriterCard writer={writer}>
@@ -36,6 +45,7 @@ view WriterCard(writer: Id, children: view()) {
     </header>
     children()
     <footer>
+      <OfferStepper writer={writer}/>
       <button
         class="ghost small"
         aria-label="Withdraw {person.name}"
@@ -45,6 +55,29 @@ view WriterCard(writer: Id, children: view()) {
       </button>
     </footer>
   </article>
+}
+
+view OfferStepper(writer: Id) {
+  person = reunion.ledger.people.get(writer) else return
+
+  <div class="line">
+    <button
+      class="icon small ghost"
+      aria-label="One letter fewer for {person.name}"
+      disabled={not reunion.current.can_lower_offer(writer)}
+      on.click={reunion.make(:lower_offer(writer))}
+    >
+      <Icon name={icons.minus}/>
+    </button>
+    <small>"Offers {person.offer}"</small>
+    <button
+      class="icon small ghost"
+      aria-label="One more letter for {person.name}"
+      on.click={reunion.make(:raise_offer(writer))}
+    >
+      <Icon name={icons.plus}/>
+    </button>
+  </div>
 }
 
 view NameRow(id: Id) {

@@ -21,6 +21,11 @@ pub view Classmate(id: Id) {
       for writer in closest_writers(id) { <Candidate writer={writer} classmate={id}/> }
     </ul>
     <footer>
+      if person.offer == 0 {
+        <button class="ghost" on.click={reunion.make(:raise_offer(id))}>
+          "Enlist as a writer"
+        </button>
+      }
       <button class="primary" autofocus on.click={navigation.close()}>"Done"</button>
     </footer>
   </dialog.Dialog>

@@ -3,6 +3,7 @@ import widgets/dialog
 import ../navigation
 import ../reunion
 import ../rules/changes { Change }
+import ../rules/figures { Figures }
 import ../rules/people { Id }
 import ./marks { Destinations }
 
@@ -11,6 +12,12 @@ pub view Withdrawal(writer: Id) {
 
   <Preview change={:withdraw(writer)} title="If {person.name} withdraws" accept="Withdraw">
     "Only this writer's names move. Everyone else keeps the names they have."
+  </Preview>
+}
+
+pub view FreshSharing() {
+  <Preview change={:share_afresh} title="If the class is shared out afresh" accept="Share out">
+    "Pinned pairs stay together, and forbidden ones stay apart. Any other name may move."
   </Preview>
 }
 
@@ -27,6 +34,7 @@ view Preview(change: Change, title: Str, accept: Str, children: view()) {
     <header>
       <h2>{title}</h2>
       <p class="muted">children()</p>
+      <Comparison before={figures.of(reunion.ledger)} after={figures.of(@after.ledger)}/>
     </header>
     <div class="scrolls">
       if @moved.is_empty() { <p>"No names would move."</p> }
@@ -37,4 +45,12 @@ view Preview(change: Change, title: Str, accept: Str, children: view()) {
       <button class="primary" on.click={confirm()}>{accept}</button>
     </footer>
   </dialog.Dialog>
+}
+
+view Comparison(before: Figures, after: Figures) {
+  <dl class="comparison">
+    <div><dt>"Have a writer"</dt><dd>"{before.placed} → {after.placed}"</dd></div>
+    <div><dt>"Knew their writer"</dt><dd>"{before.known} → {after.known}"</dd></div>
+    <div><dt>"Long-silent each"</dt><dd>"{before.silent_each()} → {after.silent_each()}"</dd></div>
+  </dl>
 }

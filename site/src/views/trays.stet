@@ -8,6 +8,7 @@ pub view Unplaced() {
   if @names.is_empty() { return }
   <section class="tray unplaced paper">
     <h2>"{@names.size} unplaced"</h2>
+    <p class="muted">"Raise a writer's offer, or choose any classmate's name to enlist them."</p>
     <ul>
       for id in @names {
         <li class="entry">

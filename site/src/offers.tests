@@ -1,0 +1,35 @@
+import test_tabs { css }
+import ./helpers { cards, decide, open_small_class, withdraw }
+
+with test_tabs
+
+test "lowering a full writer's offer passes one name on, and the last letter can't be taken away" {
+  tab = open_small_class()
+  tab.click("One letter fewer for Bob")
+  expect tab.is_visible("Bob offers 2 letters. Ann goes to Cat.")
+  tab.click("One letter fewer for Bob")
+  expect cards(tab) == ["Ann: Bob Cat Dan Eve Gus", "Bob: Hal", "Cat: Ann Fay Ivy"]
+  expect tab.is_disabled("One letter fewer for Bob")
+}
+
+test "a larger offer or a new volunteer takes in the unplaced" {
+  tab = open_small_class()
+  withdraw(tab, "Cat")
+  tab.click("One more letter for Bob")
+  expect cards(tab)[1] == "Bob: Ann Eve Hal Ivy"
+  tab.click("Undo")
+  decide(tab, "Gus", "Enlist as a writer")
+  expect cards(tab)[2] == "Gus: Ivy"
+}
+
+test "sharing afresh evens out the long-silent around a pin" {
+  tab = open_small_class()
+  decide(tab, "Gus", "Pin Cat")
+  tab.click("Share out afresh…")
+  expect tab.texts(css(".comparison dd")) == ["9 → 9", "8 → 7", "0–2 → 1"]
+  expect tab.texts(css("dialog .name")) == ["Fay"]
+  tab.click("Share out")
+  expect cards(tab) == ["Ann: Bob Cat Dan Fay", "Bob: Ann Eve Hal", "Cat: Gus Ivy"]
+  tab.click("Share out afresh…")
+  expect tab.is_visible("No names would move.")
+}
