@@ -1,4 +1,4 @@
-import test_tabs { css }
+import test_tabs { css, wait }
 import ./helpers { at_first, cards, decide, open_small_class }
 
 with test_tabs
@@ -51,4 +51,43 @@ test "someone who's forbidden every writer is unplaced until one is allowed" {
   tab.click("Private notes")
   tab.click("Allow Cat and Ivy")
   expect cards(tab) == at_first
+}
+
+fn row(name: Str) -> Text { css(".writer .entry", showing: name) }
+
+test "dragging a name to another writer pins it there" {
+  tab = open_small_class()
+  tab.resize(1280, 1200)
+  tab.drag(row("Dan"), row("Ivy"))
+  expect cards(tab) == ["Ann: Bob Cat Gus", "Bob: Ann Eve Hal", "Cat: Dan Fay Ivy"]
+  expect tab.texts(css(".line:has(.pin) .name")) == ["Dan"] and tab.count(css("dialog")) == 0
+}
+
+test "a drag to a forbidden writer, to oneself or within a card changes nothing" {
+  tab = open_small_class()
+  tab.resize(1280, 1200)
+  decide(tab, "Dan", "Forbid Cat")
+  tab.drag(css("button.name", text: "Dan"), row("Ivy"))
+  expect tab.is_visible("Cat isn't to write to Dan.")
+  wait(1s)
+  tab.drag(row("Cat"), row("Ivy"))
+  expect tab.is_visible("Nobody writes their own letter.")
+  wait(1s)
+  tab.drag(row("Bob"), row("Gus"))
+  expect cards(tab) == at_first and tab.count(css(".pin")) == 0
+}
+
+test "a name can be dragged to a card in a lower row, and Escape calls a drag off" {
+  tab = open_small_class()
+  tab.resize(700, 1800)
+  tab.point_at(row("Dan"), 150.0, 10.0)
+  tab.pointer_down()
+  tab.point_at(row("Ivy"), 150.0, 10.0)
+  wait(100ms)
+  tab.press("escape")
+  tab.pointer_up()
+  wait(1s)
+  expect cards(tab) == at_first
+  tab.drag(row("Dan"), row("Ivy"))
+  expect cards(tab)[2] == "Cat: Dan Fay Ivy"
 }

@@ -4,6 +4,10 @@
 .writer header { display: flex; align-items: center; gap: 0.8rem; padding-bottom: 0.75rem; border-bottom: 3px double var(--rule); }
 .writer h3 { font-size: 1.2rem; }
 
-.names { flex: 1; margin: 0; padding: 0; list-style: none; }
 .writer footer { display: flex; align-items: center; justify-content: space-between; padding-top: 0.5rem; border-top: 1px solid var(--rule); }
-.entry { padding: 0.2rem 0.3rem; }
+
+/* The sortable rows are lines on a card, and not boxes of their own. */
+.names { flex: 1; gap: 0; margin: 0 -0.4rem; }
+.names > :global(li) { gap: 0; padding: 0; border-color: transparent; }
+.names > :global(li > button) { width: 1.5rem; min-width: 0; padding: 0; color: var(--gilt); }
+.entry { flex: 1; padding: 0.2rem 0.3rem; }

@@ -1,28 +1,49 @@
 // A card for each writer, with their names.
 import avatar { Avatar }
 import icons { Icon }
+import extra/sortable
 import ../navigation
 import ../reunion
 import ../rules/people { Id }
 import ./marks { NameButton, Reason }
 
+data Entry { id: Id, name: Text }
+
+fn entries(writer: Id) -> List<Entry> {
+  reunion.ledger.names_of(writer).map(id => Entry { id, name: reunion.ledger.name(id) })
+}
+
 pub view Board() {
+  live writers = reunion.ledger.active_writers()
+  live lists = @writers.map(writer => entries(writer))
+  live board = sortable.board(@lists, entry => entry.id, entry => entry.name, on.move: drop(value))
+
+  // Names keep to the roster's order, so a move within one card means nothing.
+  fn drop(move: sortable.Move<Id>) {
+    if move.to.list != move.from.list { reunion.make(:pin(@writers[move.to.list], move.id)) }
+  }
+
   <section class="stack">
     <header class="row">
       <div>
         <h2>"The writers"</h2>
-        <p class="muted">"Choose a name to pin or forbid a pair."</p>
+        <p class="muted">"Choose a name to pin or forbid a pair, or drag it to another writer."</p>
       </div>
       <button class="end" on.click={navigation.open(:fresh_sharing)}>
         <Icon name={icons.shuffle}/>"Share out afresh…"
       </button>
     </header>
     <div class="cards">
-      for writer in reunion.ledger.active_writers() {
+      for index, writer in @writers key writer {
         <WriterCard writer={writer}>
-          <ul class="names">
-            for id in reunion.ledger.names_of(writer) { <li><NameRow id={id}/></li> }
-          </ul>
+          <sortable.Column
+            board={@board}
+            index={index}
+            label={reunion.ledger.name(writer)}
+            class="names"
+          >
+            view row(entry) { <NameRow id={entry.id}/> }
+          </sortable.Column>
         </WriterCard>
       }
     </div>
@@ -43,6 +64,9 @@ view WriterCard(writer: Id, children: view()) {
         </small>
       </div>
     </header>
+    if reunion.ledger.load(writer) == 0 {
+      <p class="reason">"No names yet. Drag one here, or share out afresh."</p>
+    }
     children()
     <footer>
       <OfferStepper writer={writer}/>
