@@ -82,6 +82,9 @@ h2 { font-size: 1.6rem; }
   background: var(--cream);
 }
 
+.toolbar [role="tablist"] { min-width: 0; margin: 0; border: 0; box-shadow: none; }
+.toolbar [role="tab"] { min-height: 2.75rem; font-size: 1.1rem; }
+.section { margin: 0; padding: 0; }
 .history { display: flex; margin-left: auto; }
 
 /* A dialog whose heading and buttons stay in place while its middle scrolls. */
@@ -91,3 +94,9 @@ dialog.slip > header { display: grid; justify-content: stretch; gap: 0.4rem; }
 dialog.slip h2 { font-size: 1.6rem; }
 dialog.slip .scrolls { overflow-y: auto; }
 dialog.slip > footer { display: flex; flex-wrap: wrap; justify-content: flex-end; gap: 0.5rem; }
+
+@media print {
+  :root { --background: white; }
+  .masthead, .toolbar, .toasts { display: none; }
+  .app > main { padding: 0; }
+}

@@ -1,11 +1,13 @@
 import icons { Icon }
 import widgets/shortcuts
+import widgets/tabs
 import widgets/toasts
 import widgets/tooltips
-import ./navigation
+import ./navigation { Section }
 import ./reunion
 import ./views/classmate { Classmate }
 import ./views/desk { Desk }
+import ./views/pages { WriterPages }
 import ./views/previews
 
 type Shortcut = undo | redo
@@ -25,13 +27,20 @@ view Page() {
   }
 
   <div class="app light" on.keydown={press(event)}>
-    <header class="masthead">
+    <header id="top" class="masthead">
       <p class="eyebrow">{reunion.title}</p>
       <h1>"Who Writes " <em>"to"</em> " Whom"</h1>
       <p class="muted">"A letter for everyone in the class, from someone who knew them."</p>
     </header>
     <Toolbar/>
-    <main><Desk/></main>
+    <main>
+      <tabs.Panel id="sections" class="section">
+        match navigation.section {
+          :desk => <Desk/>
+          :pages => <WriterPages/>
+        }
+      </tabs.Panel>
+    </main>
     <Overlay/>
     <toasts.ToastList/>
     <tooltips.Tooltips/>
@@ -40,6 +49,15 @@ view Page() {
 
 view Toolbar() {
   <div class="toolbar">
+    <tabs.Tabs
+      id="sections"
+      aria-label="Sections"
+      items={Section.all}
+      selected={navigation.section}
+      on.select={navigation.go_to(value)}
+    >
+      view label(section) { {section.label} }
+    </tabs.Tabs>
     <div class="history">
       <button
         class="ghost"

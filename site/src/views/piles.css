@@ -2,7 +2,8 @@ figure { margin: 0; padding: 1.5rem 1rem 1rem; }
 
 .piles { display: grid; grid-template-columns: repeat(auto-fit, minmax(4.6rem, 1fr)); }
 .pile { display: grid; grid-row: span 2; grid-template-rows: subgrid; text-align: center; }
-.owner { padding: 0.4rem 0.5rem 0.9rem; border-top: 4px solid #7a5a36; font-size: 0.9rem; line-height: 1.15; overflow-wrap: anywhere; }
+.owner:hover { color: var(--navy); text-decoration: underline; }
+.owner { display: flex; align-items: start; justify-content: center; border-radius: 0; text-align: center; cursor: pointer; padding: 0.4rem 0.5rem 0.9rem; border-top: 4px solid #7a5a36; font-size: 0.9rem; line-height: 1.15; overflow-wrap: anywhere; }
 
 .envelopes { display: flex; flex-direction: column; align-items: center; justify-content: flex-end; padding-top: calc(38px - var(--step)); }
 .envelopes .envelope { width: min(68px, 84%); height: 38px; margin-top: calc(var(--step) - 38px); rotate: 0.6deg; }

@@ -1,5 +1,6 @@
 // Each writer's letters as a pile of envelopes. The long-silent are at the bottom of every pile,
 // so a fair sharing shows as a level band of red.
+import ../navigation
 import ../reunion
 import ../rules/people { Id }
 
@@ -51,6 +52,12 @@ view Pile(writer: Id) {
         ></span>
       }
     </div>
-    <span class="owner">{person.name}</span>
+    <button
+      class="plain owner"
+      aria-label="{person.name}'s page"
+      on.click={navigation.show_page(writer)}
+    >
+      {person.name}
+    </button>
   </div>
 }

@@ -1,0 +1,56 @@
+// What goes on a writer's page. This module is never given the ledger, so a page can't give away
+// which pairs were pinned or forbidden.
+import ./people { Kind, Person }
+import ./ties
+
+pub data Entry {
+  key name: Text,
+  is_silent: Bool,
+  address: Text,
+  reason: Text,
+  // The kind of the strongest tie, and the names of all of them.
+  kind: Kind?,
+  shared: Text,
+}
+
+pub data Sheet { writer: Text, entries: List<Entry> }
+
+// The long-silent come first, so that theirs aren't the letters that never get written.
+pub fn of(writer: Person, classmates: [Person]) -> Sheet {
+  entries = classmates.map(classmate => entry_for(writer, classmate))
+  Sheet { writer: writer.name, entries: entries.sorted_by(entry => not entry.is_silent) }
+}
+
+fn entry_for(writer: Person, classmate: Person) -> Entry {
+  shared = ties.between(writer, classmate)
+  Entry {
+    name: classmate.name,
+    is_silent: classmate.is_silent,
+    address: classmate.address,
+    reason: ties.reason(writer, classmate),
+    kind: shared.first()?.kind,
+    shared: shared.map(tie => tie.title()).join(" · "),
+  }
+}
+
+pub fn Sheet.greeting(self) -> Text {
+  if @entries.is_empty() {
+    return "Thank you for offering to write. There are no names for you yet."
+  }
+
+  thanks = "Thank you for writing to {@entries.size.with_noun("classmate", "classmates")}."
+  silent = @entries.count(entry => entry.is_silent)
+  if silent == 0 { return thanks }
+  "{thanks} Please begin with the {if silent == 1 { "one" } else { "{silent}" }} we haven't heard from since graduation."
+}
+
+// The same page as plain text, for an email.
+pub fn Sheet.as_text(self) -> Text {
+  lines = @entries.map(entry => {
+    silence = if entry.is_silent { " (long-silent)" } else { "" }
+    address = if entry.address.is_empty() { "" } else { "\n  {entry.address}" }
+    "{entry.name}{silence}: {entry.reason}{address}\n"
+  })
+
+  "Dear {@writer},\n\n{@greeting()}\n\n{lines.join("")}"
+}

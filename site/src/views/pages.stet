@@ -1,0 +1,117 @@
+// The page that each writer is given.
+import avatar { Avatar }
+import icons { Icon }
+import widgets/tabs
+import widgets/toasts
+import ../navigation
+import ../reunion
+import ../rules/people { Id, Kind }
+import ../rules/sheet { Entry, Sheet }
+import ./marks { Seal }
+
+fn sheet_for(writer: Id) -> Sheet {
+  people = reunion.ledger.people
+  sheet.of(people[writer], reunion.ledger.names_of(writer).map(id => people[id]))
+}
+
+action copy_text(text: Text) {
+  skip if running
+
+  if await Clipboard.write(text) {
+    toasts.show("Copied, ready to paste into an email.")
+  } else {
+    toasts.show("This browser wouldn't copy it.", kind: :error)
+  }
+}
+
+pub view WriterPages() {
+  live writers = reunion.ledger.active_writers()
+
+  // The last choice, none, shows every page.
+  live choices: List<Id?> = @writers.map(writer => some(writer)) + [none]
+  live chosen: Id? = if @choices.has(navigation.shown_writer) {
+    navigation.shown_writer
+  } else {
+    @choices[0]
+  }
+
+  live sheets =
+    @writers.filter(writer => @chosen is none or @chosen == writer).map(writer => sheet_for(writer))
+
+  if @writers.is_empty() {
+    <p class="empty">"There are no writers yet. Choose a name on the desk to enlist one."</p>
+    return
+  }
+
+  <div class="album">
+    <div class="index">
+      <tabs.Tabs
+        id="writers"
+        aria-label="Writers"
+        class="writers"
+        is_vertical
+        items={@choices}
+        selected={@chosen}
+        on.select={navigation.show_page(value)}
+      >
+        view label(choice) {
+          if choice is some(writer) { {reunion.ledger.name(writer)} } else { <em>"Every page"</em> }
+        }
+      </tabs.Tabs>
+      <div class="row">
+        <button class="primary" on.click={Window.print()}>
+          <Icon name={icons.printer}/>"Print"
+        </button>
+        <button on.click={copy_text(@sheets.map(it => it.as_text()).join("\n\n"))}>
+          <Icon name={icons.clipboard}/>"Copy"
+        </button>
+      </div>
+    </div>
+    <tabs.Panel id="writers" class="sheets">
+      for page in @sheets key page.writer { <YearbookPage page={page}/> }
+    </tabs.Panel>
+  </div>
+}
+
+view YearbookPage(page: Sheet) {
+  <article class="leaf paper">
+    <header>
+      <p class="eyebrow">{reunion.title}</p>
+      <p class="from">"Letters from"</p>
+      <h2>{page.writer}</h2>
+      <div class="flourish"><Icon name={icons.feather}/></div>
+      <p class="greeting">{page.greeting()}</p>
+    </header>
+    <ul class="portraits">
+      for entry in page.entries { <Portrait entry={entry}/> }
+    </ul>
+  </article>
+}
+
+view Portrait(entry: Entry) {
+  <li>
+    <div class="frame">
+      <Avatar name={entry.name} class="cameo"/>
+      if entry.kind is some(kind) { <span class="emblem"><Emblem kind={kind}/></span> }
+    </div>
+    <h3>{entry.name}</h3>
+    <p class="reason">{entry.reason}</p>
+    <p class="shared">{entry.shared}</p>
+    <p class="address">{entry.address}</p>
+    if entry.is_silent { <p class="line silence"><Seal/>"silent since graduation"</p> }
+  </li>
+}
+
+view Emblem(kind: Kind) {
+  icon = match kind {
+    :staircase => icons.key_round
+    :house => icons.house
+    :boat => icons.waves
+    :choir => icons.music
+    :team => icons.trophy
+    :society => icons.users
+    :subject => icons.book_open
+  }
+
+  <Icon name={icon}/>
+}
