@@ -7,6 +7,7 @@ import ./navigation { Section }
 import ./reunion
 import ./views/classmate { Classmate }
 import ./views/desk { Desk }
+import ./views/editor { Editor }
 import ./views/pages { WriterPages }
 import ./views/previews
 
@@ -38,6 +39,7 @@ view Page() {
         match navigation.section {
           :desk => <Desk/>
           :pages => <WriterPages/>
+          :roster => <Editor/>
         }
       </tabs.Panel>
     </main>

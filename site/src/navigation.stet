@@ -4,6 +4,7 @@ import ./rules/people { Id }
 pub table Section | label: Str {
   desk            | "Desk"
   pages           | "Pages"
+  roster          | "Roster"
 }
 
 pub type Overlay = classmate(Id) | withdrawal(writer: Id) | fresh_sharing

@@ -22,6 +22,8 @@ pub var just_moved = List<Id>()
 pub live title = @store.value.title
 pub live current = @store.value.plan
 pub live ledger = @current.ledger
+pub live is_invented = @title == invented.title
+pub live is_unreadable = @store.is_unreadable
 pub live can_undo = @history.can_undo()
 pub live can_redo = @history.can_redo()
 
@@ -64,6 +66,13 @@ pub fn make(change: Change) {
   plan = change.applied_to(@current)
   toasts.show(change.report(@ledger, plan.ledger))
   save_as_step(Reunion { title: @title, plan })
+}
+
+// Returns false if another tab's change got in the way.
+pub fn replace_with(next: Reunion) -> Bool {
+  if not is_up_to_date() { return false }
+  save_as_step(next)
+  true
 }
 
 pub fn step_back() {

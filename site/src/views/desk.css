@@ -1,4 +1,6 @@
 .desk { display: grid; grid-template-columns: minmax(0, 1fr); gap: 2rem; }
+.welcome { margin: -0.75rem 0 -1rem; text-align: center; }
+.welcome button { text-decoration: underline; }
 
 .totals { display: grid; grid-template-columns: repeat(4, 1fr); row-gap: 1rem; margin: 0; text-align: center; }
 .totals div { display: flex; flex-direction: column-reverse; justify-content: flex-end; padding: 0 0.75rem; }

@@ -1,4 +1,5 @@
 // The officer's own view of the whole class.
+import ../draft
 import ../reunion
 import ../rules/figures
 import ./board { Board }
@@ -7,6 +8,15 @@ import ./trays
 
 pub view Desk() {
   <div class="desk">
+    if reunion.is_unreadable {
+      <p class="alert danger" role="alert">"The class that was saved here couldn't be read."</p>
+    }
+    if reunion.is_invented {
+      <p class="welcome muted">
+        "This class is invented, so try anything. "
+        <button class="link" on.click={draft.start_blank()}>"Paste in your own roster"</button>
+      </p>
+    }
     <Totals/>
     <Piles/>
     <trays.Unplaced/>

@@ -1,0 +1,58 @@
+// The roster that's being edited. It's kept while the officer looks at the other sections.
+import ./navigation
+import ./reunion { Reunion }
+import ./rules/invented
+import ./rules/plan { Plan }
+import ./rules/revision
+import ./rules/roster { Problem, Roster }
+
+pub type Reading = good(Roster) | bad(Problem)
+
+// These are none until they're edited, and meanwhile the fields follow the class that's in use.
+var edited_text: Text? = none
+var edited_title: Text? = none
+
+pub live is_edited = @edited_text is not none or @edited_title is not none
+pub live text = @edited_text else roster.write(reunion.ledger.people)
+pub live reading = read(@text)
+
+// How many of the draft's people are in the class that's in use.
+pub live staying = if @reading is :good(found) {
+  revision.count_staying(reunion.ledger, found.people)
+} else {
+  0
+}
+
+// A wholly different class doesn't inherit the last one's title.
+pub live title: Text =
+  @edited_title else (if @reading is :good(_) and @staying == 0 { "" } else { reunion.title })
+
+fn read(source: Str) -> Reading {
+  :good(roster.read(source) catch problem { return :bad(problem) })
+}
+
+pub fn set_text(typed: Str) { @edited_text = typed }
+
+pub fn set_title(typed: Str) { @edited_title = typed }
+
+pub fn start_blank() {
+  if not @is_edited { (@edited_text, @edited_title) = ("", "") }
+  navigation.go_to(:roster)
+}
+
+pub fn fill_with_invented() {
+  (@edited_text, @edited_title) = (invented.roster_text, invented.title)
+}
+
+pub fn discard() { (@edited_text, @edited_title) = (none, none) }
+
+pub fn adopt(keeps_pairs: Bool) {
+  :good(found) = @reading else return
+  var plan = Plan(revision.carry_over(reunion.ledger, found.people))
+  if not keeps_pairs { plan.share_afresh() }
+  chosen = if @title.is_blank() { "Class reunion" } else { @title.trim() }
+  if not reunion.replace_with(Reunion { title: chosen, plan }) { return }
+
+  discard()
+  navigation.go_to(:desk)
+}

@@ -1,0 +1,89 @@
+import test_tabs { BrowserTab, css, open_tab }
+import ./helpers { at_first, cards, decide, open_small_class, small_roster }
+
+with test_tabs
+
+const field = "Rows of the roster"
+const keep = "Use it, and keep the present pairs"
+
+fn paste_over(tab: BrowserTab, text: Str) {
+  tab.type(field, "")
+  tab.paste(field, text)
+}
+
+test "a pasted roster replaces the invented class, and that can be undone" {
+  tab = open_tab("/")
+  tab.click("Paste in your own roster")
+  expect tab.value(field) == ""
+  tab.paste(field, small_roster.replace(",", "\t").replace("Address", "Phone"))
+  expect tab.is_visible("9 classmates, 3 long-silent, and 3 volunteers offering 11 letters.")
+  expect tab.is_visible("Columns that won't be used: Phone.")
+  tab.type("Title on the writers' pages", "Small College")
+  tab.click("Use this roster")
+  expect cards(tab) == at_first and tab.is_visible("Small College")
+  tab.click("Undo")
+  expect cards(tab).size == 12
+}
+
+test "a different class doesn't inherit the invented title" {
+  tab = open_tab("/")
+  tab.click("Roster")
+  tab.type(field, "Name\nAnn")
+  tab.click("Use this roster")
+  expect tab.is_visible("Class reunion") and tab.texts(css(".unplaced .name")) == ["Ann"]
+}
+
+test "a mistake is pointed out, and the half-finished roster waits in its section" {
+  tab = open_small_class()
+  tab.click("Roster")
+  tab.type(field, "Name,Silent\nAnn,maybe")
+  expect tab.has_text(css(".verdict"), "Line 2: Silent should be yes or no, not “maybe”.")
+  expect tab.count(css(".verdict button")) == 0
+  tab.click("Desk")
+  expect cards(tab) == at_first
+  tab.click("Roster")
+  expect tab.value(field) == "Name,Silent\nAnn,maybe"
+  tab.click("Discard edits")
+  expect tab.value(field).contains("1 Mill Lane") and tab.is_disabled(keep)
+}
+
+test "a corrected roster keeps a forbidden pair apart, whether or not it's shared afresh" {
+  (button, ivys_writer) = each((keep, "Cat"), ("Use it, and share out afresh", "Ann"))
+  tab = open_small_class()
+  decide(tab, "Dan", "Forbid Ann")
+  tab.click("Roster")
+  paste_over(tab, tab.value(field).replace("Ivy,,,A (3)", "Ivy,,,A (1)"))
+  tab.click(button)
+  expect cards(tab)[2].starts_with("Cat: Dan")
+  expect cards(tab).any(card => card.starts_with(ivys_writer) and card.ends_with("Ivy"))
+}
+
+test "a roster warns if it would undo what was decided on the desk" {
+  tab = open_small_class()
+  tab.click("Roster")
+  paste_over(tab, small_roster.replace("Dan", "Daniel"))
+  tab.click("Desk")
+  decide(tab, "Dan", "Forbid Ann")
+  tab.click("One letter fewer for Ann")
+  tab.click("Roster")
+  expect tab.texts(css(".verdict .danger"))
+    == ["Ann and Dan would no longer be kept apart.", "Ann's offer would go from 4 to 5."]
+}
+
+test "a roster can come from a file, or be the invented one again" {
+  tab = open_small_class()
+  tab.click("Roster")
+  tab.add_file("class.csv", "text/csv", "Name,Letters\nZoë,1".bytes)
+  tab.drop_files(css(".fields"), ["class.csv"])
+  expect tab.is_visible("1 classmate, 0 long-silent, and 1 volunteer offering 1 letter.")
+  tab.click("Fill with the invented class")
+  tab.click("Use this roster")
+  expect cards(tab).size == 12
+}
+
+test "a damaged save is reported" {
+  tab = open_small_class()
+  tab.store(:local, "reunion", "nonsense")
+  tab.reload()
+  expect tab.is_visible("The class that was saved here couldn't be read.")
+}
