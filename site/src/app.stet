@@ -5,6 +5,7 @@ import widgets/toasts
 import widgets/tooltips
 import ./navigation { Section }
 import ./reunion
+import ./views/class_list { ClassList }
 import ./views/classmate { Classmate }
 import ./views/desk { Desk }
 import ./views/editor { Editor }
@@ -39,6 +40,7 @@ view Page() {
         match navigation.section {
           :desk => <Desk/>
           :pages => <WriterPages/>
+          :class_list => <ClassList/>
           :roster => <Editor/>
         }
       </tabs.Panel>

@@ -1,4 +1,4 @@
-import test_tabs { css, role }
+import test_tabs { css, role, wait }
 import ./helpers { decide, open_small_class, withdraw }
 
 with test_tabs
@@ -65,4 +65,25 @@ test "a writer who has withdrawn has no page" {
   for name in ["Ann", "Bob"] { withdraw(tab, name) }
   tab.click("Pages")
   expect tab.has_text(role(:tabpanel), "There are no writers yet.")
+}
+
+test "the class list finds a classmate's writer" {
+  tab = open_small_class()
+  tab.click("Class")
+  expect tab.count(css("tbody tr")) == 9
+  tab.type(css(".register input[type=search]"), "gus")
+  wait(1s)
+  expect tab.texts(css("tbody tr > *"))
+    == ["Gus", "Long-silent", "Ann", "same staircase in second year"]
+}
+
+test "the download lists everyone, and doesn't say that a pair was forbidden" {
+  tab = open_small_class()
+  tab.click("Class")
+  for writer in ["Ann", "Cat"] { decide(tab, "Ivy", "Forbid {writer}") }
+  expect tab.is_visible("The only writers with a letter to spare are forbidden to write to them.")
+  tab.click("Download all")
+  lines = tab.downloads()[0].text().lines().map(line => "{line}")
+  expect lines[8..]
+    == ["Hal,Long-silent,Bob,same staircase in first year", "Ivy,In touch,Unplaced,"]
 }

@@ -4,6 +4,7 @@ import ./rules/people { Id }
 pub table Section | label: Str {
   desk            | "Desk"
   pages           | "Pages"
+  class_list      | "Class"
   roster          | "Roster"
 }
 

@@ -1,0 +1,32 @@
+// The whole class as one list, with a row for each classmate.
+import csv
+import fields
+import ./ledger { Ledger }
+import ./people { Id }
+import ./ties
+
+// An unplaced classmate's reason is left blank. It may give away a forbidden pair, and these rows
+// go into a file that could be passed around.
+pub data Row { id: Id, name: Text, contact: Text, writer: Text, reason: Text }
+pub Row is fields.Fields
+
+pub fn rows(ledger: Ledger) -> List<Row> { ledger.ids().map(id => row_for(ledger, id)) }
+
+fn row_for(ledger: Ledger, id: Id) -> Row {
+  person = ledger.people[id]
+  contact = if person.is_silent { "Long-silent" } else { "In touch" }
+  row = Row { id, name: person.name, contact, writer: "Unplaced", reason: "" }
+  writer = ledger.people[ledger.writers[id] else return row]
+  Row { ..row, writer: writer.name, reason: ties.reason(writer, person) }
+}
+
+pub fn as_csv(ledger: Ledger) -> Text {
+  var out = csv.Writer.for_people(',')
+  out.write_row(["Classmate", "Contact", "Writer", "Reason"])
+  for row in rows(ledger) {
+    out.write_row([row.name, row.contact, row.writer, row.reason])
+  }
+
+  // Excel needs the byte order mark to read accents.
+  "\u{feff}{out.take_text()}"
+}
