@@ -14,6 +14,9 @@
   --accent: #ebe1ca;
   --secondary: #ece1c6;
   --card: var(--cream);
+  --sidebar: var(--cream);
+  --selected: #fbecb4;
+  --primary-text: var(--navy);
   --popover: var(--cream);
   --border: var(--rule);
   --cream: #fffaec;
@@ -67,7 +70,7 @@ h2 { font-size: 1.6rem; }
 
 /* A name, with its reason underneath. */
 .entry { display: grid; line-height: 1.25; overflow-wrap: anywhere; }
-.entry.moved { background: #fbecb4; }
+.entry.moved { background: var(--selected); }
 .line { display: flex; align-items: center; gap: 0.4rem; }
 
 .toolbar {
@@ -76,7 +79,7 @@ h2 { font-size: 1.6rem; }
   z-index: 5;
   display: flex;
   align-items: center;
-  padding: 0 max(clamp(0.25rem, 3vw - 0.5rem, 2rem), 50% - 38rem);
+  padding: 0 max(clamp(0.75rem, 3vw, 2rem), 50% - 38rem);
   border-top: 3px solid var(--gilt);
   border-bottom: 1px solid var(--rule);
   background: var(--cream);

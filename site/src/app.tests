@@ -44,3 +44,13 @@ test "each pile has an envelope for every letter offered" {
 
   expect tab.attribute(css(".pile:first-child .envelope:last-child"), "data-tip") == "Gus"
 }
+
+test "every section fits a phone" {
+  set_time_limit(120s)
+  tab = open_tab("/")
+  tab.resize(360, 740)
+  for section in ["Pages", "Class", "Roster", "Desk"] {
+    tab.click(section)
+    expect not tab.overflows_horizontally(css("html"))
+  }
+}

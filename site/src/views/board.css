@@ -9,5 +9,5 @@
 /* The sortable rows are lines on a card, and not boxes of their own. */
 .names { flex: 1; gap: 0; margin: 0 -0.4rem; }
 .names > :global(li) { gap: 0; padding: 0; border-color: transparent; }
-.names > :global(li > button) { width: 1.5rem; min-width: 0; padding: 0; color: var(--gilt); }
+.names > :global(li > button) { width: 24px; height: 32px; min-width: 0; min-height: 0; padding: 7px 6px; color: var(--gilt); }
 .entry { flex: 1; padding: 0.2rem 0.3rem; }

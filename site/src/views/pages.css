@@ -1,5 +1,8 @@
 .album { display: grid; grid-template-columns: 13rem minmax(0, 52rem); justify-content: center; align-items: start; gap: 2rem; }
 .index { display: grid; grid-template-columns: minmax(0, 1fr); gap: 1rem; }
+.writers { gap: 0; border: 0; box-shadow: none; }
+.writers :global([role="tab"]) { padding-inline: 0.75rem; border: 0; box-shadow: none; }
+.writers :global([aria-selected="true"]) { background: var(--cream); box-shadow: inset 0 0 0 1px var(--gilt); }
 .sheets { margin: 0; padding: 0; }
 
 .leaf { padding: 3.25rem clamp(1.5rem, 4vw, 3rem); outline: 3px double var(--gilt); outline-offset: -1rem; text-align: center; overflow-wrap: anywhere; }
