@@ -1,5 +1,5 @@
 import test_tabs { css, open_tab }
-import ./helpers { cards, open_small_class }
+import ./helpers { cards, open_class, open_small_class, withdraw }
 
 with test_tabs
 
@@ -52,5 +52,30 @@ test "every section fits a phone" {
   for section in ["Pages", "Class", "Roster", "Desk"] {
     tab.click(section)
     expect not tab.overflows_horizontally(css("html"))
+  }
+}
+
+// Every name on the desk, whether it has a writer or is unplaced.
+const desk_names = ".writer .name, .unplaced .name"
+
+test "the largest class is shared out, and loses nobody when a writer withdraws" {
+  set_time_limit(120s)
+  rows = List.filled_by(1000, i => "P{i},{if i < 12 { 85 } else { 0 }},{i % 4 == 0},S{i % 7}")
+  tab = open_class("Name,Letters,Silent,Staircase\n{rows.join("\n")}")
+  totals = tab.texts(css(".totals dd"))
+  expect totals[0] == "1000 of 1000" and totals[2] == "20–21"
+  withdraw(tab, "P3")
+  expect tab.is_visible("65 unplaced") and tab.count(css(desk_names)) == 1000
+}
+
+test "whatever is pressed, the desk has each classmate once" {
+  set_time_limit(120s)
+  tab = open_small_class()
+  for _ in 0..4 {
+    tab.run_random_steps(20)
+    tab.reload()
+    names = tab.texts(css(desk_names))
+    expect Set.of(names).size == names.size
+    expect tab.texts(css(".totals dd"))[0] == "{tab.count(css(".writer .name"))} of {names.size}"
   }
 }

@@ -23,8 +23,10 @@ pub const small_roster = """
   Ivy,,,A (3)
   """
 
-pub fn open_small_class() -> BrowserTab {
-  plan = Plan(Ledger(roster.read(small_roster).people))
+pub fn open_small_class() -> BrowserTab { open_class(small_roster) }
+
+pub fn open_class(text: Str) -> BrowserTab {
+  plan = Plan(Ledger(roster.read(text).people))
   tab = open_blank_tab()
   tab.store(:local, "reunion", json.encode(Reunion { title: "Small College", plan }))
   tab.visit("/")
