@@ -15,6 +15,19 @@ pub type Change =
   | share_afresh
 
 pub fn Change.applied_to(self, take plan: Plan) -> Plan {
+  // Two people who've been kept apart stay apart, until that very pair is allowed.
+  claim every pair in old plan.ledger.forbidden {
+    result.ledger.forbidden.has(pair)
+      or self == :allow(pair.0, pair.1)
+      or self == :allow(pair.1, pair.0)
+  }
+
+  // No change makes room by dropping a classmate or by stretching an offer.
+  claim result.ledger.size() == (old plan).ledger.size()
+  claim every id, person in old plan.ledger.people {
+    result.ledger.people[id].offer <= person.offer or self == :raise_offer(id)
+  }
+
   match self {
     :pin(writer, classmate) => plan.pin(writer, classmate)
     :unpin(classmate) => plan.unpin(classmate)
