@@ -7,6 +7,10 @@
   --font-heading: var(--font-sans);
   --font-size: 1rem;
   --radius: 3px;
+}
+
+/* The page is ink on paper, so it stays light on a dark device. */
+:root:has(.light) {
   --background: #f0e8d6;
   --foreground: #2b241c;
   --muted-foreground: #675a48;
@@ -14,7 +18,7 @@
   --accent: #ebe1ca;
   --secondary: #ece1c6;
   --card: var(--cream);
-  --sidebar: var(--cream);
+  --input: #857657;
   --selected: #fbecb4;
   --primary-text: var(--navy);
   --popover: var(--cream);
@@ -99,7 +103,7 @@ dialog.slip .scrolls { overflow-y: auto; }
 dialog.slip > footer { display: flex; flex-wrap: wrap; justify-content: flex-end; gap: 0.5rem; }
 
 @media print {
-  :root { --background: white; }
+  :root:has(.light) { --background: white; }
   .masthead, .toolbar, .toasts { display: none; }
   .app > main { padding: 0; }
 }

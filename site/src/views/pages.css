@@ -44,5 +44,5 @@
   .portraits .reason { font-size: 0.85rem; }
   .frame { margin-bottom: 0.3rem; }
   .frame .cameo { font-size: 1.1rem; }
-  .emblem { right: -1.1rem; }
+  .emblem { right: -0.7rem; bottom: -0.2rem; width: 1.35rem; height: 1.35rem; font-size: 0.6rem; }
 }
