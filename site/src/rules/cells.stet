@@ -35,8 +35,8 @@ pub fn read_pursuits(kind: Kind, cell: Str) -> List<Pursuit>? {
 fn read_name(kind: Kind, written: Str, has_years: Bool) -> Text? {
   if written.is_empty() and has_years { return "" }
 
-  // A staircase may really be called N, X or 1.
-  if kind == :staircase and written.size == 1 and written[0].to_digit(36) is not none {
+  // A staircase or a house may really be called N, X or 1.
+  if kind is :staircase | :house and written.size == 1 and written[0].to_digit(36) is not none {
     return written
   }
 

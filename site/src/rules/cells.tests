@@ -7,7 +7,7 @@ expect tidied(:subject, "Philosophy, Politics and Economics")
 
 expect tidied(:choir, each("No", "n", "-", "N/A", "?", "FALSE", " ; ")) == ""
 expect tidied(:choir, each("Yes (2)", "x (2)", "(2)")) == "yes (2)"
-expect tidied(:staircase, "N; X; 1; -") == "N; X; 1"
+expect tidied(each(Kind.staircase, Kind.house), "N; X; 1; -") == "N; X; 1"
 
 expect tidied(:boat, each("A (1985)", "A (0)", "A (3-1)", "A (cox)", "A ()", "A (1", "A (1) B"))
   is none
