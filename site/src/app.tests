@@ -21,6 +21,7 @@ test "the desk shows each writer's names, with reasons and totals" {
     "2 of 3 letters · 1 long-silent",
   ]
   expect tab.texts(css(".writer .line:has(.seal) .name")) == ["Gus", "Hal", "Fay"]
+  expect tab.texts(css(".writer .entry:has(.stranger) .name")) == ["Ivy"]
   expect tab.texts(css(".writer .reason")) == [
     "sang together in first year",
     "read Law together",

@@ -38,7 +38,9 @@ test "a writer who comes back after a reload gets their names back" {
 
 test "if every writer withdraws, the whole class is unplaced" {
   tab = open_small_class()
-  for name in ["Ann", "Bob", "Cat"] { withdraw(tab, name) }
+  withdraw(tab, "Ann")
+  expect tab.is_visible("Ann has withdrawn. 1 name has a new writer. 3 names are now unplaced.")
+  for name in ["Bob", "Cat"] { withdraw(tab, name) }
   expect tab.is_visible("Cat has withdrawn. 3 names are now unplaced.")
   expect tab.count(css(".unplaced .reason", text: "There's no volunteer to write to them.")) == 9
   expect tab.texts(css(".totals dd")) == ["0 of 9", "0", "0", "0"]

@@ -64,6 +64,24 @@ test "a returning writer leaves a name that has been pinned since" {
   expect last_three(plan) == [cat, bob, cat]
 }
 
+// Ann and Bob can write two letters each, and knew none of the four others.
+fn strangers() -> Plan {
+  others = List.filled_by(4, i => person("Other {i}", is_silent: i < 2))
+  Plan(Ledger([person("Ann", offer: 2), person("Bob", offer: 2)] + others))
+}
+
+test "a pin swaps like for like, and sharing afresh leaves an equally good sharing alone" {
+  (writer, classmate) = (each(ann, bob), each(2..6))
+  var plan = strangers()
+  plan.pin(writer, classmate)
+  expect plan.ledger.silent_load(ann) == 1 and plan.ledger.silent_load(bob) == 1
+
+  plan.unpin(classmate)
+  before = copy plan
+  plan.share_afresh()
+  expect plan == before
+}
+
 type Member = Int where 0 <= it <= 5
 
 type Step =

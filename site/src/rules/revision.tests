@@ -32,3 +32,14 @@ test "a decision that can't be kept is warned of" {
     "Fay's pin would be lost.",
   ]
 }
+
+test "a writer whose offer has shrunk keeps the long-silent" {
+  var people: List<Person> = [
+    person("Ann", offer: 2),
+    person("Bob"),
+    person("Cat", is_silent: true),
+  ]
+  plan = Plan(Ledger(people))
+  people[ann].offer = 1
+  expect carry_over(plan.ledger, people).names_of(ann) == [cat]
+}
