@@ -22,7 +22,7 @@ fn is_settled(ledger: Ledger) -> Bool {
 }
 
 // The people and the officer's instructions are the same in both.
-pub spec fn has_same_terms(one: Ledger, other: Ledger) -> Bool {
+spec fn has_same_terms(one: Ledger, other: Ledger) -> Bool {
   identical(one.people, other.people)
     and identical(one.pinned, other.pinned)
     and identical(one.forbidden, other.forbidden)
@@ -54,9 +54,19 @@ fn settle(edit ledger: Ledger, occasion: matching.Occasion) {
     invariant only_fills(old ledger, ledger)
     invariant every done in 0..classmate { not is_overlooked(ledger, done) }
 
-    if ledger.writers[classmate] is not none { continue }
-    if first_with_room(ledger, classmate) is some(writer) { ledger.try_place(writer, classmate) }
+    place_anywhere(edit ledger, classmate)
   }
+}
+
+fn place_anywhere(edit ledger: Ledger, classmate: Id) {
+  require classmate < ledger.size()
+  claim only_fills(old ledger, ledger) and not is_overlooked(ledger, classmate)
+  claim every id in 0..ledger.size() {
+    is_overlooked(old ledger, id) or not is_overlooked(ledger, id)
+  }
+
+  if ledger.writers[classmate] is not none { return }
+  if first_with_room(ledger, classmate) is some(writer) { ledger.try_place(writer, classmate) }
 }
 
 fn first_with_room(ledger: Ledger, classmate: Id) -> Id? {
