@@ -13,7 +13,7 @@ pub Plan is Json
 
 // Whether someone is unplaced though a writer who may write to them has a letter to spare.
 pub fn is_overlooked(ledger: Ledger, classmate: Id) -> Bool {
-  ledger.writers[classmate] is none
+  ledger.writers.get(classmate) is some(none)
     and any writer in 0..ledger.size() { ledger.can_take(writer, classmate) }
 }
 
