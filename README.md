@@ -56,8 +56,8 @@ The brief left these open:
 These are **proved** of the code in site/src/rules, for every class and any series of changes. The
 proofs cover calls that return, and don't rule out a panic.
 
-- Every classmate has exactly one writer or is unplaced. The lists that the views are given have
-  just the right names, once each.
+- Every classmate has exactly one writer or is unplaced. Each writer's list, and the list of the
+  unplaced, has just the right names, once each. Turning those into pages is only tested.
 - Nobody is unplaced while a writer who may write to them has a letter to spare.
 - The reason given for someone's being unplaced is true of every writer. Which one is picked when
   several are true is only tested.
