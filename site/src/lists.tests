@@ -1,0 +1,34 @@
+import test_tabs { BrowserTab, css, open_tab }
+
+with test_tabs
+
+const no_tie = "same class, no closer tie on record"
+
+// Pastes a spreadsheet with these cells under one heading. Ann is the only writer.
+fn paste_column(heading: Str, cells: [Str]) -> BrowserTab {
+  starts = ["Ann\t3", "Bob\t", "Cat\t", "Dan\t"]
+  rows = List.filled_by(cells.size, i => "{starts[i]}\t{cells[i]}")
+  tab = open_tab("/")
+  tab.click("Paste in your own roster")
+  tab.paste("Rows of the roster", "Name\tLetters\t{heading}\n{rows.join("\n")}")
+  tab.click("Use this roster")
+  tab
+}
+
+fn reasons(tab: BrowserTab) -> List<Text> { tab.texts(css(".writer .reason")) }
+
+test "each entry of a list with commas makes a tie, and a comma at the end makes none" {
+  tab = paste_column("Team", ["Hockey, Cricket,", "Cricket", "Tennis,"])
+  expect reasons(tab) == ["Cricket together", no_tie]
+}
+
+test "years belong to the entry that they follow, and a comma in brackets lists years" {
+  tab = paste_column("Clubs", ["Chess,Drama (2, 4)", "Chess (1)", "Drama (1)", "Film, Drama (4)"])
+  expect reasons(tab) == ["Chess together in first year", no_tie, "Drama together in fourth year"]
+}
+
+test "a subject with a comma is one subject" {
+  subject = "Politics, Philosophy and Economics"
+  tab = paste_column("Subject", [subject, subject, "Politics"])
+  expect reasons(tab) == ["read {subject} together", no_tie]
+}
