@@ -1,4 +1,4 @@
-import ./people { Pursuit }
+import ./people { Pursuit, Year }
 
 test "rows from a spreadsheet are read by their headings, in any order" {
   text = "\u{feff}Club|NAME|Gender|Letters|Silent|Society\r\nChess (1)| Ann  Lee |F|4|no|chess (3)\r\n|||\r\n|Bob|M||Y"
@@ -47,4 +47,54 @@ test "whatever is read is the same after being written out" (rows: List<[List<Sc
   lines = rows.map(row => row.map(cell => cell.map(i => scraps[i]).join("")).join("\t"))
   roster = read("Name\tChoir\tStaircase\tAddress\n{lines.join("\n")}") catch _ { return }
   expect read(write(roster.people)).people == roster.people
+}
+
+const list_headings: List<Text> = [
+  "Staircase", "Staircases", "House", "Hall", "Dorm", "Boat", "Boats", "Crew", "Choir", "Choirs",
+  "Team", "Teams", "Sport", "Sports", "Society", "Societies", "Club", "Clubs",
+]
+
+table Brackets | text: Str     | years: [Year] {
+  absent       | ""            | []
+  single       | "(2)"         | [2]
+  span         | " (1-3)"      | [1, 2, 3]
+  listed       | " (2, 4)"     | [2, 4]
+  mixed        | " (1,3-4, 7)" | [1, 3, 4, 7]
+}
+
+table Gap   | text: Str {
+  semicolon | "; "
+  comma     | ", "
+  tight     | ","
+  loose     | " , "
+  doubled   | ",,"
+}
+
+data Entry { brackets: Brackets, gap: Gap }
+
+test "a list is read as its entries, whether commas or semicolons part them" (
+  entries: List<Entry>,
+  ends_in_gap: Bool,
+) {
+  var cell = "", expected = List<(Text, List<Year>)>()
+  for i, entry in entries {
+    cell.add("Group {i}{entry.brackets.text}")
+    if i + 1 < entries.size or ends_in_gap { cell.add(entry.gap.text) }
+    expected.push(("Group {i}", entry.brackets.years))
+  }
+
+  for heading in list_headings {
+    for text in ["Name\t{heading}\nAnn\t{cell}", "Name,{heading}\nAnn,\"{cell}\""] {
+      expect read(text).people[0].pursuits.map(it => (it.name, it.years)) == expected
+    }
+  }
+}
+
+test "a name, a subject and an address keep their commas" {
+  heading = each("Subject", "Course", "Major")
+  roster =
+    read("Name\t{heading}\tAddress\nLee, Ann\tLaw, French (1, 2), Art; Music\t1 Mill Lane, Ely")
+  ann = roster.people[0]
+  expect (ann.name, ann.address) == ("Lee, Ann", "1 Mill Lane, Ely")
+  expect cells.write_pursuits(ann.pursuits) == "Law, French (1-2); Art; Music"
 }
