@@ -28,6 +28,14 @@ It opens with an invented class of 96 and a dozen writers.
   *Letters* is a volunteer's offer, and the brackets hold years of study. The other columns that
   make ties are House, Boat, Team, Society and Subject. Any others are reported and left out.
 
+  Under Staircase, House, Boat, Choir, Team and Society, a comma outside brackets separates entries
+  just as a semicolon does. Years belong only to the entry that they follow, and a comma inside
+  brackets lists years, so `Chess, Drama (2, 4)` is Chess throughout and Drama in two years. The
+  limit is that a name with a comma in it is read as two entries, so leave its comma out. Name,
+  Address and Subject keep their commas, so "Politics, Philosophy and Economics" is one subject.
+  Subjects are separated by a semicolon, or by a comma straight after a closing bracket. In a CSV
+  file, any cell with a comma needs quotes.
+
 ## How it chooses
 
 The aims, in order, are to place as many as possible (the long-silent first), to give each writer

@@ -16,9 +16,7 @@ pub fn read_yes_or_no(cell: Str) -> Bool? {
 // Returns none if some brackets don't hold years of study.
 pub fn read_pursuits(kind: Kind, cell: Str) -> List<Pursuit>? {
   var pursuits = List<Pursuit>()
-
-  // A comma only separates after a bracket, since a subject's name may have one.
-  separated = cell.replace("),", ");")
+  separated = with_semicolons(kind, cell)
   for part in separated.split(';') {
     (written, brackets) = unicode.trim(part).cut('(')
     var years = List<Year>()
@@ -29,6 +27,20 @@ pub fn read_pursuits(kind: Kind, cell: Str) -> List<Pursuit>? {
   }
 
   pursuits
+}
+
+// Puts a semicolon in place of each comma that separates entries.
+fn with_semicolons(kind: Kind, cell: Str) -> Text {
+  // A subject's name may have a comma, so there one only separates after a bracket.
+  if kind == :subject { return cell.replace("),", ");") }
+
+  var separated = "", is_in_brackets = false
+  for char in cell.chars {
+    if char is '(' | ')' { is_in_brackets = char == '(' }
+    separated.push_char(if char == ',' and not is_in_brackets { ';' } else { char })
+  }
+
+  separated
 }
 
 // Two people who both have "no" under Choir didn't sing together, so such a cell gives none.

@@ -134,6 +134,14 @@ view Guide() {
       "Give the years of study in brackets, as in " <code>"B (1); D (2-3)"</code>
       ". With no years, it lasted throughout."
     </p>
+    <p>
+      "A semicolon, or a comma outside brackets, separates entries. Years belong only to the entry "
+      "that they follow, so in " <code>"Chess, Drama (2, 4)"</code> " they're for Drama."
+    </p>
+    <p>
+      "That means a name with a comma in it is read as two, so leave its comma out. Subject is the "
+      "exception: “Politics, Philosophy and Economics” is one subject, so put a semicolon between two."
+    </p>
     <h3>"Address"</h3>
     <p>"This is printed on the writer's page."</p>
     <h2>"How pairs are chosen"</h2>
