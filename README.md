@@ -58,6 +58,8 @@ The brief left these open:
   that have been pinned or forbidden since.
 - A corrected roster recognizes people by name, so namesakes need telling apart. It warns before a
   respelled name loses a pin, a withdrawal or a forbidden pair.
+- A saved class opens with its pairs and ties as they were. If it holds a list with commas as a
+  single name, that's split when its roster is next used, which needs no edit.
 
 ## The rules, and how they're checked
 

@@ -16,6 +16,9 @@ pub live is_edited = @edited_text is not none or @edited_title is not none
 pub live text = @edited_text else roster.write(reunion.ledger.people)
 pub live reading = read(@text)
 
+// Even an unedited roster has something new if the saved class holds a list as a single name.
+pub live has_changes = @is_edited or (@reading is :good(found) and found.people != reunion.ledger.people)
+
 // How many of the draft's people are in the class that's in use.
 pub live staying = if @reading is :good(found) {
   revision.count_staying(reunion.ledger, found.people)

@@ -1,4 +1,5 @@
-import test_tabs { BrowserTab, css, open_tab }
+import test_tabs { BrowserTab, css, open_blank_tab, open_tab }
+import ./helpers { cards }
 
 with test_tabs
 
@@ -31,4 +32,25 @@ test "a subject with a comma is one subject" {
   subject = "Politics, Philosophy and Economics"
   tab = paste_column("Subject", [subject, subject, "Politics"])
   expect reasons(tab) == ["read {subject} together", no_tie]
+}
+
+// In this save, "Hockey, Cricket" and "Tennis,Fives" are each the name of one team.
+const unsplit_save: Str = embed "unsplit_save.json"
+
+test "a saved class opens as it was, and its lists are split when its roster is next used" {
+  tab = open_blank_tab()
+  tab.store(:local, "reunion", unsplit_save)
+  tab.visit("/")
+  expect cards(tab) == ["Ann: Cat", "Bob: Dan"] and reasons(tab) == [no_tie, no_tie]
+
+  tab.click("Roster")
+  tab.click("Use it, and keep the present pairs")
+  expect cards(tab) == ["Ann: Cat", "Bob: Dan"] and reasons(tab) == [no_tie, "Tennis together"]
+  tab.click("Roster")
+  expect tab.is_disabled("Use it, and keep the present pairs")
+
+  tab.click("Undo")
+  tab.click("Use it, and share out afresh")
+  expect cards(tab) == ["Ann: Dan", "Bob: Cat"]
+  expect reasons(tab) == ["Cricket together in second year", "Fives together"]
 }

@@ -106,13 +106,13 @@ view Summary(found: Roster) {
   <div class="row">
     <button
       class="primary"
-      disabled={not draft.is_edited}
+      disabled={not draft.has_changes}
       on.click={draft.adopt(keeps_pairs: true)}
     >
       if draft.staying == 0 { "Use this roster" } else { "Use it, and keep the present pairs" }
     </button>
     if draft.staying > 0 {
-      <button disabled={not draft.is_edited} on.click={draft.adopt(keeps_pairs: false)}>
+      <button disabled={not draft.has_changes} on.click={draft.adopt(keeps_pairs: false)}>
         "Use it, and share out afresh"
       </button>
     }
