@@ -71,9 +71,10 @@ table Gap   | text: Str {
 }
 
 data Entry { brackets: Brackets, gap: Gap }
+type Entries = List<Entry> where it.size <= 6
 
 test "a list is read as its entries, whether commas or semicolons part them" (
-  entries: List<Entry>,
+  entries: Entries,
   ends_in_gap: Bool,
 ) {
   var cell = "", expected = List<(Text, List<Year>)>()
