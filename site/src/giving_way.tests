@@ -1,0 +1,76 @@
+import test_tabs { BrowserTab, css, open_tab }
+import ./helpers { cards, decide, open_class, withdraw }
+
+with test_tabs
+
+// Ann writes to Bob, Cat and Dan, and Bob writes to Ann.
+const four = """
+  Name,Letters,Silent,Staircase
+  Ann,3,,A (1-3)
+  Bob,1,,A (1-3)
+  Cat,,,A (1)
+  Dan,,yes,A (1)
+  """
+
+fn unplaced(tab: BrowserTab) -> List<Text> { tab.texts(css(".unplaced .name")).sorted() }
+
+fn correct_roster(tab: BrowserTab, text: Str) {
+  tab.click("Roster")
+  tab.type("Rows of the roster", "")
+  tab.paste("Rows of the roster", text)
+  tab.click("Use it, and keep the present pairs")
+}
+
+test "pinning a long-silent classmate costs a volunteer their letter, and moves nobody else" {
+  set_time_limit(120s)
+  tab = open_tab("/")
+  for name in ["Tunde Adeyemi", "Harriet Bell", "Raymond Chan"] { withdraw(tab, name) }
+  decide(tab, "Colin Bagshaw", "Pin Carys Edwards")
+  expect ["Marta Kaminska", "Adaeze Okafor"].any(name => {
+    tab.is_visible("Colin Bagshaw is pinned to Carys Edwards. {name} is now unplaced.")
+  })
+
+  expect tab.texts(css(".unplaced .line:has(.seal) .name"))
+    == ["Catriona Rourke", "Howard Slade", "Janet Winslow"]
+}
+
+test "a lowered offer leaves out a volunteer first, and the long-silent last" {
+  tab = open_class(four)
+  expect cards(tab) == ["Ann: Bob Cat Dan", "Bob: Ann"]
+  tab.click("One letter fewer for Ann")
+  expect cards(tab) == ["Ann: Cat Dan", "Bob: Ann"] and unplaced(tab) == ["Bob"]
+  tab.click("One letter fewer for Ann")
+  expect cards(tab) == ["Ann: Dan", "Bob: Ann"] and unplaced(tab) == ["Bob", "Cat"]
+}
+
+test "an offer that's lowered in the roster leaves out a volunteer first too" {
+  tab = open_class(four)
+  correct_roster(tab, four.replace("Ann,3", "Ann,2"))
+  expect cards(tab) == ["Ann: Cat Dan", "Bob: Ann"] and unplaced(tab) == ["Bob"]
+}
+
+test "a pinned volunteer doesn't give way" {
+  tab = open_class(four)
+  decide(tab, "Bob", "Pin Ann")
+  tab.click("One letter fewer for Ann")
+  expect cards(tab) == ["Ann: Bob Dan", "Bob: Ann"] and unplaced(tab) == ["Cat"]
+}
+
+test "pinning the unplaced pushes out whoever needs a letter least" {
+  tab = open_class(four)
+  correct_roster(tab, "{four}\nEve,,yes,\nFay,,,")
+  expect unplaced(tab) == ["Eve", "Fay"]
+  decide(tab, "Eve", "Pin Ann")
+  expect unplaced(tab) == ["Bob", "Fay"]
+  decide(tab, "Fay", "Pin Ann")
+  expect cards(tab) == ["Ann: Dan Eve Fay", "Bob: Ann"] and unplaced(tab) == ["Bob", "Cat"]
+}
+
+test "a long-silent name still gives way if another writer takes it" {
+  tab = open_class(
+    "Name,Letters,Silent,Staircase\nAnn,2,,A\nBob,2,,B\nCat,,,A\nDan,,yes,A\nEve,,,B\nFay,,yes,B"
+  )
+  expect cards(tab) == ["Ann: Cat Dan", "Bob: Eve Fay"]
+  decide(tab, "Fay", "Pin Ann")
+  expect cards(tab) == ["Ann: Cat Fay", "Bob: Dan Eve"]
+}
