@@ -3,7 +3,7 @@
 import json { Json }
 import ./ledger { Ledger }
 import ./matching
-import ./people { Id, Offer }
+import ./people { Id, Offer, Person }
 import ./ties
 
 pub type Plan { pub readonly ledger: Ledger }
@@ -141,6 +141,7 @@ pub fn Plan.pin(edit self, writer: Id, classmate: Id) {
   }
 
   claim every id in old @ledger.pinned { id == classmate or stays_pinned(old @ledger, @ledger, id) }
+  claim respects_need(old @ledger.writers, @ledger)
   claim identical(@ledger.people, old @ledger.people)
   claim identical(@ledger.forbidden, old @ledger.forbidden)
 
@@ -186,6 +187,7 @@ pub fn Plan.can_lower_offer(self, writer: Id) -> Bool {
 
 pub fn Plan.lower_offer(edit self, writer: Id) {
   claim every id in old @ledger.pinned { stays_pinned(old @ledger, @ledger, id) }
+  claim respects_need(old @ledger.writers, @ledger)
   claim identical(@ledger.forbidden, old @ledger.forbidden)
 
   if not @can_lower_offer(writer) { return }
@@ -197,6 +199,24 @@ pub fn Plan.lower_offer(edit self, writer: Id) {
 
 spec fn stays_pinned(before: Ledger, after: Ledger, id: Id) -> Bool {
   after.pinned.has(id) and after.writers[id] == before.writers[id]
+}
+
+// Nobody has lost their letter while their former writer has an unpinned name who needs one less.
+spec fn respects_need(earlier: [Id?], after: Ledger) -> Bool {
+  every lost, former in earlier {
+    if former is not none and after.writers[lost] is none {
+      every kept, entry in after.writers {
+        entry != former
+          or after.pinned.has(kept)
+          or not needs_less(after.people[kept], after.people[lost])
+      }
+    }
+  }
+}
+
+// The long-silent need a letter most, even if they volunteer, and other volunteers need one least.
+spec fn needs_less(one: Person, other: Person) -> Bool {
+  not one.is_silent and (other.is_silent or (one.offer > 0 and other.offer == 0))
 }
 
 fn unpinned_names(ledger: Ledger, writer: Id) -> List<Id> {

@@ -1,5 +1,5 @@
 import ./plan { Plan }
-import ./samples { ann, bob, cat, dan, eve, fay, person, six }
+import ./samples { Sketch, ann, bob, cat, class_of, dan, eve, fay, person, six }
 
 fn decided() -> Ledger {
   var plan = Plan(Ledger(six(4)))
@@ -42,4 +42,37 @@ test "a writer whose offer has shrunk keeps the long-silent" {
   plan = Plan(Ledger(people))
   people[ann].offer = 1
   expect carry_over(plan.ledger, people).names_of(ann) == [cat]
+}
+
+// A greater value is a greater need for a letter.
+fn need(reader: Person) -> (Bool, Bool) {
+  (reader.is_silent, reader.is_silent or reader.offer == 0)
+}
+
+type Member = Int where 0 <= it <= 6
+
+test "no corrected roster leaves someone out for an unpinned name who needs a letter less" (
+  sketches: [Sketch; 7],
+  pinned: Member,
+  corrected: Member,
+) {
+  // Three writers begin with letters enough for all, and most corrections leave them short.
+  var people = class_of(sketches)
+  for id in 0..7 {
+    people[id].offer = if id < 3 { 3 } else { 0 }
+  }
+
+  var before = Plan(Ledger(people)).ledger
+  before.pin(pinned)
+  for id in 0..3 { people[id].offer = sketches[id].offer }
+  people[corrected].is_silent = not people[corrected].is_silent
+
+  // The rows are reversed, so that an id from the wrong roster would show.
+  after = Plan(carry_over(before, people.reversed())).ledger
+  for lost in after.names_of(none) {
+    former = before.writers[6 - lost] else continue
+    for kept in after.names_of(6 - former) {
+      expect after.pinned.has(kept) or need(after.people[kept]) >= need(after.people[lost])
+    }
+  }
 }
