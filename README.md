@@ -52,6 +52,11 @@ The brief left these open:
 - A change moves few names, since pages may already have been handed out. A pin to a full writer
   passes on one of their unpinned names, and a new or larger offer takes in only the unplaced.
   *Share out afresh…* matches everyone again, and shows the moves first.
+- If the name that a pin or a lowered offer would pass on finds no other writer, the one to give way
+  is whichever of that writer's unpinned names needs a letter least: volunteers first, then others
+  who are in touch, and the long-silent last. A long-silent volunteer counts as long-silent. Of
+  several who could give way in that name's place, it's the one with the weakest tie to the writer.
+  The same goes for an offer that's lowered in the roster, when the present pairs are kept.
 - After such a small change, a writer may get one more long-silent name than is even, if that
   spares the classmate a stranger.
 - Withdrawing releases the writer's pins. One who comes back gets their names back, apart from any
@@ -78,6 +83,9 @@ proofs cover calls that return, and don't rule out a panic.
 - Withdrawing a writer moves all of that writer's names and nobody else's.
 - A pin that's accepted takes effect. It outlasts sharing afresh, a lowered offer and the pinning of
   other classmates.
+- A pin, or an offer that's lowered on the desk, never leaves someone newly unplaced while their
+  former writer keeps an unpinned name who needs a letter less. For an offer that's lowered in the
+  roster, that's only tested.
 
 These are **only tested**:
 

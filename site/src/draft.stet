@@ -2,7 +2,6 @@
 import ./navigation
 import ./reunion { Reunion }
 import ./rules/invented
-import ./rules/plan { Plan }
 import ./rules/revision
 import ./rules/roster { Problem, Roster }
 
@@ -17,7 +16,8 @@ pub live text = @edited_text else roster.write(reunion.ledger.people)
 pub live reading = read(@text)
 
 // Even an unedited roster has something new if the saved class holds a list as a single name.
-pub live has_changes = @is_edited or (@reading is :good(found) and found.people != reunion.ledger.people)
+pub live has_changes =
+  @is_edited or (@reading is :good(found) and found.people != reunion.ledger.people)
 
 // How many of the draft's people are in the class that's in use.
 pub live staying = if @reading is :good(found) {
@@ -51,8 +51,7 @@ pub fn discard() { (@edited_text, @edited_title) = (none, none) }
 
 pub fn adopt(keeps_pairs: Bool) {
   :good(found) = @reading else return
-  var plan = Plan(revision.carry_over(reunion.ledger, found.people))
-  if not keeps_pairs { plan.share_afresh() }
+  plan = revision.plan_for(reunion.ledger, found.people, keeps_pairs)
   chosen = if @title.is_blank() { "Class reunion" } else { @title.trim() }
   if not reunion.replace_with(Reunion { title: chosen, plan }) { return }
 

@@ -99,7 +99,7 @@ fn writer_edges(ledger: Ledger, writer: Id, step: Int) -> List<Edge> {
 }
 
 // Volunteers need a letter least, since they already know about the reunion.
-fn rank(person: Person) -> Int {
+pub fn rank(person: Person) -> Int {
   if person.is_silent { 0 } else if person.offer == 0 { 1 } else { 2 }
 }
 

@@ -85,6 +85,21 @@ pub fn Plan.new(take ledger: Ledger) -> Plan {
   Plan { ledger }
 }
 
+// Where a corrected roster has cost someone their letter, their earlier writer takes them back in
+// place of a name who needs one less.
+pub fn Plan.put_need_first(edit self, earlier: [Id?]) {
+  claim has_same_terms(old @ledger, @ledger)
+
+  var has_swapped = false
+  for classmate in @ledger.names_of(none) {
+    invariant has_swapped or identical(@ledger, old @ledger)
+
+    if take_back(edit @ledger, earlier[classmate] else continue, classmate) { has_swapped = true }
+  }
+
+  if has_swapped { settle(edit @ledger, :repair) }
+}
+
 // Matches the whole class again, apart from the pinned pairs.
 pub fn Plan.share_afresh(edit self) {
   claim has_same_terms(old @ledger, @ledger)
@@ -146,15 +161,16 @@ pub fn Plan.pin(edit self, writer: Id, classmate: Id) {
   claim identical(@ledger.forbidden, old @ledger.forbidden)
 
   if not @can_pin(writer, classmate) { return }
+  var freed: Id? = none
   if @ledger.writers[classmate] != writer and @ledger.spare(writer) == 0 {
-    give_up_a_name(edit @ledger, writer, @ledger.people[classmate].is_silent)
+    freed = give_up_a_name(edit @ledger, writer, @ledger.people[classmate].is_silent)
   }
 
   @ledger.release(classmate)
   prove @ledger.can_take(writer, classmate)
   @ledger.try_place(writer, classmate)
   @ledger.pin(classmate)
-  settle(edit @ledger, :repair)
+  pass_on(edit @ledger, writer, freed)
 }
 
 pub fn Plan.unpin(edit self, classmate: Id) { @ledger.unpin(classmate) }
@@ -192,9 +208,13 @@ pub fn Plan.lower_offer(edit self, writer: Id) {
 
   if not @can_lower_offer(writer) { return }
   offer = @ledger.people[writer].offer
-  if @ledger.load(writer) == offer { give_up_a_name(edit @ledger, writer, prefers_silent: false) }
+  var freed: Id? = none
+  if @ledger.load(writer) == offer {
+    freed = give_up_a_name(edit @ledger, writer, prefers_silent: false)
+  }
+
   @ledger.set_offer(writer, offer - 1)
-  settle(edit @ledger, :repair)
+  pass_on(edit @ledger, writer, freed)
 }
 
 spec fn stays_pinned(before: Ledger, after: Ledger, id: Id) -> Bool {
@@ -204,12 +224,16 @@ spec fn stays_pinned(before: Ledger, after: Ledger, id: Id) -> Bool {
 // Nobody has lost their letter while their former writer has an unpinned name who needs one less.
 spec fn respects_need(earlier: [Id?], after: Ledger) -> Bool {
   every lost, former in earlier {
-    if former is not none and after.writers[lost] is none {
-      every kept, entry in after.writers {
-        entry != former
-          or after.pinned.has(kept)
-          or not needs_less(after.people[kept], after.people[lost])
-      }
+    if former is some(writer) and after.writers[lost] is none {
+      is_last_in_need(after, writer, lost)
+    }
+  }
+}
+
+spec fn is_last_in_need(ledger: Ledger, writer: Id, classmate: Id) -> Bool {
+  every kept, entry in ledger.writers {
+    if entry == writer and not ledger.pinned.has(kept) {
+      not needs_less(ledger.people[kept], ledger.people[classmate])
     }
   }
 }
@@ -225,19 +249,83 @@ fn unpinned_names(ledger: Ledger, writer: Id) -> List<Id> {
 
 // Frees the name that loses least by going to another writer. It swaps like for like where it can,
 // so that the long-silent stay evenly spread.
-fn give_up_a_name(edit ledger: Ledger, writer: Id, prefers_silent: Bool) {
+fn give_up_a_name(edit ledger: Ledger, writer: Id, prefers_silent: Bool) -> Id? {
   claim has_same_terms(old ledger, ledger)
   claim every id, entry in ledger.writers {
-    entry == (old ledger).writers[id] or (entry is none and not ledger.pinned.has(id))
+    entry == if id == result { none } else { (old ledger).writers[id] }
   }
 
-  claim unpinned_names(old ledger, writer).is_empty()
-    or ledger.load(writer) < (old ledger).load(writer)
+  claim if result is some(name) {
+    name < ledger.size()
+      and (old ledger).writers[name] == writer
+      and not ledger.pinned.has(name)
+      and ledger.load(writer) == (old ledger).load(writer) - 1
+  } else {
+    unpinned_names(old ledger, writer).is_empty()
+  }
 
-  chosen = unpinned_names(ledger, writer).min_by(
+  chosen = try unpinned_names(ledger, writer).min_by(
     id => (ledger.people[id].is_silent != prefers_silent, loss_by_moving(ledger, writer, id))
   )
-  ledger.release(chosen else return)
+  ledger.release(chosen)
+  chosen
+}
+
+// Settles a ledger in which this writer may have given up a name. If nobody takes that name, the
+// one to give way is whoever needs a letter least, who gets the same chance of another writer.
+fn pass_on(edit ledger: Ledger, writer: Id, freed: Id?) {
+  proved require if freed is some(name) {
+    name < ledger.size()
+      and ledger.writers[name] is none
+      and ledger.may_write(writer, name)
+      and ledger.spare(writer) == 0
+  }
+
+  claim is_settled(ledger) and has_same_terms(old ledger, ledger)
+  claim every id in ledger.pinned { stays_pinned(old ledger, ledger, id) }
+  claim respects_need(old ledger.writers, ledger)
+  claim if freed is some(name) and ledger.writers[name] is none {
+    is_last_in_need(ledger, writer, name)
+  }
+
+  var unsettled = copy ledger
+  settle(edit ledger, :repair)
+  name = freed else return
+  if ledger.writers[name] is none and take_back(edit unsettled, writer, name) {
+    ledger = unsettled
+    settle(edit ledger, :repair)
+  }
+}
+
+// Returns a classmate to their former writer, in place of the unpinned name who needs a letter
+// least. It does nothing, and returns false, if none of them needs one less than the classmate.
+fn take_back(edit ledger: Ledger, writer: Id, classmate: Id) -> Bool {
+  claim has_same_terms(old ledger, ledger)
+  claim if not result {
+    identical(ledger, old ledger) and is_last_in_need(ledger, writer, classmate)
+  }
+
+  claim if result
+      and (old ledger).writers[classmate] is none
+      and ledger.may_write(writer, classmate) {
+    ledger.writers[classmate] == writer and ledger.load(writer) == (old ledger).load(writer)
+  }
+
+  claim every id, entry in old ledger.writers {
+    if id != classmate and ledger.writers[id] != entry {
+      entry == writer and not ledger.pinned.has(id) and is_last_in_need(ledger, writer, id)
+    }
+  }
+
+  people = ledger.people
+  least = unpinned_names(ledger, writer)
+      .min_by(id => (-matching.rank(people[id]), ties.strength(people[writer], people[id])))
+    else return false
+  if matching.rank(people[least]) <= matching.rank(people[classmate]) { return false }
+
+  ledger.release(least)
+  ledger.try_place(writer, classmate)
+  true
 }
 
 fn loss_by_moving(ledger: Ledger, writer: Id, classmate: Id) -> Int {

@@ -82,6 +82,34 @@ test "a pin swaps like for like, and sharing afresh leaves an equally good shari
   expect plan == before
 }
 
+test "a name that gives way in another's place can take the letter that the pin has freed" {
+  var plan = Plan(Ledger([
+    person("Ann", "a", offer: 2),
+    person("Bob", "b", offer: 1),
+    person("Cat", "a"),
+    person("Dan", "a", is_silent: true),
+    person("Eve", "b", is_silent: true),
+  ]))
+  plan.forbid(bob, dan)
+  expect plan.ledger.writers == [none, none, ann, ann, bob]
+  plan.pin(ann, eve)
+  expect plan.ledger.writers == [none, none, bob, ann, ann]
+}
+
+test "of two who need a letter equally little, the one with the weaker tie gives way" {
+  var ledger = Ledger([
+    person("Ann", "ab", offer: 3),
+    person("Bob", "ab"),
+    person("Cat", "a"),
+    person("Dan", is_silent: true),
+    person("Eve", is_silent: true),
+  ])
+  for id in [bob, cat, dan] { ledger.try_place(ann, id) }
+  var plan = Plan(ledger)
+  plan.pin(ann, eve)
+  expect plan.ledger.writers == [none, ann, none, ann, ann]
+}
+
 type Member = Int where 0 <= it <= 5
 
 type Step =

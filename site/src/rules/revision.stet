@@ -2,6 +2,7 @@
 import unicode
 import ./ledger { Ledger }
 import ./people { Id, Person }
+import ./plan { Plan }
 
 // Where each of the earlier people is in the new roster.
 fn new_ids(before: Ledger, people: [Person]) -> List<Id?> {
@@ -14,8 +15,31 @@ pub fn count_staying(before: Ledger, people: [Person]) -> Int {
   new_ids(before, people).count(id => id is not none)
 }
 
+// The plan for a corrected roster, which either keeps the present pairs or shares out afresh.
+pub fn plan_for(before: Ledger, people: [Person], keeps_pairs: Bool) -> Plan {
+  var plan = Plan(carry_over(before, people))
+  if keeps_pairs {
+    plan.put_need_first(earlier_writers(before, people))
+  } else {
+    plan.share_afresh()
+  }
+
+  plan
+}
+
+// The writer that each of the new roster's people had, if both are still in it.
+fn earlier_writers(before: Ledger, people: [Person]) -> List<Id?> {
+  ids = new_ids(before, people)
+  var earlier: List<Id?> = List.filled(people.size, none)
+  for id, entry in before.writers {
+    if ids[id] is some(classmate) and entry is some(writer) { earlier[classmate] = ids[writer] }
+  }
+
+  earlier
+}
+
 // Keeps every forbidden pair, withdrawal, pin and pair that the new roster allows.
-pub fn carry_over(before: Ledger, people: [Person]) -> Ledger {
+fn carry_over(before: Ledger, people: [Person]) -> Ledger {
   ids = new_ids(before, people)
   var after = Ledger(people)
   for (one, other) in before.forbidden {

@@ -68,11 +68,23 @@ test "no corrected roster leaves someone out for an unpinned name who needs a le
   people[corrected].is_silent = not people[corrected].is_silent
 
   // The rows are reversed, so that an id from the wrong roster would show.
-  after = Plan(carry_over(before, people.reversed())).ledger
+  after = plan_for(before, people.reversed(), keeps_pairs: true).ledger
   for lost in after.names_of(none) {
     former = before.writers[6 - lost] else continue
     for kept in after.names_of(6 - former) {
       expect after.pinned.has(kept) or need(after.people[kept]) >= need(after.people[lost])
     }
   }
+}
+
+test "a shrunken offer costs a volunteer nothing if another writer takes the name that's left over" {
+  var people: List<Person> = [
+    person("Ann", "a", offer: 2),
+    person("Bob", offer: 2),
+    person("Cat", "a"),
+  ]
+  before = Plan(Ledger(people)).ledger
+  expect before.writers == [bob, ann, ann]
+  people[ann].offer = 1
+  expect plan_for(before, people, keeps_pairs: true).ledger.writers == [bob, ann, bob]
 }
