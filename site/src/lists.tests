@@ -34,6 +34,14 @@ test "a subject with a comma is one subject" {
   expect reasons(tab) == ["read {subject} together", no_tie]
 }
 
+test "the guide beside the roster gives the rule and its limit" {
+  tab = open_tab("/")
+  tab.click("Roster")
+  guide = tab.texts(css(".editor aside p")).join(" ")
+  expect guide.contains("a comma outside brackets, separates entries")
+  expect guide.contains("a name with a comma in it is read as two")
+}
+
 // In this save, "Hockey, Cricket" and "Tennis,Fives" are each the name of one team.
 const unsplit_save: Str = embed "unsplit_save.json"
 

@@ -5,6 +5,7 @@
 
 aside p { color: var(--muted-foreground); font-size: 0.95rem; }
 aside h3 { margin-top: 0.7rem; font-size: 1rem; font-weight: bold; }
+aside p + p { margin-top: 0.5rem; }
 aside p + h2 { margin-top: 1.5rem; }
 aside code { white-space: nowrap; }
 

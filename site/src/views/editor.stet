@@ -136,7 +136,8 @@ view Guide() {
     </p>
     <p>
       "A semicolon, or a comma outside brackets, separates entries. Years belong only to the entry "
-      "that they follow, so in " <code>"Chess, Drama (2, 4)"</code> " they're for Drama."
+      "that they follow, so in " <code>"Chess, Drama (2, 4)"</code> " they're for Drama. "
+      "Where commas also separate the columns, put quotes around such a cell."
     </p>
     <p>
       "That means a name with a comma in it is read as two, so leave its comma out. Subject is the "
