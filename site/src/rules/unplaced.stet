@@ -15,6 +15,9 @@ pub table Reason  | text: Str {
 pub fn reason(plan: Plan, classmate: Id) -> Reason {
   require classmate < plan.ledger.size() and plan.ledger.writers[classmate] is none
   claim is_true(result, plan.ledger, classmate)
+  claim every candidate: Reason {
+    (result == candidate) == fits(candidate, plan.ledger, classmate)
+  }
 
   ledger = plan.ledger
   prove not is_overlooked(ledger, classmate)
@@ -40,4 +43,23 @@ spec fn is_true(reason: Reason, ledger: Ledger, classmate: Id) -> Bool {
       }
     }
   }
+}
+
+// Just one reason fits each case. None blames a forbidden pair or a spare letter unless there is
+// one.
+spec fn fits(reason: Reason, ledger: Ledger, classmate: Id) -> Bool {
+  has_others = any id in 0..ledger.size() { id != classmate and ledger.is_writing(id) }
+  has_allowed = any id in 0..ledger.size() { ledger.may_write(id, classmate) }
+  others_have_room = any id in 0..ledger.size() { id != classmate and has_room(ledger, id) }
+  match reason {
+    :no_writers => not has_others
+    :all_forbidden => has_others and not has_allowed
+    :spare_forbidden => has_allowed and others_have_room
+    :only_self => has_allowed and not others_have_room and has_room(ledger, classmate)
+    :all_full => has_allowed and not others_have_room and not has_room(ledger, classmate)
+  }
+}
+
+spec fn has_room(ledger: Ledger, writer: Id) -> Bool {
+  ledger.is_writing(writer) and ledger.load(writer) < ledger.people[writer].offer
 }
