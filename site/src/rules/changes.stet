@@ -1,5 +1,6 @@
 // A change as a value, so that it can be previewed, made and reported by the same code.
 import ./ledger { Ledger }
+import ./outcomes
 import ./people { Id }
 import ./plan { Plan }
 
@@ -15,6 +16,8 @@ pub type Change =
   | share_afresh
 
 pub fn Change.applied_to(self, take plan: Plan) -> Plan {
+  claim @is_carried_out(old plan.ledger, result.ledger)
+
   // Two people who've been kept apart stay apart, until that very pair is allowed.
   claim every pair in old plan.ledger.forbidden {
     result.ledger.forbidden.has(pair)
@@ -41,6 +44,14 @@ pub fn Change.applied_to(self, take plan: Plan) -> Plan {
   }
 
   plan
+}
+
+spec fn Change.is_carried_out(self, before: Ledger, after: Ledger) -> Bool {
+  match self {
+    :withdraw(writer) => outcomes.is_withdrawal(before, after, writer)
+    :reinstate(writer) => outcomes.is_return(before, after, writer)
+    else => true
+  }
 }
 
 // Why this change can't be made, if it can't.

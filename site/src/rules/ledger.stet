@@ -81,6 +81,7 @@ pub fn Ledger.names_of(self, writer: Id?) -> List<Id> {
   }
 
   claim every i in 1..result.size { result[i - 1] < result[i] }
+  claim result.size == @writers.count(it => it == writer)
 
   var names = List<Id>()
   for classmate, entry in @writers {
@@ -133,11 +134,29 @@ pub fn Ledger.withdraw(edit self, writer: Id) {
   }
 
   claim every id: Id { id == writer or @load(id) == (old self).load(id) }
+  claim every id, entry in old @writers {
+    @pinned.has(id) == ((old @pinned).has(id) and entry != writer)
+  }
+
+  claim every id: Id {
+    id == writer or @withdrawn.get(id) == (old @withdrawn).get(id)
+  }
+
+  claim if (old self).is_writing(writer) {
+    @withdrawn.get(writer) == (old self).names_of(writer)
+  } else {
+    identical(self, old self)
+  }
 
   if not @is_writing(writer) { return }
   names = @names_of(writer)
   for classmate in 0..@people.size {
     invariant every id: Id { id == writer or @load(id) == (old self).load(id) }
+    invariant every id, entry in old @writers {
+      is_done = id < classmate and entry == writer
+      @pinned.has(id) == ((old @pinned).has(id) and not is_done)
+        and @writers[id] == if is_done { none } else { entry }
+    }
 
     if @writers[classmate] == writer { @release(classmate) }
   }

@@ -3,6 +3,7 @@
 import json { Json }
 import ./ledger { Ledger }
 import ./matching
+import ./outcomes
 import ./people { Id, Offer, Person }
 import ./ties
 
@@ -114,14 +115,7 @@ pub fn Plan.share_afresh(edit self) {
 }
 
 pub fn Plan.withdraw(edit self, writer: Id) {
-  // All of this writer's names move, and nobody else's does.
-  claim every id, entry in old @ledger.writers {
-    (@ledger.writers[id] != entry) == (entry == writer)
-  }
-
-  claim not @ledger.is_writing(writer)
-  claim identical(@ledger.people, old @ledger.people)
-  claim identical(@ledger.forbidden, old @ledger.forbidden)
+  claim outcomes.is_withdrawal(old @ledger, @ledger, writer)
 
   @ledger.withdraw(writer)
   settle(edit @ledger, :repair)
@@ -129,16 +123,37 @@ pub fn Plan.withdraw(edit self, writer: Id) {
 
 // The writer gets back the names they had, unless one has been pinned or forbidden since.
 pub fn Plan.reinstate(edit self, writer: Id) {
-  claim identical(@ledger.people, old @ledger.people)
-  claim identical(@ledger.forbidden, old @ledger.forbidden)
+  claim outcomes.is_return(old @ledger, @ledger, writer)
 
-  for classmate in @ledger.reinstate(writer) {
-    if @ledger.pinned.has(classmate) or not @ledger.can_take(writer, classmate) { continue }
-    @ledger.release(classmate)
-    @ledger.try_place(writer, classmate)
-  }
-
+  names = @ledger.reinstate(writer)
+  hand_back(edit @ledger, writer, names)
   settle(edit @ledger, :repair)
+}
+
+fn hand_back(edit ledger: Ledger, writer: Id, names: [Id]) {
+  claim has_same_terms(old ledger, ledger)
+  claim is_handed_back(old ledger, ledger, writer, names)
+
+  for at, classmate in names {
+    invariant has_same_terms(old ledger, ledger)
+    invariant ledger.load(writer) <= (old ledger).load(writer) + at
+    invariant is_handed_back(old ledger, ledger, writer, names[..at])
+
+    if ledger.pinned.has(classmate) or not ledger.can_take(writer, classmate) { continue }
+    ledger.release(classmate)
+    ledger.try_place(writer, classmate)
+  }
+}
+
+spec fn is_handed_back(before: Ledger, after: Ledger, writer: Id, names: [Id]) -> Bool {
+  every id, entry in before.writers {
+    if names.has(id) and not before.pinned.has(id) and before.may_write(writer, id) {
+      after.writers[id] == writer
+        or (after.writers[id] == entry and names.size > before.spare(writer))
+    } else {
+      after.writers[id] == entry
+    }
+  }
 }
 
 // Whether a writer could be pinned to this classmate, if need be by giving up an unpinned name.
