@@ -48,8 +48,12 @@ pub fn Change.applied_to(self, take plan: Plan) -> Plan {
 
 spec fn Change.is_carried_out(self, before: Ledger, after: Ledger) -> Bool {
   match self {
+    :forbid(one, other) => outcomes.is_forbidding(before, after, one, other)
+    :allow(one, other) => outcomes.is_allowing(before, after, one, other)
     :withdraw(writer) => outcomes.is_withdrawal(before, after, writer)
     :reinstate(writer) => outcomes.is_return(before, after, writer)
+    :raise_offer(writer) => outcomes.is_raising(before, after, writer)
+    :share_afresh => outcomes.is_fresh_sharing(before, after)
     else => true
   }
 }

@@ -103,8 +103,7 @@ pub fn Plan.put_need_first(edit self, earlier: [Id?]) {
 
 // Matches the whole class again, apart from the pinned pairs.
 pub fn Plan.share_afresh(edit self) {
-  claim has_same_terms(old @ledger, @ledger)
-  claim every id in @ledger.pinned { @ledger.writers[id] == (old @ledger).writers[id] }
+  claim outcomes.is_fresh_sharing(old @ledger, @ledger)
 
   earlier = copy @ledger.writers
   for classmate in 0..@ledger.size() {
@@ -191,20 +190,21 @@ pub fn Plan.pin(edit self, writer: Id, classmate: Id) {
 pub fn Plan.unpin(edit self, classmate: Id) { @ledger.unpin(classmate) }
 
 pub fn Plan.forbid(edit self, one: Id, other: Id) {
-  claim @ledger.is_forbidden(one, other)
-  claim every pair in old @ledger.forbidden { @ledger.forbidden.has(pair) }
+  claim outcomes.is_forbidding(old @ledger, @ledger, one, other)
 
   @ledger.forbid(one, other)
   settle(edit @ledger, :repair)
 }
 
 pub fn Plan.allow(edit self, one: Id, other: Id) {
+  claim outcomes.is_allowing(old @ledger, @ledger, one, other)
+
   @ledger.allow(one, other)
   settle(edit @ledger, :repair)
 }
 
 pub fn Plan.raise_offer(edit self, writer: Id) {
-  claim identical(@ledger.forbidden, old @ledger.forbidden)
+  claim outcomes.is_raising(old @ledger, @ledger, writer)
 
   @ledger.set_offer(writer, Offer.of(@ledger.people[writer].offer + 1) else return)
   settle(edit @ledger, :repair)
