@@ -17,6 +17,9 @@ pub type Change =
 
 pub fn Change.applied_to(self, take plan: Plan) -> Plan {
   claim @is_carried_out(old plan.ledger, result.ledger)
+  claim if self is :pin(_, _) | :lower_offer(_) {
+    outcomes.respects_need(old plan.ledger.writers, result.ledger)
+  }
 
   // Two people who've been kept apart stay apart, until that very pair is allowed.
   claim every pair in old plan.ledger.forbidden {
@@ -48,18 +51,23 @@ pub fn Change.applied_to(self, take plan: Plan) -> Plan {
 
 spec fn Change.is_carried_out(self, before: Ledger, after: Ledger) -> Bool {
   match self {
+    :pin(writer, classmate) => outcomes.is_pinning(before, after, writer, classmate)
+    :unpin(classmate) => outcomes.is_unpinning(before, after, classmate)
     :forbid(one, other) => outcomes.is_forbidding(before, after, one, other)
     :allow(one, other) => outcomes.is_allowing(before, after, one, other)
     :withdraw(writer) => outcomes.is_withdrawal(before, after, writer)
     :reinstate(writer) => outcomes.is_return(before, after, writer)
     :raise_offer(writer) => outcomes.is_raising(before, after, writer)
+    :lower_offer(writer) => outcomes.is_lowering(before, after, writer)
     :share_afresh => outcomes.is_fresh_sharing(before, after)
-    else => true
   }
 }
 
 // Why this change can't be made, if it can't.
 pub fn Change.refusal(self, plan: Plan) -> Text? {
+  claim (result is not none)
+    == (self is :pin(writer, classmate) and not outcomes.may_pin(plan.ledger, writer, classmate))
+
   :pin(writer, classmate) = self else return none
   if plan.can_pin(writer, classmate) { return none }
 

@@ -57,6 +57,42 @@ pub spec fn offer_covers_names(ledger: Ledger, writer: Id) -> Bool {
   if ledger.withdrawn.get(writer) is some(names) { names.size <= ledger.people[writer].offer }
 }
 
+// A pin is refused only if the pair isn't allowed, or the writer's whole offer is pinned to others.
+pub spec fn may_pin(ledger: Ledger, writer: Id, classmate: Id) -> Bool {
+  ledger.may_write(writer, classmate)
+    and (ledger.writers.get(classmate) == some(some(writer)) or has_unpinned_letter(ledger, writer))
+}
+
+// The classmate goes to the writer. A full writer passes on one unpinned name, and the letter that
+// the classmate leaves may go to someone who's unplaced. No other name moves, and no pin is lost.
+pub spec fn is_pinning(before: Ledger, after: Ledger, writer: Id, classmate: Id) -> Bool {
+  if not may_pin(before, writer, classmate) { return identical(after, before) }
+  former = before.writers.get(classmate) else return false
+  needs_room = former != writer and before.spare(writer) == 0
+  identical(after.people, before.people)
+    and identical(after.forbidden, before.forbidden)
+    and identical(after.withdrawn, before.withdrawn)
+    and after.writers[classmate] == writer
+    and loses_at_most_one(before, after, writer)
+    and every id, entry in before.writers {
+      after.pinned.has(id) == (id == classmate or before.pinned.has(id))
+        and if id != classmate and after.writers[id] != entry {
+          (entry == writer and needs_room and not before.pinned.has(id))
+            or (entry is none and after.writers[id] == former)
+        }
+    }
+}
+
+pub spec fn is_unpinning(before: Ledger, after: Ledger, classmate: Id) -> Bool {
+  identical(after.people, before.people)
+    and identical(after.writers, before.writers)
+    and identical(after.forbidden, before.forbidden)
+    and identical(after.withdrawn, before.withdrawn)
+    and every id: Id {
+      after.pinned.has(id) == (id != classmate and before.pinned.has(id))
+    }
+}
+
 // A name moves from one of the pair if it's the other's, even if it was pinned. The only other
 // names to move are unplaced ones, which may take a letter that this frees.
 pub spec fn is_forbidding(before: Ledger, after: Ledger, one: Id, other: Id) -> Bool {
@@ -101,11 +137,67 @@ pub spec fn is_raising(before: Ledger, after: Ledger, writer: Id) -> Bool {
     }
 }
 
+pub spec fn may_lower(ledger: Ledger, writer: Id) -> Bool {
+  has_unpinned_letter(ledger, writer) and ledger.people[writer].offer > 1
+}
+
+// The offer goes down by one. A full writer passes on one unpinned name, and no other name moves.
+pub spec fn is_lowering(before: Ledger, after: Ledger, writer: Id) -> Bool {
+  if not may_lower(before, writer) { return identical(after, before) }
+  changes_one_offer(before, after, writer)
+    and after.people[writer].offer == before.people[writer].offer - 1
+    and loses_at_most_one(before, after, writer)
+    and every id, entry in before.writers {
+      if after.writers[id] != entry {
+        entry == writer and before.spare(writer) == 0 and not before.pinned.has(id)
+      }
+    }
+}
+
 // Any name may move but a pinned one.
 pub spec fn is_fresh_sharing(before: Ledger, after: Ledger) -> Bool {
   identical(after.people, before.people)
     and keeps_decisions(before, after)
     and every id in before.pinned { after.writers[id] == before.writers[id] }
+}
+
+// Nobody has lost their letter while their former writer has an unpinned name who needs one less.
+pub spec fn respects_need(earlier: [Id?], after: Ledger) -> Bool {
+  every lost, former in earlier {
+    if former is some(writer) and after.writers[lost] is none {
+      is_last_in_need(after, writer, lost)
+    }
+  }
+}
+
+pub spec fn is_last_in_need(ledger: Ledger, writer: Id, classmate: Id) -> Bool {
+  every kept, entry in ledger.writers {
+    if entry == writer and not ledger.pinned.has(kept) {
+      not needs_less(ledger.people[kept], ledger.people[classmate])
+    }
+  }
+}
+
+// The long-silent need a letter most, even if they volunteer, and other volunteers need one least.
+spec fn needs_less(one: Person, other: Person) -> Bool {
+  not one.is_silent and (other.is_silent or (one.offer > 0 and other.offer == 0))
+}
+
+// Part of the writer's offer is to spare, or goes to a name that isn't pinned.
+spec fn has_unpinned_letter(ledger: Ledger, writer: Id) -> Bool {
+  person = ledger.people.get(writer) else return false
+  ledger.load(writer) < person.offer
+    or any id, entry in ledger.writers { entry == writer and not ledger.pinned.has(id) }
+}
+
+pub spec fn loses_at_most_one(before: Ledger, after: Ledger, writer: Id) -> Bool {
+  after.size() == before.size() and every one in 0..before.size() {
+    every other in 0..one {
+      if before.writers[one] == writer and before.writers[other] == writer {
+        after.writers[one] == writer or after.writers[other] == writer
+      }
+    }
+  }
 }
 
 spec fn changes_one_offer(before: Ledger, after: Ledger, writer: Id) -> Bool {

@@ -3,7 +3,7 @@
 import json { Json }
 import ./ledger { Ledger }
 import ./matching
-import ./outcomes
+import ./outcomes { is_last_in_need, respects_need }
 import ./people { Id, Offer, Person }
 import ./ties
 
@@ -157,22 +157,16 @@ spec fn is_handed_back(before: Ledger, after: Ledger, writer: Id, names: [Id]) -
 
 // Whether a writer could be pinned to this classmate, if need be by giving up an unpinned name.
 pub fn Plan.can_pin(self, writer: Id, classmate: Id) -> Bool {
+  claim result == outcomes.may_pin(@ledger, writer, classmate)
+
   @ledger.writers[classmate] == writer
     or @ledger.can_take(writer, classmate)
     or (@ledger.may_write(writer, classmate) and not unpinned_names(@ledger, writer).is_empty())
 }
 
 pub fn Plan.pin(edit self, writer: Id, classmate: Id) {
-  claim if (old self).can_pin(writer, classmate) {
-    @ledger.writers[classmate] == writer and @ledger.pinned.has(classmate)
-  } else {
-    identical(self, old self)
-  }
-
-  claim every id in old @ledger.pinned { id == classmate or stays_pinned(old @ledger, @ledger, id) }
+  claim outcomes.is_pinning(old @ledger, @ledger, writer, classmate)
   claim respects_need(old @ledger.writers, @ledger)
-  claim identical(@ledger.people, old @ledger.people)
-  claim identical(@ledger.forbidden, old @ledger.forbidden)
 
   if not @can_pin(writer, classmate) { return }
   var freed: Id? = none
@@ -184,10 +178,15 @@ pub fn Plan.pin(edit self, writer: Id, classmate: Id) {
   prove @ledger.can_take(writer, classmate)
   @ledger.try_place(writer, classmate)
   @ledger.pin(classmate)
+  proof makes_no_room(old self, @ledger, (old @ledger).writers[classmate])
   pass_on(edit @ledger, writer, freed)
 }
 
-pub fn Plan.unpin(edit self, classmate: Id) { @ledger.unpin(classmate) }
+pub fn Plan.unpin(edit self, classmate: Id) {
+  claim outcomes.is_unpinning(old @ledger, @ledger, classmate)
+
+  @ledger.unpin(classmate)
+}
 
 pub fn Plan.forbid(edit self, one: Id, other: Id) {
   claim outcomes.is_forbidding(old @ledger, @ledger, one, other)
@@ -212,14 +211,15 @@ pub fn Plan.raise_offer(edit self, writer: Id) {
 
 // An offer can't drop below the writer's pins, and one who'd write no letters withdraws instead.
 pub fn Plan.can_lower_offer(self, writer: Id) -> Bool {
+  claim result == outcomes.may_lower(@ledger, writer)
+
   offer = @ledger.people[writer].offer
   offer > 1 and (@ledger.load(writer) < offer or not unpinned_names(@ledger, writer).is_empty())
 }
 
 pub fn Plan.lower_offer(edit self, writer: Id) {
-  claim every id in old @ledger.pinned { stays_pinned(old @ledger, @ledger, id) }
+  claim outcomes.is_lowering(old @ledger, @ledger, writer)
   claim respects_need(old @ledger.writers, @ledger)
-  claim identical(@ledger.forbidden, old @ledger.forbidden)
 
   if not @can_lower_offer(writer) { return }
   offer = @ledger.people[writer].offer
@@ -229,33 +229,26 @@ pub fn Plan.lower_offer(edit self, writer: Id) {
   }
 
   @ledger.set_offer(writer, offer - 1)
+  proof makes_no_room(old self, @ledger, none)
   pass_on(edit @ledger, writer, freed)
+}
+
+// If no writer but `relieved` has gained a letter to spare, no other can take in the unplaced.
+proof fn makes_no_room(before: Plan, after: Ledger, relieved: Id?) {
+  require identical(after.forbidden, before.ledger.forbidden)
+  require every writer: Id {
+    relieved == writer or after.spare(writer) <= before.ledger.spare(writer)
+  }
+
+  claim every id, entry in before.ledger.writers {
+    every writer: Id {
+      if entry is none and after.can_take(writer, id) { relieved == writer }
+    }
+  }
 }
 
 spec fn stays_pinned(before: Ledger, after: Ledger, id: Id) -> Bool {
   after.pinned.has(id) and after.writers[id] == before.writers[id]
-}
-
-// Nobody has lost their letter while their former writer has an unpinned name who needs one less.
-spec fn respects_need(earlier: [Id?], after: Ledger) -> Bool {
-  every lost, former in earlier {
-    if former is some(writer) and after.writers[lost] is none {
-      is_last_in_need(after, writer, lost)
-    }
-  }
-}
-
-spec fn is_last_in_need(ledger: Ledger, writer: Id, classmate: Id) -> Bool {
-  every kept, entry in ledger.writers {
-    if entry == writer and not ledger.pinned.has(kept) {
-      not needs_less(ledger.people[kept], ledger.people[classmate])
-    }
-  }
-}
-
-// The long-silent need a letter most, even if they volunteer, and other volunteers need one least.
-spec fn needs_less(one: Person, other: Person) -> Bool {
-  not one.is_silent and (other.is_silent or (one.offer > 0 and other.offer == 0))
 }
 
 fn unpinned_names(ledger: Ledger, writer: Id) -> List<Id> {
@@ -266,6 +259,7 @@ fn unpinned_names(ledger: Ledger, writer: Id) -> List<Id> {
 // so that the long-silent stay evenly spread.
 fn give_up_a_name(edit ledger: Ledger, writer: Id, prefers_silent: Bool) -> Id? {
   claim has_same_terms(old ledger, ledger)
+  claim every id: Id { id == writer or ledger.load(id) == (old ledger).load(id) }
   claim every id, entry in ledger.writers {
     entry == if id == result { none } else { (old ledger).writers[id] }
   }
@@ -299,6 +293,19 @@ fn pass_on(edit ledger: Ledger, writer: Id, freed: Id?) {
   claim is_settled(ledger) and has_same_terms(old ledger, ledger)
   claim every id in ledger.pinned { stays_pinned(old ledger, ledger, id) }
   claim respects_need(old ledger.writers, ledger)
+  claim every id, entry in old ledger.writers {
+    if entry is not none and ledger.writers[id] != entry {
+      entry == writer and freed is some(name) and ledger.writers[name] == writer
+    }
+  }
+
+  claim every id, entry in old ledger.writers {
+    if entry is none and id != freed and ledger.writers[id] is some(heir) {
+      (old ledger).can_take(heir, id)
+    }
+  }
+
+  claim outcomes.loses_at_most_one(old ledger, ledger, writer)
   claim if freed is some(name) and ledger.writers[name] is none {
     is_last_in_need(ledger, writer, name)
   }
@@ -316,6 +323,8 @@ fn pass_on(edit ledger: Ledger, writer: Id, freed: Id?) {
 // least. It does nothing, and returns false, if none of them needs one less than the classmate.
 fn take_back(edit ledger: Ledger, writer: Id, classmate: Id) -> Bool {
   claim has_same_terms(old ledger, ledger)
+  claim outcomes.loses_at_most_one(old ledger, ledger, writer)
+  claim every id: Id { id == writer or ledger.load(id) == (old ledger).load(id) }
   claim if not result {
     identical(ledger, old ledger) and is_last_in_need(ledger, writer, classmate)
   }
