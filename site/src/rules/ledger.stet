@@ -70,6 +70,27 @@ pub fn Ledger.can_take(self, writer: Id, classmate: Id) -> Bool {
   @may_write(writer, classmate) and @spare(writer) > 0
 }
 
+// Both the code and its claims use the methods above, so a slip in one would change them together.
+// This says what they have to mean, from the fields alone.
+pub proof fn terms_keep_their_meaning(ledger: Ledger, writer: Id, classmate: Id) {
+  require writer < ledger.people.size
+
+  spec offer = ledger.people[writer].offer
+  spec load = ledger.writers.count(it => it == writer)
+  spec is_writing = offer >= 1 and ledger.withdrawn.get(writer) is none
+  spec is_apart = any pair in ledger.forbidden {
+    pair == (writer, classmate) or pair == (classmate, writer)
+  }
+
+  spec is_allowed = is_writing and writer != classmate and not is_apart
+  claim ledger.size() == ledger.writers.size and ledger.load(writer) == load
+  claim ledger.is_writing(writer) == is_writing
+    and ledger.is_forbidden(writer, classmate) == is_apart
+  claim ledger.spare(writer) == if is_writing { offer - load } else { 0 }
+  claim ledger.may_write(writer, classmate) == is_allowed
+  claim ledger.can_take(writer, classmate) == (is_allowed and load < offer)
+}
+
 pub fn Ledger.ids(self) -> List<Id> { List.filled_by(@people.size, id => id) }
 
 pub fn Ledger.active_writers(self) -> List<Id> { @ids().filter(id => @is_writing(id)) }
