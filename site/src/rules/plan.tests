@@ -1,3 +1,4 @@
+import ./histories { Member, Step }
 import ./samples { Sketch, ann, bob, cat, class_of, dan, eve, fay, person, six }
 
 fn planned(offer: Offer) -> Plan { Plan(Ledger(six(offer))) }
@@ -110,40 +111,15 @@ test "of two who need a letter equally little, the one with the weaker tie gives
   expect plan.ledger.writers == [none, ann, none, ann, ann]
 }
 
-type Member = Int where 0 <= it <= 5
-
-type Step =
-  | pin(Member, Member)
-  | unpin(Member)
-  | forbid(Member, Member)
-  | allow(Member, Member)
-  | withdraw(Member)
-  | reinstate(Member)
-  | raise(Member)
-  | lower(Member)
-  | share_afresh
-
 // This keeps its own list of who has been kept apart, in case the ledger forgets a pair.
 test "people who've been kept apart never meet" (sketches: [Sketch; 6], steps: List<Step>) {
   var plan = Plan(Ledger(class_of(sketches)))
   var apart = List<(Member, Member)>()
   for step in steps {
-    match step {
-      :pin(writer, id) => plan.pin(writer, id)
-      :unpin(id) => plan.unpin(id)
-      :forbid(one, other) => {
-        plan.forbid(one, other)
-        apart.extend([(one, other), (other, one)])
-      }
-      :allow(one, other) => {
-        plan.allow(one, other)
-        apart.retain(pair => pair != (one, other) and pair != (other, one))
-      }
-      :withdraw(writer) => plan.withdraw(writer)
-      :reinstate(writer) => plan.reinstate(writer)
-      :raise(writer) => plan.raise_offer(writer)
-      :lower(writer) => plan.lower_offer(writer)
-      :share_afresh => plan.share_afresh()
+    plan = step.change().applied_to(plan)
+    if step is :forbid(one, other) { apart.extend([(one, other), (other, one)]) }
+    if step is :allow(one, other) {
+      apart.retain(pair => pair != (one, other) and pair != (other, one))
     }
 
     expect apart.all(((one, other)) => not plan.ledger.names_of(one).has(other))

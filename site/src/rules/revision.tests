@@ -1,5 +1,5 @@
 import ./plan { Plan }
-import ./samples { Sketch, ann, bob, cat, class_of, dan, eve, fay, person, six }
+import ./samples { Sketch, ann, bob, cat, class_of, dan, eve, fay, need, person, six }
 
 fn decided() -> Ledger {
   var plan = Plan(Ledger(six(4)))
@@ -42,11 +42,6 @@ test "a writer whose offer has shrunk keeps the long-silent" {
   plan = Plan(Ledger(people))
   people[ann].offer = 1
   expect carry_over(plan.ledger, people).names_of(ann) == [cat]
-}
-
-// A greater value is a greater need for a letter.
-fn need(reader: Person) -> (Bool, Bool) {
-  (reader.is_silent, reader.is_silent or reader.offer == 0)
 }
 
 type Member = Int where 0 <= it <= 6

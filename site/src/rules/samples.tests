@@ -19,6 +19,11 @@ pub fn class_of(sketches: [Sketch]) -> List<Person> {
   })
 }
 
+// A greater value is a greater need for a letter.
+pub fn need(reader: Person) -> (Bool, Bool) {
+  (reader.is_silent, reader.is_silent or reader.offer == 0)
+}
+
 pub const ann = 0
 pub const bob = 1
 pub const cat = 2

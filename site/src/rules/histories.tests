@@ -1,0 +1,39 @@
+// Generated sessions at the desk, which leave a class of six with pins, forbidden pairs and
+// withdrawals.
+import ./changes { Change }
+import ./ledger { Ledger }
+import ./people { Person }
+import ./plan { Plan }
+
+pub type Member = Int where 0 <= it <= 5
+
+pub type Step =
+  | pin(Member, Member)
+  | unpin(Member)
+  | forbid(Member, Member)
+  | allow(Member, Member)
+  | withdraw(Member)
+  | reinstate(Member)
+  | raise(Member)
+  | lower(Member)
+  | share_afresh
+
+pub fn Step.change(self) -> Change {
+  match self {
+    :pin(writer, id) => :pin(writer, id)
+    :unpin(id) => :unpin(id)
+    :forbid(one, other) => :forbid(one, other)
+    :allow(one, other) => :allow(one, other)
+    :withdraw(writer) => :withdraw(writer)
+    :reinstate(writer) => :reinstate(writer)
+    :raise(writer) => :raise_offer(writer)
+    :lower(writer) => :lower_offer(writer)
+    :share_afresh => :share_afresh
+  }
+}
+
+pub fn played(people: [Person], steps: [Step]) -> Plan {
+  var plan = Plan(Ledger(people))
+  for step in steps { plan = step.change().applied_to(plan) }
+  plan
+}
