@@ -134,6 +134,8 @@ pub fn Ledger.unpin(edit self, classmate: Id) { _ = @pinned.swap_remove(classmat
 
 // This overrides a pin.
 pub fn Ledger.forbid(edit self, one: Id, other: Id) {
+  claim @is_forbidden(one, other) and every pair in old @forbidden { @forbidden.has(pair) }
+
   if @writers[one] == other { @release(one) }
   if @writers[other] == one { @release(other) }
   if not @is_forbidden(one, other) { _ = @forbidden.add((one, other)) }

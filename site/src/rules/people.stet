@@ -1,5 +1,6 @@
 // The members of a class, and what each of them did at college.
 import json { Json }
+import unicode
 
 // A person's position in the roster.
 pub type Id = Size
@@ -41,6 +42,17 @@ pub data Person {
 }
 
 pub Person is Json
+
+// Names that differ only in capitals, or in how an accent was typed, are the same.
+pub spec fn have_same_name(one: Person, other: Person) -> Bool {
+  unicode.name_key(one.name) == unicode.name_key(other.name)
+}
+
+pub spec fn has_no_namesakes(people: [Person]) -> Bool {
+  every i, one in people {
+    every j, other in people { i == j or not have_same_name(one, other) }
+  }
+}
 
 // A name that makes sense without its column, such as "Staircase D" for "D".
 pub fn Pursuit.title(self) -> Text {

@@ -1,14 +1,35 @@
 // Carries the officer's decisions over to a corrected roster. People are recognized by name.
 import unicode
 import ./ledger { Ledger }
-import ./people { Id, Person }
+import ./people { Id, Person, has_no_namesakes, have_same_name }
 import ./plan { Plan }
 
 // Where each of the earlier people is in the new roster.
 fn new_ids(before: Ledger, people: [Person]) -> List<Id?> {
+  claim follows_names(before.people, people, result)
+
   var by_name = Map<Text, Id>()
-  for id, person in people { by_name[unicode.name_key(person.name)] = id }
+  for id, person in people {
+    invariant every key, found in by_name {
+      found < id and unicode.name_key(people[found].name) == key
+    }
+
+    invariant every done in 0..id { by_name.has(unicode.name_key(people[done].name)) }
+
+    by_name[unicode.name_key(person.name)] = id
+  }
+
   before.people.map(person => by_name.get(unicode.name_key(person.name)))
+}
+
+spec fn follows_names(earlier: [Person], people: [Person], ids: [Id?]) -> Bool {
+  ids.size == earlier.size and every id, person in earlier {
+    if ids[id] is some(now) {
+      now < people.size and have_same_name(person, people[now])
+    } else {
+      every other in people { not have_same_name(person, other) }
+    }
+  }
 }
 
 pub fn count_staying(before: Ledger, people: [Person]) -> Int {
@@ -17,6 +38,10 @@ pub fn count_staying(before: Ledger, people: [Person]) -> Int {
 
 // The plan for a corrected roster, which either keeps the present pairs or shares out afresh.
 pub fn plan_for(before: Ledger, people: [Person], keeps_pairs: Bool) -> Plan {
+  claim result.ledger.people == people
+  claim if has_no_namesakes(people) { stay_apart(before, result.ledger) }
+  claim if has_no_namesakes(people) { stay_withdrawn(before, result.ledger) }
+
   var plan = Plan(carry_over(before, people))
   if keeps_pairs {
     plan.put_need_first(earlier_writers(before, people))
@@ -25,6 +50,31 @@ pub fn plan_for(before: Ledger, people: [Person], keeps_pairs: Bool) -> Plan {
   }
 
   plan
+}
+
+// Two people who were kept apart still are, wherever their names are in the new roster.
+spec fn stay_apart(before: Ledger, after: Ledger) -> Bool {
+  every pair in before.forbidden {
+    every one, first in after.people {
+      every other, second in after.people {
+        if have_same_name(before.people[pair.0], first)
+            and have_same_name(before.people[pair.1], second) {
+          after.is_forbidden(one, other)
+            and after.writers[one] != other
+            and after.writers[other] != one
+        }
+      }
+    }
+  }
+}
+
+// Nobody who had withdrawn is writing again.
+spec fn stay_withdrawn(before: Ledger, after: Ledger) -> Bool {
+  every earlier, _ in before.withdrawn {
+    every now, person in after.people {
+      if have_same_name(before.people[earlier], person) { not after.is_writing(now) }
+    }
+  }
 }
 
 // The writer that each of the new roster's people had, if both are still in it.
@@ -40,20 +90,58 @@ fn earlier_writers(before: Ledger, people: [Person]) -> List<Id?> {
 
 // Keeps every forbidden pair, withdrawal, pin and pair that the new roster allows.
 fn carry_over(before: Ledger, people: [Person]) -> Ledger {
+  claim result.people == people
+  claim if has_no_namesakes(people) { stay_apart(before, result) }
+  claim if has_no_namesakes(people) { stay_withdrawn(before, result) }
+
   ids = new_ids(before, people)
   var after = Ledger(people)
-  for (one, other) in before.forbidden {
-    after.forbid(ids[one] else continue, ids[other] else continue)
+  carry_forbidden(before, ids, edit after)
+  carry_withdrawals(before, ids, edit after)
+  carry_pairs(before, ids, edit after)
+  after
+}
+
+fn carry_forbidden(before: Ledger, ids: [Id?], edit after: Ledger) {
+  proved require ids.size == before.size()
+  claim identical(after.people, old after.people)
+  claim every pair in before.forbidden {
+    if ids[pair.0] is some(one) and ids[pair.1] is some(other) { after.is_forbidden(one, other) }
   }
 
-  // Each withdrawal is played again, so that the writer can still come back to their names.
+  for (one, other) in before.forbidden {
+    invariant every pair in before.forbidden {
+      if not _rest.has(pair) and ids[pair.0] is some(first) and ids[pair.1] is some(second) {
+        after.is_forbidden(first, second)
+      }
+    }
+
+    after.forbid(ids[one] else continue, ids[other] else continue)
+  }
+}
+
+// Each withdrawal is played again, so that the writer can still come back to their names.
+fn carry_withdrawals(before: Ledger, ids: [Id?], edit after: Ledger) {
+  proved require ids.size == before.size()
+  claim identical(after.people, old after.people)
+    and identical(after.forbidden, old after.forbidden)
+  claim every earlier, _ in before.withdrawn {
+    if ids[earlier] is some(writer) { not after.is_writing(writer) }
+  }
+
   for earlier, names in before.withdrawn {
     writer = ids[earlier] else continue
     for name in names { after.try_place(writer, ids[name] else continue) }
     after.withdraw(writer)
   }
+}
 
-  // If an offer has shrunk, the pinned and then the long-silent are the ones who stay.
+// If an offer has shrunk, the pinned and then the long-silent are the ones who stay.
+fn carry_pairs(before: Ledger, ids: [Id?], edit after: Ledger) {
+  claim identical(after.people, old after.people)
+    and identical(after.forbidden, old after.forbidden)
+  claim identical(after.withdrawn, old after.withdrawn)
+
   for id in before.ids()
       .sorted_by(id => (not before.pinned.has(id), not before.people[id].is_silent)) {
     classmate = ids[id] else continue
@@ -61,8 +149,6 @@ fn carry_over(before: Ledger, people: [Person]) -> Ledger {
     after.try_place(writer, classmate)
     if before.pinned.has(id) { after.pin(classmate) }
   }
-
-  after
 }
 
 // The decisions that the new roster would undo, as a respelled name would.

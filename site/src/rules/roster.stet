@@ -2,7 +2,7 @@
 import csv
 import unicode
 import ./cells
-import ./people { Kind, Offer, Person, last_year, max_class_size }
+import ./people { Kind, Offer, Person, has_no_namesakes, last_year, max_class_size }
 
 pub data Roster { people: List<Person>, ignored_columns: List<Text> }
 pub data Problem { line: Size, message: Text }
@@ -51,6 +51,8 @@ fn Row.problem(self, message: Str) -> Problem { Problem { line: @line, message }
 
 // It fails at the first row that's wrong, since skipping one would lose a classmate.
 pub fn read(text: Str) -> Roster fails Problem {
+  claim if succeeds { has_no_namesakes(result.people) }
+
   rows = read_rows(text)
   header = rows.first()
     else fail Problem { line: 1, message: "Paste a roster here, with its headings." }
@@ -73,12 +75,17 @@ pub fn read(text: Str) -> Roster fails Problem {
 }
 
 fn read_people(columns: [Column], rows: [Row]) -> List<Person> fails Problem {
+  claim if succeeds { result.size == rows.size and has_no_namesakes(result) }
+
   if rows.get(max_class_size) is some(extra) {
     fail extra.problem("A class can have up to {max_class_size.with_commas()} people.")
   }
 
   var people = List<Person>(), names = Set<Text>()
   for row in rows {
+    invariant has_no_namesakes(people)
+    invariant every known in people { names.has(unicode.name_key(known.name)) }
+
     person = read_person(columns, row)
     if not names.add(unicode.name_key(person.name)) {
       fail row.problem("{person.name} is listed twice. Tell namesakes apart with a middle initial.")
