@@ -153,16 +153,26 @@ fn carry_pairs(before: Ledger, ids: [Id?], edit after: Ledger) {
 
 // The decisions that the new roster would undo, as a respelled name would.
 pub fn warnings(before: Ledger, people: [Person]) -> List<Text> {
+  claim warns_of_lost_pairs(before, people, result)
+
   ids = new_ids(before, people)
   after = carry_over(before, people)
   var found = List<Text>()
   for (one, other) in before.forbidden {
+    invariant every pair in before.forbidden {
+      if not _rest.has(pair) and (ids[pair.0] is none or ids[pair.1] is none) {
+        found.has(pair_warning(before.people[pair.0], before.people[pair.1]))
+      }
+    }
+
     if ids[one] is none or ids[other] is none {
-      found.push("{before.name(one)} and {before.name(other)} would no longer be kept apart.")
+      found.push(pair_warning(before.people[one], before.people[other]))
     }
   }
 
   for id, person in before.people {
+    invariant warns_of_lost_pairs(before, people, found)
+
     if before.pinned.has(id) and not (ids[id] is some(now) and after.pinned.has(now)) {
       found.push("{person.name}'s pin would be lost.")
     }
@@ -177,4 +187,20 @@ pub fn warnings(before: Ledger, people: [Person]) -> List<Text> {
   }
 
   found
+}
+
+fn pair_warning(one: Person, other: Person) -> Text {
+  "{one.name} and {other.name} would no longer be kept apart."
+}
+
+// Each forbidden pair has both its names in the new roster, or else has a warning.
+spec fn warns_of_lost_pairs(before: Ledger, people: [Person], found: [Text]) -> Bool {
+  every pair in before.forbidden {
+    (one, other) = (before.people[pair.0], before.people[pair.1])
+    (is_listed(one, people) and is_listed(other, people)) or found.has(pair_warning(one, other))
+  }
+}
+
+spec fn is_listed(person: Person, people: [Person]) -> Bool {
+  any other in people { have_same_name(person, other) }
 }
