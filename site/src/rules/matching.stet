@@ -5,7 +5,7 @@
 // It only proposes. The ledger checks each pair, so a mistake here can't break a rule.
 import graph
 import ./ledger { Ledger }
-import ./people { Id, Person }
+import ./people { Id, Person, max_class_size }
 import ./ties
 
 // Each cost dwarfs the next, so the aims come in this order. If there are too few letters, the
@@ -16,6 +16,7 @@ const silent_step = 1_000_000
 const stranger_cost = 10_000
 const point_cost = 20
 const move_cost = 1
+const largest_scale = 10
 
 // A repair can't swap names that are already placed, so strict evenness would often cost a silent
 // classmate the only writer who knew them. This lets that writer take one name more than is even.
@@ -44,11 +45,13 @@ fn writer_node(id: Id) -> Int { 4 + 3 * id }
 
 pub fn propose(ledger: Ledger, occasion: Occasion) -> List<Pair> {
   earlier: List<Id?> = if occasion is :whole_class(before) { before } else { [] }
-  step = if occasion is :repair { silent_step_in_repair } else { silent_step }
+  all_silent = ledger.people.count(person => person.is_silent)
+  scale = scale_for(all_silent)
+  step = scale * (if occasion is :repair { silent_step_in_repair } else { silent_step })
   writers = ledger.active_writers()
   edges = ledger.names_of(none)
-      .flat_map(id => classmate_edges(ledger, id, writers, earlier.get(id) else none))
-    + writers.flat_map(id => writer_edges(ledger, id, step))
+      .flat_map(id => classmate_edges(ledger, id, writers, earlier.get(id) else none, scale))
+    + writers.flat_map(id => writer_edges(ledger, id, step, all_silent))
   network = graph.Network.from_edges(2 + 3 * ledger.size(), edges.map(edge => (edge.from, edge.to)))
     else panic("every edge joins two of the nodes")
 
@@ -64,7 +67,22 @@ pub fn propose(ledger: Ledger, occasion: Occasion) -> List<Pair> {
   pairs
 }
 
-fn classmate_edges(ledger: Ledger, classmate: Id, writers: [Id], earlier: Id?) -> List<Edge> {
+// Sparing one stranger can cost every writer a close tie, and those add up. So strangers and
+// unevenness are scaled up as far as they can be while all the long-silent together cost less than
+// a priority_step, which is near the limit for an edge.
+fn scale_for(all_silent: Size) -> Int {
+  claim all_silent * result * silent_step < priority_step
+
+  min(max_class_size / max(all_silent, 1), largest_scale)
+}
+
+fn classmate_edges(
+  ledger: Ledger,
+  classmate: Id,
+  writers: [Id],
+  earlier: Id?,
+  scale: Int,
+) -> List<Edge> {
   person = ledger.people[classmate]
   node = classmate_node(classmate)
   var edges: List<Edge> = [Edge { from: source, to: node, cost: rank(person) * priority_step }]
@@ -73,7 +91,7 @@ fn classmate_edges(ledger: Ledger, classmate: Id, writers: [Id], earlier: Id?) -
     edges.push(Edge {
       from: node,
       to: if person.is_silent { gate_node(writer) } else { writer_node(writer) },
-      cost: distance(ledger.people[writer], person)
+      cost: distance(ledger.people[writer], person, scale)
         + (if earlier == writer { 0 } else { move_cost }),
       pair: Pair { writer, classmate },
     })
@@ -83,7 +101,7 @@ fn classmate_edges(ledger: Ledger, classmate: Id, writers: [Id], earlier: Id?) -
 }
 
 // Each further letter, and each further long-silent name, costs a writer more than the last.
-fn writer_edges(ledger: Ledger, writer: Id, step: Int) -> List<Edge> {
+fn writer_edges(ledger: Ledger, writer: Id, step: Int, all_silent: Int) -> List<Edge> {
   (gate, node) = (gate_node(writer), writer_node(writer))
   (offer, load) = (ledger.people[writer].offer, ledger.load(writer))
   silent = ledger.silent_load(writer)
@@ -91,7 +109,10 @@ fn writer_edges(ledger: Ledger, writer: Id, step: Int) -> List<Edge> {
   var edges = List<Edge>()
   for extra in 0..offer - load {
     fullness = (load + extra + 1) * full_page_points / offer
-    edges.push(Edge { from: gate, to: node, cost: (silent + extra) * step })
+    if silent + extra < all_silent {
+      edges.push(Edge { from: gate, to: node, cost: (silent + extra) * step })
+    }
+
     edges.push(Edge { from: node, to: sink, cost: fullness * point_cost })
   }
 
@@ -104,8 +125,9 @@ pub fn rank(person: Person) -> Int {
 }
 
 // A familiar name matters twice as much to someone who has been silent.
-fn distance(writer: Person, classmate: Person) -> Int {
+fn distance(writer: Person, classmate: Person, scale: Int) -> Int {
   strength = min(ties.strength(writer, classmate), strongest_tie)
-  cost = if strength == 0 { stranger_cost } else { (strongest_tie - strength) * point_cost }
+  cost = (strongest_tie - strength) * point_cost
+    + (if strength == 0 { scale * stranger_cost } else { 0 })
   if classmate.is_silent { 2 * cost } else { cost }
 }

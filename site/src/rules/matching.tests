@@ -1,3 +1,4 @@
+import ./roster
 import ./samples { Few, Sketch, Stairs, class_of, person }
 
 fn matched(people: List<Person>, occasion: Occasion = :whole_class([])) -> Ledger {
@@ -42,6 +43,26 @@ test "with nothing else to go on, the work is shared in proportion to the offers
   others = List.filled_by(4, i => person("Other {i}"))
   ledger = matched([person("Ann", offer: 8), person("Bob", offer: 4)] + others)
   expect ledger.load(0) == 4 and ledger.load(1) == 2
+}
+
+// Each writer was close to one classmate and barely knew the one before, and the first classmate
+// was close to nobody. So to spare the first a stranger, every close pair has to be given up.
+test "a long chain of close ties is given up to spare one classmate a stranger" {
+  occasion = each(Occasion.whole_class([]), :repair)
+  writers = List.filled_by(12, i => "Writer {i},1,,S{i} (1-4),B{i} (1-4),Club {i}")
+  friends = List.filled_by(11, i => "Friend {i},,yes,S{i} (1-4),B{i} (1-4),Club {i + 1}")
+  rows = (writers + ["First,,,,,Club 0"] + friends).join("\n")
+  ledger =
+    matched(roster.read("Name,Letters,Silent,Staircase,Boat,Society\n{rows}").people, occasion)
+  for writer in 0..12 { expect ledger.names_of(writer) == [12 + writer] }
+}
+
+test "the long-silent come first even when one writer has all of them" {
+  count = each(100, 101, 333, 998)
+  silent = List.filled_by(count, i => person("Silent {i}", is_silent: true))
+  offer = each(count, max_class_size)
+  ledger = matched([person("Ann", "a", offer), person("Friend", "a")] + silent)
+  expect ledger.silent_load(0) == count and ledger.load(0) == min(offer, count + 1)
 }
 
 expect matched([]).size() == 0
