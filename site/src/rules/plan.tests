@@ -111,6 +111,26 @@ test "of two who need a letter equally little, the one with the weaker tie gives
   expect plan.ledger.writers == [none, ann, none, ann, ann]
 }
 
+test "a full writer passes on the name that loses least with a writer who has room" {
+  // Dan has the weakest tie to Ann, Eve the strongest to Bob, and Cat, who knew Dan, is full.
+  var ledger = Ledger([
+    person("Ann", "abcdefghijk", offer: 3),
+    person("Bob", "cdeij", offer: 2),
+    person("Cat", "ab", offer: 1),
+    person("Dan", "ab"),
+    person("Eve", "cdefgh"),
+    person("Fay", "ijk"),
+  ])
+  for id in [dan, eve, fay] { ledger.try_place(ann, id) }
+  ledger.try_place(bob, ann)
+  ledger.try_place(cat, bob)
+  ledger.try_place(bob, cat)
+  var plan = Plan(ledger)
+  plan.raise_offer(bob)
+  plan.lower_offer(ann)
+  expect last_three(plan) == [ann, ann, bob]
+}
+
 // This keeps its own list of who has been kept apart, in case the ledger forgets a pair.
 test "people who've been kept apart never meet" (sketches: [Sketch; 6], steps: List<Step>) {
   var plan = Plan(Ledger(class_of(sketches)))
