@@ -10,7 +10,19 @@ import ./ties
 pub data Row { id: Id, name: Text, contact: Text, writer: Text, reason: Text }
 pub Row is fields.Fields
 
-pub fn rows(ledger: Ledger) -> List<Row> { ledger.ids().map(id => row_for(ledger, id)) }
+pub fn rows(ledger: Ledger) -> List<Row> {
+  claim result.size == ledger.size()
+  claim every id, row in result {
+    row.name == ledger.people[id].name
+      and if ledger.writers[id] is some(writer) {
+        row.writer == ledger.people[writer].name
+      } else {
+        row.writer == "Unplaced" and row.reason == ""
+      }
+  }
+
+  ledger.ids().map(id => row_for(ledger, id))
+}
 
 fn row_for(ledger: Ledger, id: Id) -> Row {
   person = ledger.people[id]

@@ -17,6 +17,15 @@ pub data Sheet { writer: Text, entries: List<Entry> }
 
 // The long-silent come first, so that theirs aren't the letters that never get written.
 pub fn of(writer: Person, classmates: [Person]) -> Sheet {
+  claim result.writer == writer.name
+  claim is_permutation(
+    result.entries.map(it => (it.name, it.address, it.is_silent)),
+    classmates.map(it => (it.name, it.address, it.is_silent)),
+  )
+  claim every i in 1..result.entries.size {
+    result.entries[i - 1].is_silent or not result.entries[i].is_silent
+  }
+
   entries = classmates.map(classmate => entry_for(writer, classmate))
   Sheet { writer: writer.name, entries: entries.sorted_by(entry => not entry.is_silent) }
 }
