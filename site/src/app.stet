@@ -5,12 +5,23 @@ import widgets/toasts
 import widgets/tooltips
 import ./navigation { Section }
 import ./reunion
+import ./rules/changes { Change }
+import ./rules/revision
 import ./views/class_list { ClassList }
 import ./views/classmate { Classmate }
 import ./views/desk { Desk }
 import ./views/editor { Editor }
 import ./views/pages { WriterPages }
 import ./views/previews
+
+// Apart from Undo and Redo, no control goes around the claims of these two functions.
+claim before reunion.save_as_step(next) {
+  any Change.applied_to returned changed { identical(next.plan, changed) }
+    or any revision.plan_for returned revised { identical(next.plan, revised) }
+}
+
+claim never uses reunion.save except [reunion.save_as_step, reunion.step_back, reunion.step_forward]
+claim never uses Storage.set except [reunion.save]
 
 type Shortcut = undo | redo
 
