@@ -33,3 +33,11 @@ test "sharing afresh evens out the long-silent around a pin" {
   tab.click("Share out afresh…")
   expect tab.is_visible("No names would move.")
 }
+
+test "Undo goes back a hundred changes, and no further" {
+  set_time_limit(120s)
+  tab = open_small_class()
+  for _ in 0..101 { tab.click("One more letter for Ann") }
+  for _ in 0..100 { tab.click("Undo") }
+  expect tab.is_visible("Offers 6") and tab.is_disabled("Undo")
+}
