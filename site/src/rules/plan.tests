@@ -131,6 +131,17 @@ test "a full writer passes on the name that loses least with a writer who has ro
   expect last_three(plan) == [ann, ann, bob]
 }
 
+test "a saved plan isn't read if it overlooks someone, or uses a forbidden or withdrawn writer" {
+  var plan =
+    Plan(Ledger([person("Ann", offer: 3), person("Bob", offer: 1), person("Cat"), person("Dan")]))
+  plan.withdraw(bob)
+  plan.forbid(ann, dan)
+  saved = json.encode(plan)
+  expect json.try_decode<Plan>(saved) == plan
+  damaged = each("[null,0,null,null]", "[null,0,0,0]", "[null,0,1,null]")
+  expect json.try_decode<Plan>(saved.replace("[null,0,0,null]", damaged)) is none
+}
+
 // This keeps its own list of who has been kept apart, in case the ledger forgets a pair.
 test "people who've been kept apart never meet" (sketches: [Sketch; 6], steps: List<Step>) {
   var plan = Plan(Ledger(class_of(sketches)))
