@@ -42,7 +42,12 @@ The aims, in order, are to place as many as possible (the long-silent first), to
 the same number of the long-silent, to leave the fewest with a stranger, and to find the closest
 ties while spreading the work. Each shared year scores 5 for a staircase or a boat, 3 for a house,
 a choir or a team, and 2 for a society or a subject. A tie with no years counts as one year. For
-the long-silent, ties and strangers count double.
+the long-silent, ties and strangers count double. A pair's ties count for at most 40 points, and a
+writer's *n*th letter costs 8 × *n* ÷ their offer, rounded down. Sharing afresh prefers the present
+writers where it's otherwise a draw.
+
+The aims are weights, which are far enough apart for 30 writers and 100 long-silent, or a dozen and
+300. Beyond that, a long enough chain of swaps could add up to outweigh an earlier aim.
 
 The brief left these open:
 
@@ -50,17 +55,22 @@ The brief left these open:
   they're the first to go without.
 - A forbidden pair is forbidden in both directions, and forbidding overrides a pin.
 - A change moves few names, since pages may already have been handed out. A pin to a full writer
-  passes on one of their unpinned names, and a new or larger offer takes in only the unplaced.
-  *Share out afresh…* matches everyone again, and shows the moves first.
+  passes on one of their unpinned names, as does lowering a full writer's offer. A new or larger
+  offer takes in only the unplaced, and so does a letter that a change frees. *Share out afresh…*
+  matches everyone again, and shows the moves first.
+- The name that's passed on is the one that loses least by moving. Where it can be, it's a
+  long-silent name if one is being pinned, and otherwise someone who's in touch.
 - If the name that a pin or a lowered offer would pass on finds no other writer, the one to give way
   is whichever of that writer's unpinned names needs a letter least: volunteers first, then others
   who are in touch, and the long-silent last. A long-silent volunteer counts as long-silent. Of
   several who could give way in that name's place, it's the one with the weakest tie to the writer.
   The same goes for an offer that's lowered in the roster, when the present pairs are kept.
 - After such a small change, a writer may get one more long-silent name than is even, if that
-  spares the classmate a stranger.
+  spares the classmate a stranger. There, a step from even weighs 6, and a stranger 5.
 - Withdrawing releases the writer's pins. One who comes back gets their names back, apart from any
-  that have been pinned or forbidden since.
+  that have been pinned or forbidden since. If a roster has lowered their offer meanwhile, they get
+  as many as it covers, in the roster's order. If it has taken the offer away, they're no longer a
+  volunteer, and the withdrawal is forgotten.
 - A corrected roster recognizes people by name, so namesakes need telling apart. It warns before a
   respelled name loses a pin, a withdrawal or a forbidden pair.
 - A saved class opens with its pairs and ties as they were. If it holds a list with commas as a
@@ -72,34 +82,68 @@ These are **proved** of the code in site/src/rules, for every class and any seri
 proofs cover calls that return, and don't rule out a panic.
 
 - Every classmate has exactly one writer or is unplaced. Each writer's list, and the list of the
-  unplaced, has just the right names, once each. Turning those into pages is only tested.
+  unplaced, has just the right names, once each.
 - Nobody is unplaced while a writer who may write to them has a letter to spare.
-- The reason given for someone's being unplaced is true of every writer. Which one is picked when
-  several are true is only tested.
-- Nobody has more letters than they offered, and no change on the desk raises an offer unless it's
-  asked to.
+- Just one reason fits each unplaced classmate, and that's the one given. It never blames a
+  forbidden pair or mentions a spare letter unless there is one. Its wording isn't proved.
+- Nobody has more letters than they offered.
 - Neither of a forbidden pair writes to the other, and no change on the desk forgets the pair until
-  it's allowed. Carrying it over to a corrected roster is only tested.
-- Withdrawing a writer moves all of that writer's names and nobody else's.
-- A pin that's accepted takes effect. It outlasts sharing afresh, a lowered offer and the pinning of
-  other classmates.
-- A pin, or an offer that's lowered on the desk, never leaves someone newly unplaced while their
-  former writer keeps an unpinned name who needs a letter less. For an offer that's lowered in the
-  roster, that's only tested.
+  it's allowed.
+- A writer's page has each classmate that it's given once, with their address, and the long-silent
+  first. The class list has everyone beside their writer, and gives no reason for the unplaced.
+  Giving a page its writer's names, drawing it and writing the download are only tested.
+
+Each change on the desk is proved to do what this table says. It moves no other name, and changes no
+other pin, forbidden pair, withdrawal or offer. Which writer gets a name that's passed on is only
+tested.
+
+| Change | What it does | Who else may move |
+|-|-|-|
+| Withdraw | Moves all of the writer's names, remembers them and releases their pins | Nobody |
+| Bring back | Returns those names, if the offer still covers them all, except any now pinned or forbidden | The unplaced |
+| Pin | Pins the classmate to the writer. It's refused only if the writer may not write to them, or has the whole offer pinned to others | One unpinned name of a full writer, and the unplaced to the writer that the classmate left |
+| Unpin | Releases the pin | Nobody |
+| Forbid | Keeps the pair apart, and parts them even if pinned | The unplaced, to one of the pair |
+| Allow | Forgets the pair | One of the pair who's unplaced, to the other |
+| One more letter | Raises the offer by one, up to 1,000 | The unplaced, to that writer |
+| One letter fewer | Lowers it by one, unless it's the last letter or the whole offer is pinned | One unpinned name of a full writer |
+| Share out afresh | Keeps the pinned pairs. That it finds a better sharing is only tested | Any unpinned name |
+
+A pin or a lowered offer also never leaves someone newly unplaced while their former writer keeps an
+unpinned name who needs a letter less.
+
+Of a corrected roster, whether it keeps the present pairs or is shared afresh, these are proved:
+
+- A roster that's accepted has no namesakes, and the new class is just its people.
+- A forbidden pair stays forbidden if both names are still there. If not, there's a warning for it.
+- Nobody who had withdrawn is writing again under the same name.
+
+It's also proved that, apart from Undo and Redo, the page saves only a sharing that came from one of
+those changes or from a corrected roster. That relies on Stet's experimental model of pages, and
+doesn't say that a control asks for the right change, or starts from the latest sharing.
+
+One rule is **checked at run time**: a saved class isn't read if it breaks an offer, a forbidden
+pair or a withdrawal, or leaves someone unplaced who could have a writer.
 
 These are **only tested**:
 
-- The quality of the matching, including the even spread. On generated classes of seven, it's
-  compared with trying every sharing, for all the aims but the last.
-- Finding, scoring and wording ties, and reading and writing a roster.
+- The quality of the matching, including the even spread, the closest ties and who inherits a
+  withdrawn writer's letters. On generated classes of seven, with pins, forbidden pairs and
+  withdrawals, the first sharing and each kind of change are compared with trying every sharing, for
+  all the aims. Larger classes, and the choice of the name to pass on, have only examples. The sizes
+  up to which the aims keep their order were worked out by hand.
+- That a corrected roster keeps as many pins, present pairs and withdrawn writers' names as its
+  offers allow, warns of lost pins and withdrawals, invents no decision, and leaves out whoever
+  needs a letter least. That's tried on generated corrections, after generated sessions at the desk.
+- Finding, scoring and wording ties, the desk's totals, and the rest of reading and writing a roster.
 - That a writer's page and the download never mention a pin or a forbidden pair.
 - All that the page draws and its controls do, including dragging, saving, Undo and a second tab.
 
 ## The code
 
 site/src/rules has no vars or views. Begin with ledger.stet, which holds the hard rules, and then
-plan.stet and matching.stet. The state is in reunion.stet, draft.stet and navigation.stet, and the
-views are in site/src/views.
+outcomes.stet, which says what each change has to do, plan.stet and matching.stet. The state is in
+reunion.stet, draft.stet and navigation.stet, and the views are in site/src/views.
 
 It uses Stet's look, data table, sortable board, code field, undo, uploads, avatars, icons, dialogs,
 toasts, tabs, tooltips and shortcuts. It leaves out the combobox and menus for choosing a writer,
