@@ -20,7 +20,7 @@ pub spec fn is_withdrawal(before: Ledger, after: Ledger, writer: Id) -> Bool {
     }
 }
 
-pub spec fn remembers_names(before: Ledger, after: Ledger, writer: Id) -> Bool {
+spec fn remembers_names(before: Ledger, after: Ledger, writer: Id) -> Bool {
   after.withdrawn.get(writer) is some(names)
     and names.size == before.load(writer)
     and every id, entry in before.writers { names.has(id) == (entry == writer) }
@@ -45,7 +45,7 @@ pub spec fn is_return(before: Ledger, after: Ledger, writer: Id) -> Bool {
 }
 
 // The writer had this name when they withdrew, and it hasn't been pinned or forbidden since.
-pub spec fn is_owed(ledger: Ledger, writer: Id, id: Id) -> Bool {
+spec fn is_owed(ledger: Ledger, writer: Id, id: Id) -> Bool {
   ledger.withdrawn.get(writer) is some(names)
     and names.has(id)
     and id != writer
@@ -53,7 +53,7 @@ pub spec fn is_owed(ledger: Ledger, writer: Id, id: Id) -> Bool {
     and not ledger.is_forbidden(writer, id)
 }
 
-pub spec fn offer_covers_names(ledger: Ledger, writer: Id) -> Bool {
+spec fn offer_covers_names(ledger: Ledger, writer: Id) -> Bool {
   if ledger.withdrawn.get(writer) is some(names) { names.size <= ledger.people[writer].offer }
 }
 
