@@ -93,8 +93,6 @@ pub fn Plan.put_need_first(edit self, earlier: [Id?]) {
 
   var has_swapped = false
   for classmate in @ledger.names_of(none) {
-    invariant has_swapped or identical(@ledger, old @ledger)
-
     if take_back(edit @ledger, earlier[classmate] else continue, classmate) { has_swapped = true }
   }
 

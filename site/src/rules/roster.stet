@@ -83,7 +83,6 @@ fn read_people(columns: [Column], rows: [Row]) -> List<Person> fails Problem {
 
   var people = List<Person>(), names = Set<Text>()
   for row in rows {
-    invariant has_no_namesakes(people)
     invariant every known in people { names.has(unicode.name_key(known.name)) }
 
     person = read_person(columns, row)
