@@ -99,3 +99,8 @@ test "a name, a subject and an address keep their commas" {
   expect (ann.name, ann.address) == ("Lee, Ann", "1 Mill Lane, Ely")
   expect cells.write_pursuits(ann.pursuits) == "Law, French (1-2); Art; Music"
 }
+
+test "two ditto marks don't swallow the classmates between them" {
+  text = "Name|Staircase\nAnn|A\nBob|\"\nCat|B\nDan|\"\nEve|B"
+  expect complaint(text.replace("|", each("\t", ","))).starts_with("3: A quote mark")
+}
