@@ -104,3 +104,30 @@ test "two ditto marks don't swallow the classmates between them" {
   text = "Name|Staircase\nAnn|A\nBob|\"\nCat|B\nDan|\"\nEve|B"
   expect complaint(text.replace("|", each("\t", ","))).starts_with("3: A quote mark")
 }
+
+// What a spreadsheet puts on the clipboard for a cell. It only adds quotes for a line break.
+table Cell  | pasted: Str           | address: Str {
+  blank     | ""                    | ""
+  plain     | "Ely"                 | "Ely"
+  ditto     | "\""                  | "\""
+  unclosed  | "\"The Elms"          | "\"The Elms"
+  unopened  | "The Elms\""          | "The Elms\""
+  two_lines | "\"Mill Lane,\nEly\"" | "Mill Lane,\nEly"
+}
+
+test "a paste is refused for a stray quote, or has everyone with their own address" (
+  rows: [(Cell, Cell); 4],
+) {
+  var text = "Name\tNotes\tAddress", expected = List<Person>()
+  for i, (notes, address) in rows {
+    text.add("\nP{i}\t{notes.pasted}\t{address.pasted}")
+    expected.push(Person { name: "P{i}", address: address.address })
+  }
+
+  roster = read(text) catch _ {
+    expect rows.any(row => [row.0, row.1].any(cell => cell is :ditto | :unclosed))
+    return
+  }
+
+  expect roster.people == expected
+}
