@@ -36,6 +36,9 @@ It opens with an invented class of 96 and a dozen writers.
   Subjects are separated by a semicolon, or by a comma straight after a closing bracket. In a CSV
   file, any cell with a comma needs quotes.
 
+  A paste is refused if stray quotes would run its cells together, or if a cell has a tab in it. In
+  a CSV file, that can only be told of ditto marks in different rows.
+
 ## How it chooses
 
 The aims, in order, are to place as many as possible (the long-silent first), to give each writer

@@ -43,8 +43,24 @@ fn read_rows(text: Str) -> List<Row> fails Problem {
 
     if not has_row { return rows }
     row = Row { line: reader.line, cells: reader.row.map(cell => "{unicode.trim(cell)}") }
+    if reader.row.any(cell => has_run_together(cell, separator)) {
+      fail row.problem(
+        "A quote mark runs several cells together. Remove it, or if it's a ditto mark, write out what it stands for."
+      )
+    }
+
     if row.cells.any(cell => not cell.is_empty()) { rows.push(row) }
   }
+}
+
+// Two stray quotes make one cell of all that's between them, which may be whole classmates. A tab
+// in a pasted cell gives that away. But an address in a CSV file may have commas and line breaks,
+// so there the sign is that each quote had a cell to itself, as a ditto mark does.
+fn has_run_together(cell: Str, separator: csv.Separator) -> Bool {
+  if separator == '\t' { return cell.has('\t') }
+  if not cell.has('\n') { return false }
+  ends = [cell[0], cell[cell.size - 1]]
+  ends.has(separator) and ends.all(end => end == separator or end is '\r' | '\n')
 }
 
 fn Row.problem(self, message: Str) -> Problem { Problem { line: @line, message } }

@@ -105,6 +105,12 @@ test "two ditto marks don't swallow the classmates between them" {
   expect complaint(text.replace("|", each("\t", ","))).starts_with("3: A quote mark")
 }
 
+test "an address in a CSV file may still have commas and line breaks" {
+  address = each("Mill Lane,\nEly, Cambs,", "\nMill Lane, Ely\n", ",Ely,")
+  expect read("Name,Address\nAnn,\"{address}\"\nBob").people.map(it => it.address)
+    == [address.trim(), ""]
+}
+
 // What a spreadsheet puts on the clipboard for a cell. It only adds quotes for a line break.
 table Cell  | pasted: Str           | address: Str {
   blank     | ""                    | ""
