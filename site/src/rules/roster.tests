@@ -137,3 +137,12 @@ test "a paste is refused for a stray quote, or has everyone with their own addre
 
   expect roster.people == expected
 }
+
+test "a paste is split at its tabs, whatever its other headings are" {
+  heading = each("", "Notes (phone, email, spouse)", "\"Alumni\nnumber\"")
+  expect read("{heading}\tName\n1\tAnn").people == [Person { name: "Ann" }]
+}
+
+test "a column with no heading is reported, unless it's empty" {
+  expect read("Name\tClub\t\t\nAnn\tChess\tDrama\t").ignored_columns == ["column 3 (no heading)"]
+}
