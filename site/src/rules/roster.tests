@@ -146,3 +146,24 @@ test "a paste is split at its tabs, whatever its other headings are" {
 test "a column with no heading is reported, unless it's empty" {
   expect read("Name\tClub\t\t\nAnn\tChess\tDrama\t").ignored_columns == ["column 3 (no heading)"]
 }
+
+table Heading | text: Str {
+  missing     | ""
+  word        | "Phone"
+  with_commas | "Notes (phone, email, spouse, job, town)"
+  with_others | "Gifts; 2019; 2020; 2021 | 2022 | 2023"
+  wrapped     | "Alumni\nnumber"
+}
+
+test "every column is either used or reported, whatever separates them" (others: [Heading; 2]) {
+  separator = each("\t", ",", ";", "|")
+  (count, name_at) = each((1, 0), (1, 1), (2, 0), (2, 1), (2, 2))
+  var headings: List<Text> = others[..count].map(it => "{it.text}")
+  headings.insert(name_at, "Name")
+  header =
+    headings.map(it => if it.contains(separator) or it.has('\n') { "\"{it}\"" } else { "{it}" })
+  row = headings.map(it => if it == "Name" { "Ann" } else { "7" })
+  roster = read("{header.join(separator)}\n{row.join(separator)}")
+  expect roster.people == [Person { name: "Ann" }]
+  expect roster.ignored_columns.size == count
+}
