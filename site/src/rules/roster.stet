@@ -29,11 +29,33 @@ fn column_for(heading: Str) -> Column {
 
 data Row { line: Size, cells: List<Text> }
 
+const separators: List<csv.Separator> = ['\t', ',', ';', '|']
+
+// The separator is the one that parts Name from the other headings, which may have any of them.
+fn separator_of(text: Str) -> csv.Separator {
+  separators.first_where(separator => sets_name_apart(text, separator))
+    else csv.guess_separator(text.trim().cut('\n').0)
+}
+
+fn sets_name_apart(text: Str, separator: csv.Separator) -> Bool {
+  strict = made_strict(text, separator)
+  var reader = csv.reader(strict, separator)
+  while (reader.next() catch _ { false }) {
+    if reader.row.all(cell => unicode.trim(cell).is_empty()) { continue }
+    return reader.row.size > 1 and reader.row.any(cell => column_for(cell) == :name)
+  }
+
+  false
+}
+
+fn made_strict(text: Str, separator: csv.Separator) -> Text {
+  csv.repair(text, separator, csv.Leniency { quotes: :allow_stray, trim_around_quotes: true })
+}
+
 // The rows that have something in them, with their cells trimmed.
 fn read_rows(text: Str) -> List<Row> fails Problem {
-  separator = csv.guess_separator(text.trim().cut('\n').0)
-  strict =
-    csv.repair(text, separator, csv.Leniency { quotes: :allow_stray, trim_around_quotes: true })
+  separator = separator_of(text)
+  strict = made_strict(text, separator)
   var reader = csv.reader(strict, separator)
   var rows = List<Row>()
   loop {
@@ -86,8 +108,22 @@ pub fn read(text: Str) -> Roster fails Problem {
   if rows.size == 1 { fail header.problem("There's nobody under the headings.") }
   Roster {
     people: read_people(columns, rows[1..]),
-    ignored_columns: header.cells.filter(it => not it.is_empty() and column_for(it) == :ignored),
+    ignored_columns: ignored_columns(header, rows[1..]),
   }
+}
+
+fn ignored_columns(header: Row, rows: [Row]) -> List<Text> {
+  var names = List<Text>()
+  for i, heading in header.cells {
+    if column_for(heading) != :ignored { continue }
+    if not heading.is_empty() {
+      names.push(heading)
+    } else if rows.any(row => row.cells.get(i) is some(cell) and not cell.is_empty()) {
+      names.push("column {i + 1} (no heading)")
+    }
+  }
+
+  names
 }
 
 fn read_people(columns: [Column], rows: [Row]) -> List<Person> fails Problem {
