@@ -76,8 +76,10 @@ The brief left these open:
   volunteer, and the withdrawal is forgotten.
 - A corrected roster recognizes people by name, so namesakes need telling apart. It warns before a
   respelled name loses a pin, a withdrawal or a forbidden pair.
-- A saved class opens with its pairs and ties as they were. If it holds a list with commas as a
-  single name, that's split when its roster is next used, which needs no edit.
+- Names of people or of groups are the same if they differ only in capitals, or in how a space, an
+  apostrophe or an accent was typed.
+- A saved class opens with its pairs and ties as they were. Its cells are read by today's rules when
+  its roster is next used, which needs no edit.
 
 ## The rules, and how they're checked
 

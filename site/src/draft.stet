@@ -15,7 +15,7 @@ pub live is_edited = @edited_text is not none or @edited_title is not none
 pub live text = @edited_text else roster.write(reunion.ledger.people)
 pub live reading = read(@text)
 
-// Even an unedited roster has something new if the saved class holds a list as a single name.
+// Even an unedited roster has something new if the saved class was read by earlier rules.
 pub live has_changes =
   @is_edited or (@reading is :good(found) and found.people != reunion.ledger.people)
 

@@ -1,6 +1,6 @@
 // Reads and writes the roster's cells, such as "B (1); D (2-3)" in the Staircase column.
 import unicode
-import ./people { Kind, Pursuit, Year }
+import ./people { Kind, Pursuit, Year, plainly_typed }
 
 const yes_words: List<Text> = ["yes", "y", "true", "x", "1", "✓"]
 
@@ -21,7 +21,7 @@ pub fn read_pursuits(kind: Kind, cell: Str) -> List<Pursuit>? {
     (written, brackets) = unicode.trim(part).cut('(')
     var years = List<Year>()
     if brackets is some(inside) { years = try read_years(try inside.strip_suffix(")")) }
-    if read_name(kind, unicode.trim(written), has_years: brackets is not none) is some(name) {
+    if read_name(kind, plainly_typed(written), has_years: brackets is not none) is some(name) {
       pursuits.push(Pursuit { kind, name, years })
     }
   }

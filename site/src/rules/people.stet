@@ -43,9 +43,15 @@ pub data Person {
 
 pub Person is Json
 
-// Names that differ only in capitals, or in how an accent was typed, are the same.
+// With single, ordinary spaces and straight apostrophes.
+pub fn plainly_typed(name: Str) -> Text { unicode.words(name).join(" ").replace("’", "'") }
+
+// Names are the same if they differ only in capitals, or in how a space, an apostrophe or an accent
+// was typed.
+pub fn name_key(name: Str) -> Text { unicode.name_key(plainly_typed(name)) }
+
 pub spec fn have_same_name(one: Person, other: Person) -> Bool {
-  unicode.name_key(one.name) == unicode.name_key(other.name)
+  name_key(one.name) == name_key(other.name)
 }
 
 pub spec fn has_no_namesakes(people: [Person]) -> Bool {

@@ -1,7 +1,6 @@
 // Carries the officer's decisions over to a corrected roster. People are recognized by name.
-import unicode
 import ./ledger { Ledger }
-import ./people { Id, Person, has_no_namesakes, have_same_name }
+import ./people { Id, Person, has_no_namesakes, have_same_name, name_key }
 import ./plan { Plan }
 
 // Where each of the earlier people is in the new roster.
@@ -11,15 +10,15 @@ fn new_ids(before: Ledger, people: [Person]) -> List<Id?> {
   var by_name = Map<Text, Id>()
   for id, person in people {
     invariant every key, found in by_name {
-      found < id and unicode.name_key(people[found].name) == key
+      found < id and name_key(people[found].name) == key
     }
 
-    invariant every done in 0..id { by_name.has(unicode.name_key(people[done].name)) }
+    invariant every done in 0..id { by_name.has(name_key(people[done].name)) }
 
-    by_name[unicode.name_key(person.name)] = id
+    by_name[name_key(person.name)] = id
   }
 
-  before.people.map(person => by_name.get(unicode.name_key(person.name)))
+  before.people.map(person => by_name.get(name_key(person.name)))
 }
 
 spec fn follows_names(earlier: [Person], people: [Person], ids: [Id?]) -> Bool {

@@ -2,7 +2,7 @@
 import csv
 import unicode
 import ./cells
-import ./people { Kind, Offer, Person, has_no_namesakes, last_year, max_class_size }
+import ./people { Kind, Offer, Person, has_no_namesakes, last_year, max_class_size, name_key }
 
 pub data Roster { people: List<Person>, ignored_columns: List<Text> }
 pub data Problem { line: Size, message: Text }
@@ -11,7 +11,7 @@ type Column = name | letters | silent | address | pursuit(Kind) | ignored
 
 // An unknown column makes no ties, or people would be paired for having the same title or gender.
 fn column_for(heading: Str) -> Column {
-  match unicode.name_key(heading) {
+  match name_key(heading) {
     "name" | "full name" => :name
     "letters" | "offer" => :letters
     "silent" | "long-silent" | "long silent" => :silent
@@ -135,10 +135,10 @@ fn read_people(columns: [Column], rows: [Row]) -> List<Person> fails Problem {
 
   var people = List<Person>(), names = Set<Text>()
   for row in rows {
-    invariant every known in people { names.has(unicode.name_key(known.name)) }
+    invariant every known in people { names.has(name_key(known.name)) }
 
     person = read_person(columns, row)
-    if not names.add(unicode.name_key(person.name)) {
+    if not names.add(name_key(person.name)) {
       fail row.problem("{person.name} is listed twice. Tell namesakes apart with a middle initial.")
     }
 
