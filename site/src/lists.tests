@@ -62,3 +62,8 @@ test "a saved class opens as it was, and its lists are split when its roster is 
   expect cards(tab) == ["Ann: Dan", "Bob: Cat"]
   expect reasons(tab) == ["Cricket together in second year", "Fives together"]
 }
+
+test "two people with nothing on record didn't share a staircase" {
+  tab = paste_column("Staircase", ["--; #N/A", "--", "#N/A"])
+  expect reasons(tab) == [no_tie, no_tie]
+}
