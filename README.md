@@ -26,7 +26,8 @@ It opens with an invented class of 96 and a dozen writers.
       Bob Roy,,yes,D (2),,1 Mill Lane
 
   *Letters* is a volunteer's offer, and the brackets hold years of study. The other columns that
-  make ties are House, Boat, Team, Society and Subject. Any others are reported and left out.
+  make ties are House, Boat, Team, Society and Subject. Any others are reported and left out. An
+  entry such as "no", "--", "?" or "#N/A" makes no tie.
 
   Under Staircase, House, Boat, Choir, Team and Society, a comma outside brackets separates entries
   just as a semicolon does. Years belong only to the entry that they follow, and a comma inside

@@ -8,6 +8,9 @@ const no_words: List<Text> = [
   "", "no", "n", "false", "0", "-", "–", "—", "none", "n/a", "?", "unknown",
 ]
 
+const placeholder_words: List<Text> = ["#n/a", "na", "n.a.", "null", "tbc"]
+const placeholder_marks = "-–—?.…_/\"“” "
+
 pub fn read_yes_or_no(cell: Str) -> Bool? {
   word = unicode.name_key(cell)
   if yes_words.has(word) { true } else if no_words.has(word) { false } else { none }
@@ -55,8 +58,20 @@ fn read_name(kind: Kind, written: Str, has_years: Bool) -> Text? {
   match read_yes_or_no(written) {
     some(true) => ""
     some(false) => none
+    none if is_placeholder(written) => none
     none => written
   }
+}
+
+// What a person or a spreadsheet puts where nothing is known. Other marks may be a tick.
+fn is_placeholder(written: Str) -> Bool {
+  for char in written.chars {
+    if not placeholder_marks.contains("{char}") {
+      return placeholder_words.has(unicode.name_key(written))
+    }
+  }
+
+  true
 }
 
 // Reads "2", "1-3", "1, 3" or "1 & 3".
