@@ -74,3 +74,11 @@ test "a tab that missed another's change doesn't save over it" {
   expect tab.is_visible("This was changed in another tab. Have a look, and try again.")
   expect cards(tab) == at_first and tab.is_disabled("Undo")
 }
+
+test "a writer who comes back doesn't take a name from the one they inherited it from" {
+  tab = open_small_class()
+  for name in ["Cat", "Ann"] { withdraw(tab, name) }
+  tab.reload()
+  for name in each(["Cat", "Ann"], ["Ann", "Cat"]) { tab.click("Bring back {name}") }
+  expect cards(tab) == at_first
+}
