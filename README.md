@@ -72,7 +72,8 @@ The brief left these open:
 - After such a small change, a writer may get one more long-silent name than is even, if that
   spares the classmate a stranger. There, a step from even weighs 6, and a stranger 5.
 - Withdrawing releases the writer's pins. One who comes back gets their names back, apart from any
-  that have been pinned or forbidden since. If a roster has lowered their offer meanwhile, they get
+  that have been pinned or forbidden since, or have gone back to a writer who withdrew before them.
+  If a roster has lowered their offer meanwhile, they get
   as many as it covers, in the roster's order. If it has taken the offer away, they're no longer a
   volunteer, and the withdrawal is forgotten.
 - A corrected roster recognizes people by name, so namesakes need telling apart. It warns before a
@@ -106,7 +107,7 @@ tested.
 | Change | What it does | Who else may move |
 |-|-|-|
 | Withdraw | Moves all of the writer's names, remembers them and releases their pins | Nobody |
-| Bring back | Returns those names, if the offer still covers them all, except any now pinned or forbidden | The unplaced |
+| Bring back | Returns those names, if the offer still covers them all, except any now pinned or forbidden. Other withdrawn writers may lose their claim to just those | The unplaced |
 | Pin | Pins the classmate to the writer. It's refused only if the writer may not write to them, or has the whole offer pinned to others | One unpinned name of a full writer, and the unplaced to the writer that the classmate left |
 | Unpin | Releases the pin | Nobody |
 | Forbid | Keeps the pair apart, and parts them even if pinned | The unplaced, to one of the pair |

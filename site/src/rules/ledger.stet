@@ -10,7 +10,7 @@ pub type Ledger {
   // The classmates who are to stay with their present writer.
   pub readonly pinned: Set<Id> = Set(),
   pub readonly forbidden: Set<(Id, Id)> = Set(),
-  // Each writer who has withdrawn, with the names that they had then.
+  // Each writer who has withdrawn, earliest first, with the names that they had then.
   pub readonly withdrawn: Map<Id, List<Id>> = Map(),
 }
   // Every classmate has one writer or none.
@@ -187,9 +187,43 @@ pub fn Ledger.withdraw(edit self, writer: Id) {
   @withdrawn[writer] = names
 }
 
+pub fn Ledger.withdrawn_after(self, writer: Id) -> List<Id> {
+  position = @withdrawn.position(writer) else return []
+  @withdrawn.keys()[position + 1..]
+}
+
 // Returns the names that the writer had when they withdrew.
 pub fn Ledger.reinstate(edit self, writer: Id) -> List<Id> {
-  @withdrawn.swap_remove(writer) else []
+  claim every id: Id {
+    @withdrawn.get(id) == if id == writer { none } else { (old @withdrawn).get(id) }
+  }
+
+  names: List<Id> = @withdrawn.get(writer) else []
+  @withdrawn.retain((id, _) => id != writer)
+  names
+}
+
+// These withdrawn writers will no longer come back to these names.
+pub fn Ledger.strike_off(edit self, writers: [Id], names: [Id]) {
+  claim identical(self, Ledger { ..old self, withdrawn: @withdrawn })
+  claim loses_only(old @withdrawn, @withdrawn, names)
+
+  for writer in writers {
+    invariant loses_only(old @withdrawn, @withdrawn, names)
+
+    remembered = @withdrawn.get(writer) else continue
+    @withdrawn[writer] = remembered.filter(name => not names.has(name))
+  }
+}
+
+pub spec fn loses_only(before: Map<Id, List<Id>>, after: Map<Id, List<Id>>, names: [Id]) -> Bool {
+  every writer: Id {
+    after.has(writer) == before.has(writer) and every id: Id {
+      if before.has(writer) and after[writer].has(id) != before[writer].has(id) {
+        before[writer].has(id) and names.has(id)
+      }
+    }
+  }
 }
 
 pub fn Ledger.set_offer(edit self, writer: Id, offer: Offer) {

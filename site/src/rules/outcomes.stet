@@ -33,7 +33,7 @@ pub spec fn is_return(before: Ledger, after: Ledger, writer: Id) -> Bool {
     and identical(after.forbidden, before.forbidden)
     and identical(after.pinned, before.pinned)
     and not after.withdrawn.has(writer)
-    and keeps_other_withdrawals(before, after, writer)
+    and only_strikes_off_returned(before, after, writer)
     and every id, entry in before.writers {
       is_left_alone = entry is none or after.writers[id] == entry
       if is_owed(before, writer, id) {
@@ -42,6 +42,24 @@ pub spec fn is_return(before: Ledger, after: Ledger, writer: Id) -> Bool {
         is_left_alone
       }
     }
+}
+
+// The others stay withdrawn, with the names they had, apart from any that this writer has got back.
+spec fn only_strikes_off_returned(before: Ledger, after: Ledger, writer: Id) -> Bool {
+  every other: Id {
+    if other != writer and before.withdrawn.get(other) is some(names) {
+      after.withdrawn.get(other) is some(left) and every id in 0..before.size() {
+        if left.has(id) != names.has(id) {
+          names.has(id)
+            and after.writers[id] == writer
+            and before.withdrawn.get(writer) is some(own)
+            and own.has(id)
+        }
+      }
+    } else {
+      not after.withdrawn.has(other)
+    }
+  }
 }
 
 // The writer had this name when they withdrew, and it hasn't been pinned or forbidden since.

@@ -122,8 +122,12 @@ pub fn Plan.withdraw(edit self, writer: Id) {
 pub fn Plan.reinstate(edit self, writer: Id) {
   claim outcomes.is_return(old @ledger, @ledger, writer)
 
+  heirs = @ledger.withdrawn_after(writer)
   names = @ledger.reinstate(writer)
   hand_back(edit @ledger, writer, names)
+
+  // Whoever withdrew later had only inherited these, and mustn't take them away again.
+  @ledger.strike_off(heirs, names.filter(id => @ledger.writers[id] == writer))
   settle(edit @ledger, :repair)
 }
 

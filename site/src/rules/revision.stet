@@ -9,9 +9,7 @@ fn new_ids(before: Ledger, people: [Person]) -> List<Id?> {
 
   var by_name = Map<Text, Id>()
   for id, person in people {
-    invariant every key, found in by_name {
-      found < id and name_key(people[found].name) == key
-    }
+    invariant every key, found in by_name { found < id and name_key(people[found].name) == key }
 
     invariant every done in 0..id { by_name.has(name_key(people[done].name)) }
 
