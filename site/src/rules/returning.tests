@@ -1,6 +1,9 @@
 // Writers who withdraw, and later come back.
 import ./histories { Member, played }
-import ./samples { Sketch, class_of }
+import ./ledger { Ledger }
+import ./people { Person }
+import ./revision
+import ./samples { Sketch, ann, bob, cat, class_of, person }
 
 test "however writers come and go, those who are writing have their own names" (
   sketches: [Sketch; 6],
@@ -15,4 +18,20 @@ test "however writers come and go, those who are writing have their own names" (
       expect plan.ledger.writers[id] == entry
     }
   }
+}
+
+fn three(offer: Int) -> List<Person> {
+  [person("Ann", offer: offer), person("Bob"), person("Cat", is_silent: true)]
+}
+
+fn without_ann() -> Ledger { played(three(2), [:withdraw(ann)]).ledger }
+
+test "a writer whose offer was lowered while they were away comes back to the long-silent" {
+  var plan = revision.plan_for(without_ann(), three(1), keeps_pairs: true)
+  plan.reinstate(ann)
+  expect plan.ledger.names_of(ann) == [cat] and plan.ledger.writers[bob] is none
+}
+
+test "a roster that clears a withdrawn writer's offer warns that the withdrawal goes too" {
+  expect revision.warnings(without_ann(), three(0)).has("Ann's withdrawal would be forgotten.")
 }
