@@ -97,14 +97,13 @@ test "a withdrawn volunteer stays withdrawn, with the names that they could come
   for earlier, now in revised.ids {
     had_withdrawn = before.withdrawn.has(earlier)
     warning = "{before.name(earlier)}'s withdrawal would be forgotten."
-    expect revised.warns(warning) == (had_withdrawn and now is none)
+    is_remembered = now is some(id) and after.withdrawn.has(id)
+    expect revised.warns(warning) == (had_withdrawn and not is_remembered)
     writer = now else continue
     offer = after.people[writer].offer
     expect after.withdrawn.has(writer) == (had_withdrawn and offer > 0)
     remembered = after.withdrawn.get(writer) else continue
-    owed =
-      revised.follow(before.withdrawn[earlier].filter(id => not before.is_forbidden(earlier, id)))
-    expect remembered.size == min(owed.size, offer) and remembered.all(id => owed.has(id))
+    expect remembered == revised.follow(before.withdrawn[earlier]).sorted()
   }
 }
 

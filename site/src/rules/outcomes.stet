@@ -44,6 +44,15 @@ pub spec fn is_return(before: Ledger, after: Ledger, writer: Id) -> Bool {
     }
 }
 
+// A writer who isn't given a name that they're owed is full, of names who need a letter no less.
+pub spec fn returns_by_need(before: Ledger, after: Ledger, writer: Id) -> Bool {
+  every id, entry in after.writers {
+    if is_owed(before, writer, id) and entry != writer {
+      after.spare(writer) == 0 and is_last_in_need(after, writer, id)
+    }
+  }
+}
+
 // The others stay withdrawn, with the names they had, apart from any that this writer has got back.
 spec fn only_strikes_off_returned(before: Ledger, after: Ledger, writer: Id) -> Bool {
   every other: Id {

@@ -121,6 +121,7 @@ pub fn Plan.withdraw(edit self, writer: Id) {
 // The writer gets back the names they had, unless one has been pinned or forbidden since.
 pub fn Plan.reinstate(edit self, writer: Id) {
   claim outcomes.is_return(old @ledger, @ledger, writer)
+  claim outcomes.returns_by_need(old @ledger, @ledger, writer)
 
   heirs = @ledger.withdrawn_after(writer)
   names = @ledger.reinstate(writer)

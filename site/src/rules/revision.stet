@@ -151,6 +151,9 @@ fn carry_pairs(before: Ledger, ids: [Id?], edit after: Ledger) {
 // The decisions that the new roster would undo, as a respelled name would.
 pub fn warnings(before: Ledger, people: [Person]) -> List<Text> {
   claim warns_of_lost_pairs(before, people, result)
+  claim every writer, _ in before.withdrawn {
+    is_volunteer(before.people[writer], people) or result.has(withdrawal_warning(before.people[writer]))
+  }
 
   ids = new_ids(before, people)
   after = carry_over(before, people)
@@ -175,7 +178,7 @@ pub fn warnings(before: Ledger, people: [Person]) -> List<Text> {
     }
 
     if before.withdrawn.has(id) and ids[id] is none {
-      found.push("{person.name}'s withdrawal would be forgotten.")
+      found.push(withdrawal_warning(person))
     }
 
     if ids[id] is some(now) and people[now].offer != person.offer {
@@ -190,12 +193,18 @@ fn pair_warning(one: Person, other: Person) -> Text {
   "{one.name} and {other.name} would no longer be kept apart."
 }
 
+fn withdrawal_warning(writer: Person) -> Text { "{writer.name}'s withdrawal would be forgotten." }
+
 // Each forbidden pair has both its names in the new roster, or else has a warning.
 spec fn warns_of_lost_pairs(before: Ledger, people: [Person], found: [Text]) -> Bool {
   every pair in before.forbidden {
     (one, other) = (before.people[pair.0], before.people[pair.1])
     (is_listed(one, people) and is_listed(other, people)) or found.has(pair_warning(one, other))
   }
+}
+
+spec fn is_volunteer(person: Person, people: [Person]) -> Bool {
+  any other in people { have_same_name(person, other) and other.offer > 0 }
 }
 
 spec fn is_listed(person: Person, people: [Person]) -> Bool {
