@@ -73,9 +73,8 @@ The brief left these open:
   spares the classmate a stranger. There, a step from even weighs 6, and a stranger 5.
 - Withdrawing releases the writer's pins. One who comes back gets their names back, apart from any
   that have been pinned or forbidden since, or have gone back to a writer who withdrew before them.
-  If a roster has lowered their offer meanwhile, they get
-  as many as it covers, in the roster's order. If it has taken the offer away, they're no longer a
-  volunteer, and the withdrawal is forgotten.
+  If a roster has lowered their offer meanwhile, they get those who need a letter most. If it takes
+  the offer away, they're no longer a volunteer, and it warns that the withdrawal will be forgotten.
 - A corrected roster recognizes people by name, so namesakes need telling apart. It warns before a
   respelled name loses a pin, a withdrawal or a forbidden pair.
 - Names of people or of groups are the same if they differ only in capitals, or in how a space, an
@@ -107,7 +106,7 @@ tested.
 | Change | What it does | Who else may move |
 |-|-|-|
 | Withdraw | Moves all of the writer's names, remembers them and releases their pins | Nobody |
-| Bring back | Returns those names, if the offer still covers them all, except any now pinned or forbidden. Other withdrawn writers may lose their claim to just those | The unplaced |
+| Bring back | Returns those names, except any now pinned or forbidden. An offer that's too small is filled by need. No other name is struck off another withdrawn writer's list | The unplaced |
 | Pin | Pins the classmate to the writer. It's refused only if the writer may not write to them, or has the whole offer pinned to others | One unpinned name of a full writer, and the unplaced to the writer that the classmate left |
 | Unpin | Releases the pin | Nobody |
 | Forbid | Keeps the pair apart, and parts them even if pinned | The unplaced, to one of the pair |
@@ -121,9 +120,11 @@ unpinned name who needs a letter less.
 
 Of a corrected roster, whether it keeps the present pairs or is shared afresh, these are proved:
 
-- A roster that's accepted has no namesakes, and the new class is just its people.
+- A roster that's accepted has no namesakes, and the new class is just the people that were read.
+  That every row is read, and which names count as the same, are only tested.
 - A forbidden pair stays forbidden if both names are still there. If not, there's a warning for it.
-- Nobody who had withdrawn is writing again under the same name.
+- Nobody who had withdrawn is writing again under the same name. If that name is no longer a
+  volunteer's, there's a warning for it.
 
 It's also proved that, apart from Undo and Redo, the page saves only a sharing that came from one of
 those changes or from a corrected roster. That relies on Stet's experimental model of pages, and
@@ -139,9 +140,10 @@ These are **only tested**:
   withdrawals, the first sharing and each kind of change are compared with trying every sharing, for
   all the aims. Larger classes, and the choice of the name to pass on, have only examples. The sizes
   up to which the aims keep their order were worked out by hand.
-- That a corrected roster keeps as many pins, present pairs and withdrawn writers' names as its
-  offers allow, warns of lost pins and withdrawals, invents no decision, and leaves out whoever
-  needs a letter least. That's tried on generated corrections, after generated sessions at the desk.
+- That a corrected roster keeps as many pins and present pairs as its offers allow, remembers
+  withdrawn writers' names, warns of lost pins, invents no decision, and leaves out whoever needs a
+  letter least. That's tried on generated corrections, after generated sessions at the desk.
+- That writers who withdraw and come back, in any order, end up with their own names.
 - Finding, scoring and wording ties, the desk's totals, and the rest of reading and writing a roster.
 - That a writer's page and the download never mention a pin or a forbidden pair.
 - All that the page draws and its controls do, including dragging, saving, Undo and a second tab.

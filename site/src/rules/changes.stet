@@ -56,7 +56,8 @@ spec fn Change.is_carried_out(self, before: Ledger, after: Ledger) -> Bool {
     :forbid(one, other) => outcomes.is_forbidding(before, after, one, other)
     :allow(one, other) => outcomes.is_allowing(before, after, one, other)
     :withdraw(writer) => outcomes.is_withdrawal(before, after, writer)
-    :reinstate(writer) => outcomes.is_return(before, after, writer) and outcomes.returns_by_need(before, after, writer)
+    :reinstate(writer) =>
+      outcomes.is_return(before, after, writer) and outcomes.returns_by_need(before, after, writer)
     :raise_offer(writer) => outcomes.is_raising(before, after, writer)
     :lower_offer(writer) => outcomes.is_lowering(before, after, writer)
     :share_afresh => outcomes.is_fresh_sharing(before, after)

@@ -187,6 +187,12 @@ pub fn Ledger.withdraw(edit self, writer: Id) {
   @withdrawn[writer] = names
 }
 
+// Records a withdrawal that was made under an earlier roster, if the writer is still a volunteer.
+pub fn Ledger.restore_withdrawal(edit self, writer: Id, names: [Id]) {
+  @withdraw(writer)
+  if @withdrawn.has(writer) { @withdrawn[writer] = @ids().filter(id => names.has(id)) }
+}
+
 pub fn Ledger.withdrawn_after(self, writer: Id) -> List<Id> {
   position = @withdrawn.position(writer) else return []
   @withdrawn.keys()[position + 1..]

@@ -118,7 +118,8 @@ pub fn Plan.withdraw(edit self, writer: Id) {
   settle(edit @ledger, :repair)
 }
 
-// The writer gets back the names they had, unless one has been pinned or forbidden since.
+// The writer gets back the names they had, unless one has been pinned or forbidden since. If their
+// offer has shrunk, they get those who need a letter most.
 pub fn Plan.reinstate(edit self, writer: Id) {
   claim outcomes.is_return(old @ledger, @ledger, writer)
   claim outcomes.returns_by_need(old @ledger, @ledger, writer)
@@ -135,11 +136,14 @@ pub fn Plan.reinstate(edit self, writer: Id) {
 fn hand_back(edit ledger: Ledger, writer: Id, names: [Id]) {
   claim has_same_terms(old ledger, ledger)
   claim is_handed_back(old ledger, ledger, writer, names)
+  claim fills_by_need(old ledger, ledger, writer, names)
 
-  for at, classmate in names {
+  by_need = names.sorted_by(id => matching.rank(ledger.people[id]))
+  for at, classmate in by_need {
     invariant has_same_terms(old ledger, ledger)
     invariant ledger.load(writer) <= (old ledger).load(writer) + at
-    invariant is_handed_back(old ledger, ledger, writer, names[..at])
+    invariant is_handed_back(old ledger, ledger, writer, by_need[..at])
+    invariant fills_by_need(old ledger, ledger, writer, by_need[..at])
 
     if ledger.pinned.has(classmate) or not ledger.can_take(writer, classmate) { continue }
     ledger.release(classmate)
@@ -154,6 +158,19 @@ spec fn is_handed_back(before: Ledger, after: Ledger, writer: Id, names: [Id]) -
         or (after.writers[id] == entry and names.size > before.spare(writer))
     } else {
       after.writers[id] == entry
+    }
+  }
+}
+
+// A name is only passed over once the offer is filled, by names who need a letter no less.
+spec fn fills_by_need(before: Ledger, after: Ledger, writer: Id, names: [Id]) -> Bool {
+  every id, person in before.people {
+    is_due = names.has(id) and not before.pinned.has(id) and before.may_write(writer, id)
+    if is_due and after.writers[id] != writer {
+      after.spare(writer) == 0 and every other, entry in before.writers {
+        after.writers[other] == entry
+          or matching.rank(before.people[other]) <= matching.rank(person)
+      }
     }
   }
 }

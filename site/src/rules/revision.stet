@@ -117,7 +117,7 @@ fn carry_forbidden(before: Ledger, ids: [Id?], edit after: Ledger) {
   }
 }
 
-// Each withdrawal is played again, so that the writer can still come back to their names.
+// All of a writer's names are remembered. Which ones they get is settled when they come back.
 fn carry_withdrawals(before: Ledger, ids: [Id?], edit after: Ledger) {
   proved require ids.size == before.size()
   claim identical(after.people, old after.people)
@@ -127,9 +127,7 @@ fn carry_withdrawals(before: Ledger, ids: [Id?], edit after: Ledger) {
   }
 
   for earlier, names in before.withdrawn {
-    writer = ids[earlier] else continue
-    for name in names { after.try_place(writer, ids[name] else continue) }
-    after.withdraw(writer)
+    after.restore_withdrawal(ids[earlier] else continue, names.filter_map(name => ids[name]))
   }
 }
 
@@ -151,9 +149,7 @@ fn carry_pairs(before: Ledger, ids: [Id?], edit after: Ledger) {
 // The decisions that the new roster would undo, as a respelled name would.
 pub fn warnings(before: Ledger, people: [Person]) -> List<Text> {
   claim warns_of_lost_pairs(before, people, result)
-  claim every writer, _ in before.withdrawn {
-    is_volunteer(before.people[writer], people) or result.has(withdrawal_warning(before.people[writer]))
-  }
+  claim every id in 0..before.size() { warns_of_lost_withdrawal(before, id, people, result) }
 
   ids = new_ids(before, people)
   after = carry_over(before, people)
@@ -172,12 +168,13 @@ pub fn warnings(before: Ledger, people: [Person]) -> List<Text> {
 
   for id, person in before.people {
     invariant warns_of_lost_pairs(before, people, found)
+    invariant every done in 0..id { warns_of_lost_withdrawal(before, done, people, found) }
 
     if before.pinned.has(id) and not (ids[id] is some(now) and after.pinned.has(now)) {
       found.push("{person.name}'s pin would be lost.")
     }
 
-    if before.withdrawn.has(id) and ids[id] is none {
+    if before.withdrawn.has(id) and not (ids[id] is some(now) and people[now].offer > 0) {
       found.push(withdrawal_warning(person))
     }
 
@@ -203,8 +200,12 @@ spec fn warns_of_lost_pairs(before: Ledger, people: [Person], found: [Text]) -> 
   }
 }
 
-spec fn is_volunteer(person: Person, people: [Person]) -> Bool {
-  any other in people { have_same_name(person, other) and other.offer > 0 }
+// Someone who has withdrawn is a volunteer in the new roster, or else has a warning.
+spec fn warns_of_lost_withdrawal(before: Ledger, id: Id, people: [Person], found: [Text]) -> Bool {
+  if before.withdrawn.has(id) and before.people.get(id) is some(writer) {
+    found.has(withdrawal_warning(writer))
+      or any other in people { have_same_name(writer, other) and other.offer > 0 }
+  }
 }
 
 spec fn is_listed(person: Person, people: [Person]) -> Bool {
