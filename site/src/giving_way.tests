@@ -74,3 +74,17 @@ test "a long-silent name still gives way if another writer takes it" {
   decide(tab, "Fay", "Pin Ann")
   expect cards(tab) == ["Ann: Cat Fay", "Bob: Dan Eve"]
 }
+
+test "nobody loses a letter where an equal could have gone to a writer with room" {
+  text = "Name,Letters,Staircase\nAnn,3,A\nBob,5,B\nCat,,A (1)\nDan,,A (1-3)"
+  tab = open_class(text)
+  decide(tab, "Bob", "Pin Ann")
+  decide(tab, "Cat", "Forbid Bob")
+  if each(true, false) {
+    tab.click("One letter fewer for Ann")
+  } else {
+    correct_roster(tab, text.replace("Ann,3", "Ann,2"))
+  }
+
+  expect cards(tab) == ["Ann: Bob Cat", "Bob: Ann Dan"]
+}
