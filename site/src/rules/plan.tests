@@ -1,5 +1,6 @@
 import ./histories { Member, Step }
-import ./samples { Sketch, ann, bob, cat, class_of, dan, eve, fay, person, six }
+import ./revision
+import ./samples { Sketch, ann, bob, cat, class_of, dan, eve, fay, need, person, six }
 
 fn planned(offer: Offer) -> Plan { Plan(Ledger(six(offer))) }
 
@@ -157,4 +158,38 @@ test "people who've been kept apart never meet" (sketches: [Sketch; 6], steps: L
   }
 
   expect json.try_decode<Plan>(json.encode(plan)) == plan
+}
+
+type Writer = Int where 0 <= it <= 2
+type Squeeze = pin(Member) | lower_at_desk | lower_in_roster
+
+test "whoever gives way finds a writer, if any name with no greater need could have" (
+  sketches: [Sketch; 6],
+  forbidden: [(Writer, Member); 3],
+  squeeze: Squeeze,
+) {
+  var people = class_of(sketches)
+  for id in 0..6 {
+    people[id].offer = if id < 3 { sketches[id].offer + 1 } else { 0 }
+  }
+
+  var plan = Plan(Ledger(people))
+  for (one, other) in forbidden { plan.forbid(one, other) }
+
+  writer = each(0..3)
+  names = plan.ledger.names_of(writer)
+  people[writer].offer -= 1
+  match squeeze {
+    :pin(classmate) => plan.pin(writer, classmate)
+    :lower_at_desk => plan.lower_offer(writer)
+    :lower_in_roster => plan = revision.plan_for(plan.ledger, people, keeps_pairs: true)
+  }
+
+  after = plan.ledger
+  for lost in names.filter(id => after.writers[id] is none) {
+    for kept in after.names_of(writer).filter(id => not after.pinned.has(id)) {
+      expect need(people[kept]) > need(people[lost])
+        or after.ids().all(heir => not after.can_take(heir, kept))
+    }
+  }
 }
