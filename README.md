@@ -67,8 +67,8 @@ The brief left these open:
 - If the name that a pin or a lowered offer would pass on finds no other writer, the one to give way
   is whichever of that writer's unpinned names needs a letter least: volunteers first, then others
   who are in touch, and the long-silent last. A long-silent volunteer counts as long-silent. Of
-  several who could give way in that name's place, it's the one with the weakest tie to the writer.
-  The same goes for an offer that's lowered in the roster, when the present pairs are kept.
+  equals, it's one whom another writer has room for, and then the one with the weakest tie to the
+  writer. The same goes for an offer that's lowered in the roster, when the present pairs are kept.
 - After such a small change, a writer may get one more long-silent name than is even, if that
   spares the classmate a stranger. There, a step from even weighs 6, and a stranger 5.
 - Withdrawing releases the writer's pins. One who comes back gets their names back, apart from any

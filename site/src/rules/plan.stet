@@ -91,9 +91,11 @@ pub fn Plan.new(take ledger: Ledger) -> Plan {
 pub fn Plan.put_need_first(edit self, earlier: [Id?]) {
   claim has_same_terms(old @ledger, @ledger)
 
+  heirs = writers_with_room(@ledger)
   var has_swapped = false
   for classmate in @ledger.names_of(none) {
-    if take_back(edit @ledger, earlier[classmate] else continue, classmate) { has_swapped = true }
+    writer = earlier[classmate] else continue
+    if take_back(edit @ledger, writer, classmate, heirs) { has_swapped = true }
   }
 
   if has_swapped { settle(edit @ledger, :repair) }
@@ -333,15 +335,17 @@ fn pass_on(edit ledger: Ledger, writer: Id, freed: Id?) {
   var unsettled = copy ledger
   settle(edit ledger, :repair)
   name = freed else return
-  if ledger.writers[name] is none and take_back(edit unsettled, writer, name) {
+  if ledger.writers[name] is not none { return }
+  if take_back(edit unsettled, writer, name, writers_with_room(ledger)) {
     ledger = unsettled
     settle(edit ledger, :repair)
   }
 }
 
 // Returns a classmate to their former writer, in place of the unpinned name who needs a letter
-// least. It does nothing, and returns false, if none of them needs one less than the classmate.
-fn take_back(edit ledger: Ledger, writer: Id, classmate: Id) -> Bool {
+// least. That name has to need one less than the classmate, or as much and be free to go to one of
+// the heirs. Otherwise this does nothing, and returns false.
+fn take_back(edit ledger: Ledger, writer: Id, classmate: Id, heirs: [Id]) -> Bool {
   claim has_same_terms(old ledger, ledger)
   claim outcomes.loses_at_most_one(old ledger, ledger, writer)
   claim every id: Id { id == writer or ledger.load(id) == (old ledger).load(id) }
@@ -362,14 +366,27 @@ fn take_back(edit ledger: Ledger, writer: Id, classmate: Id) -> Bool {
   }
 
   people = ledger.people
-  least = unpinned_names(ledger, writer)
-      .min_by(id => (-matching.rank(people[id]), ties.strength(people[writer], people[id])))
-    else return false
-  if matching.rank(people[least]) <= matching.rank(people[classmate]) { return false }
+  least = unpinned_names(ledger, writer).min_by(
+    id => (
+      -matching.rank(people[id]),
+      not has_heir(ledger, heirs, id),
+      ties.strength(people[writer], people[id]),
+    )
+  ) else return false
+  gap = matching.rank(people[least]) - matching.rank(people[classmate])
+  if gap < 0 or (gap == 0 and not has_heir(ledger, heirs, least)) { return false }
 
   ledger.release(least)
   ledger.try_place(writer, classmate)
   true
+}
+
+fn writers_with_room(ledger: Ledger) -> List<Id> {
+  ledger.active_writers().filter(writer => ledger.spare(writer) > 0)
+}
+
+fn has_heir(ledger: Ledger, heirs: [Id], classmate: Id) -> Bool {
+  heirs.any(heir => ledger.may_write(heir, classmate))
 }
 
 fn loss_by_moving(ledger: Ledger, writer: Id, classmate: Id) -> Int {
