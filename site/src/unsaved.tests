@@ -1,6 +1,6 @@
 // Work that isn't saved yet is never dropped without a question.
-import test_tabs { BrowserTab }
-import ./helpers { open_small_class }
+import test_tabs { BrowserTab, css }
+import ./helpers { decide, open_small_class }
 
 with test_tabs
 
@@ -24,4 +24,42 @@ test "one press of the invented class's button doesn't erase what was typed" {
   tab = open_edited()
   tab.click("Fill with the invented class")
   expect tab.value(field) == typed
+}
+
+type Work = rows | title | file | decision
+
+fn open_file(tab: BrowserTab) {
+  tab.add_file("class.csv", "text/csv", "Name\nYves".bytes)
+  tab.drop_files(css(".fields"), ["class.csv"])
+}
+
+test "the browser asks before leaving just when some work isn't saved" {
+  set_time_limit(120s)
+  work = each(Work.rows, :title, :file, :decision)
+  (is_finished, is_storage_full) = each((false, false), (true, false), (true, true))
+  tab = open_small_class()
+  tab.set_storage_full(is_storage_full)
+  if work != :decision { tab.click("Roster") }
+  match work {
+    :rows => tab.type(field, typed)
+    :title => tab.type("Title on the writers' pages", "New")
+    :file => open_file(tab)
+    :decision => decide(tab, "Dan", "Forbid Ann")
+  }
+
+  if is_finished and work != :decision { tab.click(css(".verdict .primary")) }
+  tab.click("Desk")
+  tab.reload()
+  is_saved = (is_finished or work == :decision) and not is_storage_full
+  expect tab.browser_messages().has("Leave site?") == not is_saved
+}
+
+test "whatever would replace typed rows asks first, and does as it's told" {
+  set_time_limit(120s)
+  tab = open_edited()
+  button: Str? = each(some("Fill with the invented class"), some("Discard edits"), none)
+  if button is some(label) { tab.click(label) } else { open_file(tab) }
+  answer = each("Keep them", "Drop them")
+  tab.click(answer)
+  expect (tab.value(field) == typed) == (answer == "Keep them")
 }
