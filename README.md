@@ -19,7 +19,8 @@ It opens with an invented class of 96 and a dozen writers.
   letters before anything changes. Undo goes back up to 100 changes, until the page is reloaded.
 - **Pages** has each writer's yearbook page, with a reason beside every name, to print or to copy.
 - **Class** lists everyone, to search or download.
-- **Roster** takes up to 1,000 rows from a spreadsheet or a CSV file.
+- **Roster** takes up to 1,000 rows from a spreadsheet or a CSV file. Edits aren't saved until the
+  roster is used, so the page asks before it replaces typed rows, and the browser before it leaves.
 
       Name,Letters,Silent,Staircase,Choir,Address
       Ann Lee,8,,B (1); D (2-3),Chapel Choir (1),

@@ -1,8 +1,11 @@
 import icons { Icon }
+import router
+import widgets/dialog
 import widgets/shortcuts
 import widgets/tabs
 import widgets/toasts
 import widgets/tooltips
+import ./draft
 import ./navigation { Section }
 import ./reunion
 import ./rules/changes { Change }
@@ -22,6 +25,12 @@ claim before reunion.save_as_step(next) {
 
 claim never uses reunion.save except [reunion.save_as_step, reunion.step_back, reunion.step_forward]
 claim never uses Storage.set except [reunion.save]
+
+task guard_unsaved_work {
+  run while draft.has_unsaved_work or reunion.has_failed_to_save
+
+  await router.ask_before_leaving("Leave, and lose what isn't saved?")
+}
 
 type Shortcut = undo | redo
 
@@ -57,6 +66,7 @@ view Page() {
       </tabs.Panel>
     </main>
     <Overlay/>
+    <dialog.ConfirmDialog/>
     <toasts.ToastList/>
     <tooltips.Tooltips/>
   </div>

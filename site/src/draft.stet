@@ -1,4 +1,5 @@
 // The roster that's being edited. It's kept while the officer looks at the other sections.
+import widgets/dialog
 import ./navigation
 import ./reunion { Reunion }
 import ./rules/invented
@@ -11,7 +12,14 @@ pub type Reading = good(Roster) | bad(Problem)
 var edited_text: Text? = none
 var edited_title: Text? = none
 
+// Rows that are just as a file or the invented class gave them can be had again.
+var is_typed = false
+
 pub live is_edited = @edited_text is not none or @edited_title is not none
+
+pub live has_unsaved_work =
+  not (@edited_text else "").is_blank() or not (@edited_title else "").is_blank()
+
 pub live text = @edited_text else roster.write(reunion.ledger.people)
 pub live reading = read(@text)
 
@@ -34,7 +42,7 @@ fn read(source: Str) -> Reading {
   :good(roster.read(source) catch problem { return :bad(problem) })
 }
 
-pub fn set_text(typed: Str) { @edited_text = typed }
+pub fn set_text(typed: Str) { (@edited_text, @is_typed) = (typed, true) }
 
 pub fn set_title(typed: Str) { @edited_title = typed }
 
@@ -43,11 +51,30 @@ pub fn start_blank() {
   navigation.go_to(:roster)
 }
 
-pub fn fill_with_invented() {
-  (@edited_text, @edited_title) = (invented.roster_text, invented.title)
+pub fn fill_from_file(rows: Text) { ask_and_replace(rows, @edited_title) }
+
+pub fn fill_with_invented() { ask_and_replace(invented.roster_text, invented.title) }
+
+// Undo doesn't reach the draft, so typed rows aren't dropped without asking.
+action ask_and_replace(rows: Text, heading: Text?) {
+  queue if running
+
+  if @is_typed and not @text.is_blank() {
+    is_sure = await dialog.confirm(
+      "Drop your edits to the roster?",
+      accept: "Drop them",
+      decline: "Keep them",
+      is_destructive: true,
+    )
+    if not is_sure { return }
+  }
+
+  (@edited_text, @edited_title, @is_typed) = (rows, heading, false)
 }
 
-pub fn discard() { (@edited_text, @edited_title) = (none, none) }
+pub fn discard() {
+  (@edited_text, @edited_title, @is_typed) = (none, none, false)
+}
 
 pub fn adopt(keeps_pairs: Bool) {
   :good(found) = @reading else return

@@ -24,6 +24,7 @@ pub live current = @store.value.plan
 pub live ledger = @current.ledger
 pub live is_invented = @title == invented.title
 pub live is_unreadable = @store.is_unreadable
+pub live has_failed_to_save = @store.has_failed
 pub live can_undo = @history.can_undo()
 pub live can_redo = @history.can_redo()
 

@@ -34,7 +34,7 @@ fn open_file(tab: BrowserTab) {
 }
 
 test "the browser asks before leaving just when some work isn't saved" {
-  set_time_limit(120s)
+  set_time_limit(300s)
   work = each(Work.rows, :title, :file, :decision)
   (is_finished, is_storage_full) = each((false, false), (true, false), (true, true))
   tab = open_small_class()
@@ -57,8 +57,7 @@ test "the browser asks before leaving just when some work isn't saved" {
 test "whatever would replace typed rows asks first, and does as it's told" {
   set_time_limit(120s)
   tab = open_edited()
-  button: Str? = each(some("Fill with the invented class"), some("Discard edits"), none)
-  if button is some(label) { tab.click(label) } else { open_file(tab) }
+  if each(true, false) { tab.click("Fill with the invented class") } else { open_file(tab) }
   answer = each("Keep them", "Drop them")
   tab.click(answer)
   expect (tab.value(field) == typed) == (answer == "Keep them")

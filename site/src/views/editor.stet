@@ -19,7 +19,7 @@ action open_file(file: File) {
   queue if running
 
   if await Files.read_text(file) is some(text) {
-    draft.set_text(text)
+    draft.fill_from_file(text)
   } else {
     toasts.show("That file isn't UTF-8 text. Copy its rows and paste them here.", kind: :error)
   }
