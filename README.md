@@ -63,8 +63,8 @@ The brief left these open:
   passes on one of their unpinned names, as does lowering a full writer's offer. A new or larger
   offer takes in only the unplaced, and so does a letter that a change frees. *Share out afresh…*
   matches everyone again, and shows the moves first.
-- The name that's passed on is the one that loses least by moving. Where it can be, it's a
-  long-silent name if one is being pinned, and otherwise someone who's in touch.
+- The name that's passed on is the one that loses least by moving to a writer who already has room.
+  Where it can be, it's a long-silent name if one is being pinned, and otherwise one who's in touch.
 - If the name that a pin or a lowered offer would pass on finds no other writer, the one to give way
   is whichever of that writer's unpinned names needs a letter least: volunteers first, then others
   who are in touch, and the long-silent last. A long-silent volunteer counts as long-silent. Of
@@ -82,6 +82,21 @@ The brief left these open:
   apostrophe or an accent was typed.
 - A saved class opens with its pairs and ties as they were. Its cells are read by today's rules when
   its roster is next used, which needs no edit.
+
+## Questions for the owner
+
+- Should a pin to a full writer take account of the letter that it frees? Today it may send one name
+  to a stranger, when another knew the writer whom the pinned classmate has left.
+- If the name that needs a letter least has nowhere to go, should a needier one move instead, where
+  another writer has room for it? Today the first is left unplaced.
+- Should "yes" under Staircase, House, Boat, Team, Society or Subject make a tie? Today it does, as it
+  does under Choir, though two people who both played a sport may not have shared a team. "1" counts
+  as "yes" too, except under Staircase and House.
+- Should a corrected roster name the people that it drops? Today it shows the new count, and warns
+  only of lost decisions and changed offers.
+- Should the aims keep their order at every size? That would take a matching with larger weights
+  than the flow library allows. With 600 long-silent, a contrived chain of 30 writers leaves one
+  classmate with a stranger, so that 29 keep their closest friend.
 
 ## The rules, and how they're checked
 
@@ -141,13 +156,15 @@ These are **only tested**:
   withdrawals, the first sharing and each kind of change are compared with trying every sharing, for
   all the aims. Larger classes, and the choice of the name to pass on, have only examples. The sizes
   up to which the aims keep their order were worked out by hand.
+- That when one name has to give way, it finds a writer if any with no greater need could have.
 - That a corrected roster keeps as many pins and present pairs as its offers allow, remembers
   withdrawn writers' names, warns of lost pins, invents no decision, and leaves out whoever needs a
   letter least. That's tried on generated corrections, after generated sessions at the desk.
 - That writers who withdraw and come back, in any order, end up with their own names.
 - Finding, scoring and wording ties, the desk's totals, and the rest of reading and writing a roster.
 - That a writer's page and the download never mention a pin or a forbidden pair.
-- All that the page draws and its controls do, including dragging, saving, Undo and a second tab.
+- All that the page draws and its controls do, including dragging, saving, Undo, a second tab
+  and asking about unsaved work.
 
 ## The code
 
