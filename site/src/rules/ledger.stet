@@ -222,7 +222,7 @@ pub fn Ledger.strike_off(edit self, writers: [Id], names: [Id]) {
   }
 }
 
-pub spec fn loses_only(before: Map<Id, List<Id>>, after: Map<Id, List<Id>>, names: [Id]) -> Bool {
+spec fn loses_only(before: Map<Id, List<Id>>, after: Map<Id, List<Id>>, names: [Id]) -> Bool {
   every writer: Id {
     after.has(writer) == before.has(writer) and every id: Id {
       if before.has(writer) and after[writer].has(id) != before[writer].has(id) {
