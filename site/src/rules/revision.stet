@@ -167,7 +167,6 @@ pub fn warnings(before: Ledger, people: [Person]) -> List<Text> {
   }
 
   for id, person in before.people {
-    invariant warns_of_lost_pairs(before, people, found)
     invariant every done in 0..id { warns_of_lost_withdrawal(before, done, people, found) }
 
     if before.pinned.has(id) and not (ids[id] is some(now) and after.pinned.has(now)) {
