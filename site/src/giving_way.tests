@@ -1,5 +1,5 @@
 import test_tabs { BrowserTab, css, open_tab }
-import ./helpers { cards, decide, open_class, withdraw }
+import ./helpers { cards, decide, five, open_class, withdraw }
 
 with test_tabs
 
@@ -87,4 +87,47 @@ test "nobody loses a letter where an equal could have gone to a writer with room
   }
 
   expect cards(tab) == ["Ann: Bob Cat", "Bob: Ann Dan"]
+}
+
+test "a pin passes on a name who knew the writer that the pinned classmate has left" {
+  set_time_limit(120s)
+  tab = open_tab("/")
+  decide(tab, "Rupert Ashby", "Pin Gareth Howells")
+  expect tab.is_visible(
+    "Rupert Ashby is pinned to Gareth Howells. Fiona Aldous goes to Desmond Wilde."
+  )
+}
+
+test "a pin passes on a name who can take the letter that it frees" {
+  tab = open_class(five)
+  expect cards(tab) == ["Ann: Bob Cat Dan", "Bob: Ann Eve"]
+  decide(tab, "Eve", "Pin Ann")
+  expect cards(tab) == ["Ann: Bob Dan Eve", "Bob: Ann Cat"] and unplaced(tab) == []
+  expect tab.texts(css(".writer .reason")).last() == "read Art together"
+}
+
+test "a lowered offer gives up a close tie to spare someone a stranger" {
+  tab = open_class(five)
+  decide(tab, "Bob", "Pin Ann")
+  tab.click("One more letter for Bob")
+  tab.click("One letter fewer for Ann")
+  expect cards(tab) == ["Ann: Bob Dan", "Bob: Ann Cat Eve"]
+}
+
+test "a needier name moves if the other has nowhere to go" {
+  tab = open_class("Name,Letters,Silent,Staircase\nAnn,2,,A\nBob,1,,B\nCat,,,A\nDan,,yes,A")
+  expect cards(tab) == ["Ann: Cat Dan", "Bob: Ann"] and unplaced(tab) == ["Bob"]
+  decide(tab, "Cat", "Forbid Bob")
+  tab.click("One more letter for Bob")
+  tab.click("One letter fewer for Ann")
+  expect cards(tab) == ["Ann: Cat", "Bob: Ann Dan"] and unplaced(tab) == ["Bob"]
+}
+
+test "a volunteer gives way, so that the letter which a pin frees goes to someone unplaced" {
+  text = "Name,Letters,Silent,Staircase\nAnn,2,,A\nBob,1,,B\nCat,,yes,A\nDan,,yes,B"
+  tab = open_class(text)
+  correct_roster(tab, "{text}\nEve,,,B")
+  expect cards(tab) == ["Ann: Bob Cat", "Bob: Dan"] and unplaced(tab) == ["Ann", "Eve"]
+  decide(tab, "Dan", "Pin Ann")
+  expect cards(tab) == ["Ann: Cat Dan", "Bob: Eve"] and unplaced(tab) == ["Ann", "Bob"]
 }

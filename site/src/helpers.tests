@@ -23,6 +23,16 @@ pub const small_roster = """
   Ivy,,,A (3)
   """
 
+// Ann writes to Bob, Cat and Dan, and Bob writes to Ann and Eve.
+pub const five = """
+  Name,Letters,Staircase,Subject
+  Ann,3,A (1-3),Law; Art
+  Bob,2,B,Art
+  Cat,,A (1-3),Art
+  Dan,,,Law
+  Eve,,B,
+  """
+
 pub fn open_small_class() -> BrowserTab { open_class(small_roster) }
 
 pub fn open_class(text: Str) -> BrowserTab {
