@@ -19,6 +19,7 @@ pub fn Change.applied_to(self, take plan: Plan) -> Plan {
   claim @is_carried_out(old plan.ledger, result.ledger)
   claim if self is :pin(_, _) | :lower_offer(_) {
     outcomes.respects_need(old plan.ledger.writers, result.ledger)
+      and outcomes.wastes_no_room(old plan.ledger.writers, result.ledger)
   }
 
   // Two people who've been kept apart stay apart, until that very pair is allowed.

@@ -197,6 +197,20 @@ pub spec fn respects_need(earlier: [Id?], after: Ledger) -> Bool {
   }
 }
 
+// Nobody has lost their letter while another writer has room for an unpinned name that their former
+// writer has kept.
+pub spec fn wastes_no_room(earlier: [Id?], after: Ledger) -> Bool {
+  every lost, former in earlier {
+    if former is some(writer) and after.writers[lost] is none {
+      every kept, entry in after.writers {
+        every heir: Id {
+          if entry == writer and not after.pinned.has(kept) { not after.can_take(heir, kept) }
+        }
+      }
+    }
+  }
+}
+
 pub spec fn is_last_in_need(ledger: Ledger, writer: Id, classmate: Id) -> Bool {
   every kept, entry in ledger.writers {
     if entry == writer and not ledger.pinned.has(kept) {

@@ -189,6 +189,7 @@ pub fn Plan.can_pin(self, writer: Id, classmate: Id) -> Bool {
 pub fn Plan.pin(edit self, writer: Id, classmate: Id) {
   claim outcomes.is_pinning(old @ledger, @ledger, writer, classmate)
   claim respects_need(old @ledger.writers, @ledger)
+  claim outcomes.wastes_no_room(old @ledger.writers, @ledger)
 
   if not @can_pin(writer, classmate) { return }
   var freed: Id? = none
@@ -242,6 +243,7 @@ pub fn Plan.can_lower_offer(self, writer: Id) -> Bool {
 pub fn Plan.lower_offer(edit self, writer: Id) {
   claim outcomes.is_lowering(old @ledger, @ledger, writer)
   claim respects_need(old @ledger.writers, @ledger)
+  claim outcomes.wastes_no_room(old @ledger.writers, @ledger)
 
   if not @can_lower_offer(writer) { return }
   offer = @ledger.people[writer].offer
