@@ -63,13 +63,19 @@ The brief left these open:
   passes on one of their unpinned names, as does lowering a full writer's offer. A new or larger
   offer takes in only the unplaced, and so does a letter that a change frees. *Share out afresh…*
   matches everyone again, and shows the moves first.
-- The name that's passed on is the one that loses least by moving to a writer who already has room.
-  Where it can be, it's a long-silent name if one is being pinned, and otherwise one who's in touch.
-- If the name that a pin or a lowered offer would pass on finds no other writer, the one to give way
-  is whichever of that writer's unpinned names needs a letter least: volunteers first, then others
-  who are in touch, and the long-silent last. A long-silent volunteer counts as long-silent. Of
-  equals, it's one whom another writer has room for, and then the one with the weakest tie to the
-  writer. The same goes for an offer that's lowered in the roster, when the present pairs are kept.
+- The name that a pin, or an offer lowered on the desk, passes on is chosen by how the class would
+  end up. That includes the letter that a pin frees, which may go to that name or to someone
+  unplaced. Strangers and ties are counted as above. In order, it's the name that:
+  1. leaves the fewest unplaced, then the fewest long-silent among them, and then the fewest others
+     who aren't volunteers;
+  2. is like for like: long-silent if such a name is being pinned, and otherwise in touch;
+  3. leaves the fewest with a stranger;
+  4. keeps the most points of ties.
+- If an offer is lowered in the roster, the present pairs are kept, and a name that's left over finds
+  no other writer, the one to give way is whichever of that writer's unpinned names needs a letter
+  least: volunteers first, then others who are in touch, and the long-silent last. A long-silent
+  volunteer counts as long-silent. Of equals, it's one whom another writer has room for, and then
+  the one with the weakest tie to the writer.
 - After such a small change, a writer may get one more long-silent name than is even, if that
   spares the classmate a stranger. There, a step from even weighs 6, and a stranger 5.
 - Withdrawing releases the writer's pins. One who comes back gets their names back, apart from any
@@ -85,10 +91,6 @@ The brief left these open:
 
 ## Questions for the owner
 
-- Should a pin to a full writer take account of the letter that it frees? Today it may send one name
-  to a stranger, when another knew the writer whom the pinned classmate has left.
-- If the name that needs a letter least has nowhere to go, should a needier one move instead, where
-  another writer has room for it? Today the first is left unplaced.
 - Should "yes" under Staircase, House, Boat, Team, Society or Subject make a tie? Today it does, as it
   does under Choir, though two people who both played a sport may not have shared a team. "1" counts
   as "yes" too, except under Staircase and House.
@@ -132,7 +134,7 @@ tested.
 | Share out afresh | Keeps the pinned pairs. That it finds a better sharing is only tested | Any unpinned name |
 
 A pin or a lowered offer also never leaves someone newly unplaced while their former writer keeps an
-unpinned name who needs a letter less.
+unpinned name who needs a letter less, or one whom another writer may write to and has room for.
 
 Of a corrected roster, whether it keeps the present pairs or is shared afresh, these are proved:
 
@@ -154,9 +156,12 @@ These are **only tested**:
 - The quality of the matching, including the even spread, the closest ties and who inherits a
   withdrawn writer's letters. On generated classes of seven, with pins, forbidden pairs and
   withdrawals, the first sharing and each kind of change are compared with trying every sharing, for
-  all the aims. Larger classes, and the choice of the name to pass on, have only examples. The sizes
-  up to which the aims keep their order were worked out by hand.
-- That when one name has to give way, it finds a writer if any with no greater need could have.
+  all the aims. Larger classes have only examples. The sizes up to which the aims keep their order
+  were worked out by hand.
+- That after a pin, or an offer lowered on the desk, no other choice of name would have done better.
+  On generated classes of 6 to 12, and two of 1,000, that's compared with trying each name in turn.
+- That when a roster makes one name give way, it finds a writer if any with no greater need could
+  have.
 - That a corrected roster keeps as many pins and present pairs as its offers allow, remembers
   withdrawn writers' names, warns of lost pins, invents no decision, and leaves out whoever needs a
   letter least. That's tried on generated corrections, after generated sessions at the desk.

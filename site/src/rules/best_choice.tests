@@ -6,6 +6,7 @@ import ./ledger { Ledger }
 import ./matching
 import ./people { Id, Kind, Person, Pursuit, Year }
 import ./plan { Plan }
+import ./samples { person }
 import ./ties
 
 // How far a class falls short of each aim, most important first.
@@ -104,4 +105,18 @@ test "after any pin or lowered offer, no other choice of name would have done be
       if entry != writer and ledger.may_write(writer, id) { expect_best_choice(plan, writer, id) }
     }
   }
+}
+
+test "the choice is the best in the largest class too, with letters to spare or too few" {
+  set_time_limit(120s)
+  offer = each(88, 91)
+  people = List.filled_by(1000, id => {
+    letters = if id == 0 { 10 } else if id < 12 { offer } else { 0 }
+    person("P{id}", "{id % 9}", letters, is_silent: id % 4 == 0)
+  })
+
+  plan = Plan(Ledger(people))
+  expect plan.ledger.spare(0) == 0
+  expect_best_choice(plan, 0, none)
+  for id in plan.ledger.names_of(1)[..3] { expect_best_choice(plan, 0, id) }
 }

@@ -95,6 +95,12 @@ pub fn Ledger.ids(self) -> List<Id> { List.filled_by(@people.size, id => id) }
 
 pub fn Ledger.active_writers(self) -> List<Id> { @ids().filter(id => @is_writing(id)) }
 
+pub fn Ledger.writers_with_room(self) -> List<Id> {
+  claim every id: Id { result.has(id) == (@spare(id) > 0) }
+
+  @active_writers().filter(writer => @spare(writer) > 0)
+}
+
 // The classmates that a writer has, or for none, those who are unplaced.
 pub fn Ledger.names_of(self, writer: Id?) -> List<Id> {
   claim every id: Id {
@@ -110,6 +116,10 @@ pub fn Ledger.names_of(self, writer: Id?) -> List<Id> {
   }
 
   names
+}
+
+pub fn Ledger.unpinned_names(self, writer: Id) -> List<Id> {
+  @names_of(writer).filter(id => not @pinned.has(id))
 }
 
 pub fn Ledger.silent_load(self, writer: Id) -> Size {

@@ -108,15 +108,41 @@ fn writer_edges(ledger: Ledger, writer: Id, step: Int, all_silent: Int) -> List<
 
   var edges = List<Edge>()
   for extra in 0..offer - load {
-    fullness = (load + extra + 1) * full_page_points / offer
     if silent + extra < all_silent {
       edges.push(Edge { from: gate, to: node, cost: (silent + extra) * step })
     }
 
-    edges.push(Edge { from: node, to: sink, cost: fullness * point_cost })
+    edges.push(Edge { from: node, to: sink, cost: crowding(load + extra + 1, offer) })
   }
 
   edges
+}
+
+fn crowding(letters: Int, offer: Int) -> Int { letters * full_page_points / offer * point_cost }
+
+// What a repair charges for each writer's next letter, for when there's only one name to place.
+pub type Prices { scale: Int, loads: List<Int>, silent_loads: List<Int> }
+
+pub fn Prices.new(ledger: Ledger) -> Prices {
+  claim result.loads.size == ledger.size() and result.silent_loads.size == ledger.size()
+
+  var loads = List.filled(ledger.size(), 0), silent_loads = List.filled(ledger.size(), 0)
+  for id, person in ledger.people {
+    writer = ledger.writers[id] else continue
+    loads[writer] += 1
+    if person.is_silent { silent_loads[writer] += 1 }
+  }
+
+  Prices { scale: scale_for(ledger.people.count(person => person.is_silent)), loads, silent_loads }
+}
+
+// The cost of the edges from this classmate, through this writer, to the sink.
+pub fn Prices.of(self, ledger: Ledger, writer: Id, classmate: Id) -> Int {
+  (volunteer, reader) = (ledger.people[writer], ledger.people[classmate])
+  unevenness = if reader.is_silent { @silent_loads[writer] } else { 0 }
+  distance(volunteer, reader, @scale)
+    + unevenness * @scale * silent_step_in_repair
+    + crowding(@loads[writer] + 1, volunteer.offer)
 }
 
 // Volunteers need a letter least, since they already know about the reunion.
@@ -124,10 +150,23 @@ pub fn rank(person: Person) -> Int {
   if person.is_silent { 0 } else if person.offer == 0 { 1 } else { 2 }
 }
 
-// A familiar name matters twice as much to someone who has been silent.
-fn distance(writer: Person, classmate: Person, scale: Int) -> Int {
+// What one pair adds to the class's count of strangers, and to its points of ties.
+pub data Closeness { strangers: Int, points: Int }
+
+pub fn closeness(writer: Person, classmate: Person) -> Closeness {
   strength = min(ties.strength(writer, classmate), strongest_tie)
-  cost = (strongest_tie - strength) * point_cost
-    + (if strength == 0 { scale * stranger_cost } else { 0 })
-  if classmate.is_silent { 2 * cost } else { cost }
+  Closeness {
+    strangers: if strength == 0 { weight(classmate) } else { 0 },
+    points: weight(classmate) * strength,
+  }
+}
+
+// A familiar name matters twice as much to someone who has been silent.
+fn weight(classmate: Person) -> Int {
+  if classmate.is_silent { 2 } else { 1 }
+}
+
+fn distance(writer: Person, classmate: Person, scale: Int) -> Int {
+  Closeness { strangers, points } = closeness(writer, classmate)
+  (weight(classmate) * strongest_tie - points) * point_cost + strangers * scale * stranger_cost
 }

@@ -251,6 +251,14 @@ spec fn changes_one_offer(before: Ledger, after: Ledger, writer: Id) -> Bool {
     }
 }
 
+// The people and the officer's instructions are the same in both.
+pub spec fn has_same_terms(one: Ledger, other: Ledger) -> Bool {
+  identical(one.people, other.people)
+    and identical(one.pinned, other.pinned)
+    and identical(one.forbidden, other.forbidden)
+    and identical(one.withdrawn, other.withdrawn)
+}
+
 spec fn keeps_decisions(before: Ledger, after: Ledger) -> Bool {
   identical(after.pinned, before.pinned)
     and identical(after.forbidden, before.forbidden)

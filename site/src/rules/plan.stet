@@ -3,7 +3,8 @@
 import json { Json }
 import ./ledger { Ledger }
 import ./matching
-import ./outcomes { is_last_in_need, respects_need }
+import ./outcomes { has_same_terms, is_last_in_need, respects_need }
+import ./passing_on { pass_on }
 import ./people { Id, Offer, Person }
 import ./ties
 
@@ -20,14 +21,6 @@ pub fn is_overlooked(ledger: Ledger, classmate: Id) -> Bool {
 
 fn is_settled(ledger: Ledger) -> Bool {
   every classmate in 0..ledger.size() { not is_overlooked(ledger, classmate) }
-}
-
-// The people and the officer's instructions are the same in both.
-spec fn has_same_terms(one: Ledger, other: Ledger) -> Bool {
-  identical(one.people, other.people)
-    and identical(one.pinned, other.pinned)
-    and identical(one.forbidden, other.forbidden)
-    and identical(one.withdrawn, other.withdrawn)
 }
 
 // The only difference is that some of the unplaced have gone to writers who had room for them.
@@ -91,7 +84,7 @@ pub fn Plan.new(take ledger: Ledger) -> Plan {
 pub fn Plan.put_need_first(edit self, earlier: [Id?]) {
   claim has_same_terms(old @ledger, @ledger)
 
-  heirs = writers_with_room(@ledger)
+  heirs = @ledger.writers_with_room()
   var has_swapped = false
   for classmate in @ledger.names_of(none) {
     writer = earlier[classmate] else continue
@@ -183,7 +176,7 @@ pub fn Plan.can_pin(self, writer: Id, classmate: Id) -> Bool {
 
   @ledger.writers[classmate] == writer
     or @ledger.can_take(writer, classmate)
-    or (@ledger.may_write(writer, classmate) and not unpinned_names(@ledger, writer).is_empty())
+    or (@ledger.may_write(writer, classmate) and not @ledger.unpinned_names(writer).is_empty())
 }
 
 pub fn Plan.pin(edit self, writer: Id, classmate: Id) {
@@ -192,17 +185,58 @@ pub fn Plan.pin(edit self, writer: Id, classmate: Id) {
   claim outcomes.wastes_no_room(old @ledger.writers, @ledger)
 
   if not @can_pin(writer, classmate) { return }
-  var freed: Id? = none
-  if @ledger.writers[classmate] != writer and @ledger.spare(writer) == 0 {
-    freed = give_up_a_name(edit @ledger, writer, @ledger.people[classmate].is_silent)
+  @ledger.release(classmate)
+  proof frees_one_letter(old self, @ledger, classmate)
+  if @ledger.spare(writer) == 0 {
+    pass_on(edit @ledger, writer, classmate)
+    place_and_pin(edit @ledger, writer, classmate)
+    prove every id, entry in @ledger.writers {
+      if entry is none { passing_on.has_no_writer_but(@ledger, id, none) }
+    }
+  } else {
+    place_and_pin(edit @ledger, writer, classmate)
+    settle(edit @ledger, :repair)
+  }
+}
+
+// Nobody was overlooked, so the unplaced can only have the letter that this classmate has left.
+proof fn frees_one_letter(before: Plan, after: Ledger, classmate: Id) {
+  require classmate < before.ledger.size() and after.size() == before.ledger.size()
+  require identical(after.forbidden, before.ledger.forbidden)
+  require every id, entry in after.writers { id == classmate or entry == before.ledger.writers[id] }
+  require every writer: Id {
+    after.spare(writer)
+      == before.ledger.spare(writer)
+        + (if before.ledger.writers[classmate] == writer { 1 } else { 0 })
   }
 
-  @ledger.release(classmate)
-  prove @ledger.can_take(writer, classmate)
-  @ledger.try_place(writer, classmate)
-  @ledger.pin(classmate)
-  proof makes_no_room(old self, @ledger, (old @ledger).writers[classmate])
-  pass_on(edit @ledger, writer, freed)
+  claim every id, entry in before.ledger.writers {
+    every writer: Id {
+      if entry is none and after.can_take(writer, id) {
+        before.ledger.writers[classmate] == writer and after.spare(writer) == 1
+      }
+    }
+  }
+
+  claim passing_on.has_one_letter_for_the_unplaced(after, classmate)
+}
+
+fn place_and_pin(edit ledger: Ledger, writer: Id, classmate: Id) {
+  proved require ledger.writers.get(classmate) is some(none) and ledger.can_take(writer, classmate)
+  claim identical(ledger.people, old ledger.people)
+    and identical(ledger.forbidden, old ledger.forbidden)
+    and identical(ledger.withdrawn, old ledger.withdrawn)
+  claim every id: Id {
+    ledger.spare(id) == (old ledger).spare(id) - (if id == writer { 1 } else { 0 })
+  }
+
+  claim every id, entry in old ledger.writers {
+    ledger.pinned.has(id) == (id == classmate or (old ledger).pinned.has(id))
+      and ledger.writers[id] == if id == classmate { some(writer) } else { entry }
+  }
+
+  ledger.try_place(writer, classmate)
+  ledger.pin(classmate)
 }
 
 pub fn Plan.unpin(edit self, classmate: Id) {
@@ -237,7 +271,7 @@ pub fn Plan.can_lower_offer(self, writer: Id) -> Bool {
   claim result == outcomes.may_lower(@ledger, writer)
 
   offer = @ledger.people[writer].offer
-  offer > 1 and (@ledger.load(writer) < offer or not unpinned_names(@ledger, writer).is_empty())
+  offer > 1 and (@ledger.load(writer) < offer or not @ledger.unpinned_names(writer).is_empty())
 }
 
 pub fn Plan.lower_offer(edit self, writer: Id) {
@@ -247,101 +281,8 @@ pub fn Plan.lower_offer(edit self, writer: Id) {
 
   if not @can_lower_offer(writer) { return }
   offer = @ledger.people[writer].offer
-  var freed: Id? = none
-  if @ledger.load(writer) == offer {
-    freed = give_up_a_name(edit @ledger, writer, prefers_silent: false)
-  }
-
+  if @ledger.load(writer) == offer { pass_on(edit @ledger, writer, none) }
   @ledger.set_offer(writer, offer - 1)
-  proof makes_no_room(old self, @ledger, none)
-  pass_on(edit @ledger, writer, freed)
-}
-
-// If no writer but `relieved` has gained a letter to spare, no other can take in the unplaced.
-proof fn makes_no_room(before: Plan, after: Ledger, relieved: Id?) {
-  require identical(after.forbidden, before.ledger.forbidden)
-  require every writer: Id {
-    relieved == writer or after.spare(writer) <= before.ledger.spare(writer)
-  }
-
-  claim every id, entry in before.ledger.writers {
-    every writer: Id {
-      if entry is none and after.can_take(writer, id) { relieved == writer }
-    }
-  }
-}
-
-spec fn stays_pinned(before: Ledger, after: Ledger, id: Id) -> Bool {
-  after.pinned.has(id) and after.writers[id] == before.writers[id]
-}
-
-fn unpinned_names(ledger: Ledger, writer: Id) -> List<Id> {
-  ledger.names_of(writer).filter(id => not ledger.pinned.has(id))
-}
-
-// Frees the name that loses least by going to another writer. It swaps like for like where it can,
-// so that the long-silent stay evenly spread.
-fn give_up_a_name(edit ledger: Ledger, writer: Id, prefers_silent: Bool) -> Id? {
-  claim has_same_terms(old ledger, ledger)
-  claim every id: Id { id == writer or ledger.load(id) == (old ledger).load(id) }
-  claim every id, entry in ledger.writers {
-    entry == if id == result { none } else { (old ledger).writers[id] }
-  }
-
-  claim if result is some(name) {
-    name < ledger.size()
-      and (old ledger).writers[name] == writer
-      and not ledger.pinned.has(name)
-      and ledger.load(writer) == (old ledger).load(writer) - 1
-  } else {
-    unpinned_names(old ledger, writer).is_empty()
-  }
-
-  chosen = try unpinned_names(ledger, writer).min_by(
-    id => (ledger.people[id].is_silent != prefers_silent, loss_by_moving(ledger, writer, id))
-  )
-  ledger.release(chosen)
-  chosen
-}
-
-// Settles a ledger in which this writer may have given up a name. If nobody takes that name, the
-// one to give way is whoever needs a letter least, who gets the same chance of another writer.
-fn pass_on(edit ledger: Ledger, writer: Id, freed: Id?) {
-  proved require if freed is some(name) {
-    name < ledger.size()
-      and ledger.writers[name] is none
-      and ledger.may_write(writer, name)
-      and ledger.spare(writer) == 0
-  }
-
-  claim is_settled(ledger) and has_same_terms(old ledger, ledger)
-  claim every id in ledger.pinned { stays_pinned(old ledger, ledger, id) }
-  claim respects_need(old ledger.writers, ledger)
-  claim every id, entry in old ledger.writers {
-    if entry is not none and ledger.writers[id] != entry {
-      entry == writer and freed is some(name) and ledger.writers[name] == writer
-    }
-  }
-
-  claim every id, entry in old ledger.writers {
-    if entry is none and id != freed and ledger.writers[id] is some(heir) {
-      (old ledger).can_take(heir, id)
-    }
-  }
-
-  claim outcomes.loses_at_most_one(old ledger, ledger, writer)
-  claim if freed is some(name) and ledger.writers[name] is none {
-    is_last_in_need(ledger, writer, name)
-  }
-
-  var unsettled = copy ledger
-  settle(edit ledger, :repair)
-  name = freed else return
-  if ledger.writers[name] is not none { return }
-  if take_back(edit unsettled, writer, name, writers_with_room(ledger)) {
-    ledger = unsettled
-    settle(edit ledger, :repair)
-  }
 }
 
 // Returns a classmate to their former writer, in place of the unpinned name who needs a letter
@@ -368,7 +309,7 @@ fn take_back(edit ledger: Ledger, writer: Id, classmate: Id, heirs: [Id]) -> Boo
   }
 
   people = ledger.people
-  least = unpinned_names(ledger, writer).min_by(
+  least = ledger.unpinned_names(writer).min_by(
     id => (
       -matching.rank(people[id]),
       not has_heir(ledger, heirs, id),
@@ -383,17 +324,6 @@ fn take_back(edit ledger: Ledger, writer: Id, classmate: Id, heirs: [Id]) -> Boo
   true
 }
 
-fn writers_with_room(ledger: Ledger) -> List<Id> {
-  ledger.active_writers().filter(writer => ledger.spare(writer) > 0)
-}
-
 fn has_heir(ledger: Ledger, heirs: [Id], classmate: Id) -> Bool {
   heirs.any(heir => ledger.may_write(heir, classmate))
-}
-
-fn loss_by_moving(ledger: Ledger, writer: Id, classmate: Id) -> Int {
-  reader = ledger.people[classmate]
-  heirs = ledger.active_writers().filter(heir => ledger.can_take(heir, classmate))
-  next_best = heirs.map(heir => ties.strength(ledger.people[heir], reader)).max() else 0
-  ties.strength(ledger.people[writer], reader) - next_best
 }
