@@ -1,0 +1,79 @@
+import json
+import test_tabs { BrowserTab, css, open_blank_tab }
+import ./helpers { cards, open_class }
+import ./reunion { Reunion }
+import ./rules/ledger { Ledger }
+import ./rules/people { Person, Pursuit }
+import ./rules/plan { Plan }
+
+with test_tabs
+
+const no_tie = "same class, no closer tie on record"
+
+fn type_roster(text: Str) -> BrowserTab {
+  tab = open_class("Name\nZoë")
+  tab.click("Roster")
+  tab.type("Rows of the roster", "")
+  tab.paste("Rows of the roster", text)
+  tab
+}
+
+fn reasons(tab: BrowserTab) -> List<Text> { tab.texts(css(".writer .reason")) }
+
+fn warnings(tab: BrowserTab) -> List<Text> { tab.texts(css(".verdict .warning")) }
+
+fn warning_under(headings: Str) -> Text {
+  "Under {headings}, an entry such as “yes”, or years alone, makes no tie. The group needs naming."
+}
+
+test "“yes” makes a tie only under Boat and Choir, and the summary names the other headings" {
+  tab = type_roster("""
+    Name,Letters,Staircase,Hall,Boat,Choir,Sport,Clubs,Subject
+    Ann,7,yes,yes,yes,yes,yes,yes,yes
+    Bob,,yes
+    Cat,,,yes
+    Dan,,,,yes
+    Eve,,,,,yes
+    Fay,,,,,,yes
+    Gus,,,,,,,1
+    Hal,,,,,,,,yes
+    """)
+  warned = warnings(tab)
+  tab.click("Use this roster")
+  expect cards(tab) == ["Ann: Bob Cat Dan Eve Fay Gus Hal"]
+  expect reasons(tab) == [no_tie, no_tie, "rowed together", "sang together", no_tie, no_tie, no_tie]
+  expect warned == [warning_under("Staircase, Hall, Sport, Clubs and Subject")]
+}
+
+test "a letter still names a staircase, and a team beside a “yes” still makes a tie" {
+  tab = type_roster(
+    "Name,Letters,Staircase,Team\nAnn,3,Y,yes (2); Hockey\nBob,,Y,\nCat,,,(2)\nDan,,,x; Hockey"
+  )
+  warned = warnings(tab)
+  tab.click("Use this roster")
+  expect reasons(tab) == ["same staircase", no_tie, "Hockey together"]
+  expect warned == [warning_under("Team")]
+}
+
+test "a saved class keeps its “same team” until its roster is next used" {
+  pursuits: List<Pursuit> = [Pursuit { kind: :team, name: "" }]
+  plan =
+    Plan(Ledger([Person { name: "Ann", offer: 1, pursuits }, Person { name: "Fay", pursuits }]))
+  tab = open_blank_tab()
+  tab.store(:local, "reunion", json.encode(Reunion { title: "Old College", plan }))
+  tab.visit("/")
+  expect cards(tab) == ["Ann: Fay"] and reasons(tab) == ["same team"]
+
+  tab.click("Roster")
+  expect warnings(tab) == [warning_under("Team")]
+  tab.click("Use it, and keep the present pairs")
+  expect cards(tab) == ["Ann: Fay"] and reasons(tab) == [no_tie]
+  tab.click("Roster")
+  expect warnings(tab) == []
+}
+
+test "the guide beside the roster says that a group needs naming" {
+  guide = type_roster("Name\nAnn").texts(css(".editor aside p")).join(" ")
+  expect guide.contains("makes a tie only under Boat and Choir")
+  expect guide.contains("A single letter or digit does name a staircase or a house.")
+}
