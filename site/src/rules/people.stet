@@ -60,6 +60,11 @@ pub spec fn has_no_namesakes(people: [Person]) -> Bool {
   }
 }
 
+// Nobody is in a group with no name, other than the college's boat club or choir.
+pub spec fn names_each_group(pursuits: [Pursuit]) -> Bool {
+  every pursuit in pursuits { pursuit.name.size > 0 or pursuit.kind is :boat | :choir }
+}
+
 // A name that makes sense without its column, such as "Staircase D" for "D".
 pub fn Pursuit.title(self) -> Text {
   if @name.is_empty() { return @kind.heading }

@@ -2,7 +2,7 @@
 import csv
 import unicode
 import ./cells
-import ./people { Kind, Offer, Person, has_no_namesakes, last_year, max_class_size, name_key }
+import ./people { Kind, Offer, Person, has_no_namesakes, last_year, max_class_size, name_key, names_each_group }
 
 pub data Roster { people: List<Person>, ignored_columns: List<Text> }
 pub data Problem { line: Size, message: Text }
@@ -90,6 +90,7 @@ fn Row.problem(self, message: Str) -> Problem { Problem { line: @line, message }
 // It fails at the first row that's wrong, since skipping one would lose a classmate.
 pub fn read(text: Str) -> Roster fails Problem {
   claim if succeeds { has_no_namesakes(result.people) }
+  claim if succeeds { every person in result.people { names_each_group(person.pursuits) } }
 
   rows = read_rows(text)
   header = rows.first()
