@@ -30,6 +30,11 @@ It opens with an invented class of 96 and a dozen writers.
   make ties are House, Boat, Team, Society and Subject. Any others are reported and left out. An
   entry such as "no", "--", "?" or "#N/A" makes no tie.
 
+  Under Staircase, House, Team, Society and Subject, nor does an entry that names no group: "yes",
+  "y", "true", "x", "1", "✓", or years alone. A single letter or digit does name a staircase or a
+  house. The summary says which headings have such entries, and they're left out once the roster is
+  used. Under Boat and Choir they make a tie, since a college has its boat club and its choir.
+
   Under Staircase, House, Boat, Choir, Team and Society, a comma outside brackets separates entries
   just as a semicolon does. Years belong only to the entry that they follow, and a comma inside
   brackets lists years, so `Chess, Drama (2, 4)` is Chess throughout and Drama in two years. The
@@ -91,9 +96,6 @@ The brief left these open:
 
 ## Questions for the owner
 
-- Should "yes" under Staircase, House, Boat, Team, Society or Subject make a tie? Today it does, as it
-  does under Choir, though two people who both played a sport may not have shared a team. "1" counts
-  as "yes" too, except under Staircase and House.
 - Should a corrected roster name the people that it drops? Today it shows the new count, and warns
   only of lost decisions and changed offers.
 - Should the aims keep their order at every size? That would take a matching with larger weights
@@ -140,6 +142,8 @@ Of a corrected roster, whether it keeps the present pairs or is shared afresh, t
 
 - A roster that's accepted has no namesakes, and the new class is just the people that were read.
   That every row is read, and which names count as the same, are only tested.
+- Nobody in it is in a group with no name, except under Boat or Choir. Which entries count as having
+  no name, and the warning about them, are only tested.
 - A forbidden pair stays forbidden if both names are still there. If not, there's a warning for it.
 - Nobody who had withdrawn is writing again under the same name. If that name is no longer a
   volunteer's, there's a warning for it.

@@ -50,6 +50,13 @@ test "under any heading, there's one tie for each group that both are known to b
     for heading in spellings {
       found = roster.read("Name,{heading}\nAnn,{cell(ours)}\nBob,{cell(theirs)}")
       expect ties.between(found.people[0], found.people[1]).size == shared.size
+      is_vague = (ours[..] + theirs[..]).any(entry => entry != :no and group(kind, entry) is none)
+      expect found.vague_columns.join("|") == if is_vague { heading } else { "" }
     }
   }
+}
+
+test "only the columns that have such an entry are reported, and a repeated heading only once" {
+  found = roster.read("Name,Club,Society,Sport,Sport,Married\nAnn,Chess,yes,x,x,yes\nBob,--")
+  expect found.vague_columns == ["Society", "Sport"]
 }

@@ -27,7 +27,8 @@ pub table Kind | heading: Str | points: Int {
 
 pub data Pursuit {
   kind: Kind,
-  // This is empty if the roster only says "yes", as it may where a college has one choir.
+  // This is empty if the roster only says "yes", as it may under Boat or Choir. A saved class may
+  // have other kinds with no name.
   name: Text,
   // These are in order. If there are none, it lasted for the person's whole time at college.
   years: List<Year> = [],
@@ -59,6 +60,9 @@ pub spec fn has_no_namesakes(people: [Person]) -> Bool {
     every j, other in people { i == j or not have_same_name(one, other) }
   }
 }
+
+// A college has one boat club and one choir, but two people who played a sport needn't have met.
+pub fn Pursuit.needs_naming(self) -> Bool { @name.is_empty() and @kind is not :boat | :choir }
 
 // Nobody is in a group with no name, other than the college's boat club or choir.
 pub spec fn names_each_group(pursuits: [Pursuit]) -> Bool {

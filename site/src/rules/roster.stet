@@ -2,9 +2,17 @@
 import csv
 import unicode
 import ./cells
-import ./people { Kind, Offer, Person, has_no_namesakes, last_year, max_class_size, name_key, names_each_group }
+import ./people {
+  Kind, Offer, Person, has_no_namesakes, last_year, max_class_size, name_key, names_each_group,
+}
 
-pub data Roster { people: List<Person>, ignored_columns: List<Text> }
+pub data Roster {
+  people: List<Person>,
+  ignored_columns: List<Text>,
+  // The headings under which some entry was left out, because it names no group.
+  vague_columns: List<Text>,
+}
+
 pub data Problem { line: Size, message: Text }
 
 type Column = name | letters | silent | address | pursuit(Kind) | ignored
@@ -90,7 +98,9 @@ fn Row.problem(self, message: Str) -> Problem { Problem { line: @line, message }
 // It fails at the first row that's wrong, since skipping one would lose a classmate.
 pub fn read(text: Str) -> Roster fails Problem {
   claim if succeeds { has_no_namesakes(result.people) }
-  claim if succeeds { every person in result.people { names_each_group(person.pursuits) } }
+  claim if succeeds {
+    every person in result.people { names_each_group(person.pursuits) }
+  }
 
   rows = read_rows(text)
   header = rows.first()
@@ -107,9 +117,12 @@ pub fn read(text: Str) -> Roster fails Problem {
   }
 
   if rows.size == 1 { fail header.problem("There's nobody under the headings.") }
+  var vague = Set<Size>()
+  people = read_people(columns, rows[1..], edit vague)
   Roster {
-    people: read_people(columns, rows[1..]),
+    people,
     ignored_columns: ignored_columns(header, rows[1..]),
+    vague_columns: Set.of(vague.keys().sorted().map(i => header.cells[i])).keys(),
   }
 }
 
@@ -127,8 +140,13 @@ fn ignored_columns(header: Row, rows: [Row]) -> List<Text> {
   names
 }
 
-fn read_people(columns: [Column], rows: [Row]) -> List<Person> fails Problem {
+// Adds to `vague` the position of each column in which an entry names no group.
+fn read_people(columns: [Column], rows: [Row], edit vague: Set<Size>) -> List<Person>
+    fails Problem {
   claim if succeeds { result.size == rows.size and has_no_namesakes(result) }
+  claim if succeeds {
+    every person in result { names_each_group(person.pursuits) }
+  }
 
   if rows.get(max_class_size) is some(extra) {
     fail extra.problem("A class can have up to {max_class_size.with_commas()} people.")
@@ -138,7 +156,7 @@ fn read_people(columns: [Column], rows: [Row]) -> List<Person> fails Problem {
   for row in rows {
     invariant every known in people { names.has(name_key(known.name)) }
 
-    person = read_person(columns, row)
+    person = read_person(columns, row, edit vague)
     if not names.add(name_key(person.name)) {
       fail row.problem("{person.name} is listed twice. Tell namesakes apart with a middle initial.")
     }
@@ -149,14 +167,22 @@ fn read_people(columns: [Column], rows: [Row]) -> List<Person> fails Problem {
   people
 }
 
-fn read_person(columns: [Column], row: Row) -> Person fails Problem {
+fn read_person(columns: [Column], row: Row, edit vague: Set<Size>) -> Person fails Problem {
+  claim if succeeds { names_each_group(result.pursuits) }
+
   var person = Person { name: "" }
   for i, cell in row.cells {
+    invariant names_each_group(person.pursuits)
+
     if cell.is_empty() { continue }
     column = columns.get(i) else fail row.problem(
       "There are more cells than headings. Put quotes around any that has a comma."
     )
     if read_cell(edit person, column, cell) is some(complaint) { fail row.problem(complaint) }
+    if person.pursuits.any(pursuit => pursuit.needs_naming()) {
+      _ = vague.add(i)
+      person.pursuits.retain(pursuit => not pursuit.needs_naming())
+    }
   }
 
   if person.name.is_empty() { fail row.problem("This row has no name.") }

@@ -102,6 +102,12 @@ view Summary(found: Roster) {
   if not found.ignored_columns.is_empty() {
     <p class="warning">"Columns that won't be used: {wording.listed(found.ignored_columns)}."</p>
   }
+  if not found.vague_columns.is_empty() {
+    <p class="warning">
+      "Under {wording.listed(found.vague_columns)}, an entry such as “yes”, or years alone, makes "
+      "no tie. The group needs naming."
+    </p>
+  }
   for i, warning in @warnings key i { <p class="danger">{warning}</p> }
   <div class="row">
     <button
@@ -133,6 +139,10 @@ view Guide() {
     <p>
       "Give the years of study in brackets, as in " <code>"B (1); D (2-3)"</code>
       ". With no years, it lasted throughout."
+    </p>
+    <p>
+      "Name the group. An entry such as “yes”, or years alone, makes a tie only under Boat and "
+      "Choir. A single letter or digit does name a staircase or a house."
     </p>
     <p>
       "A semicolon, or a comma outside brackets, separates entries. Years belong only to the entry "
