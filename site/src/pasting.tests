@@ -1,5 +1,5 @@
 import test_tabs { BrowserTab, css, open_tab }
-import ./helpers { at_first, cards, decide, open_small_class, small_roster }
+import ./helpers { at_first, cards, decide, five, open_class, open_small_class, small_roster }
 
 with test_tabs
 
@@ -68,6 +68,27 @@ test "a roster warns if it would undo what was decided on the desk" {
   tab.click("Roster")
   expect tab.texts(css(".verdict .danger"))
     == ["Ann and Dan would no longer be kept apart.", "Ann's offer would go from 4 to 5."]
+}
+
+test "a corrected roster names those whom it drops or respells, and can still be used" {
+  tab = open_class(five)
+  tab.click("Roster")
+  paste_over(tab, five.replace("Cat", "Kat").replace("Dan", "DAN").replace("Eve,,B,", "Fay,,,"))
+  expect tab.texts(css(".verdict .danger")) == ["Missing from this roster: Cat and Eve."]
+  tab.click(keep)
+  expect tab.texts(css(".writer .name")).sorted() == ["Ann", "Bob", "DAN", "Fay", "Kat"]
+}
+
+test "of twelve who are missing, it names ten and counts the rest" {
+  set_time_limit(120s)
+  tab = open_tab("/")
+  tab.click("Roster")
+  paste_over(tab, tab.value(field).lines()[..85].join("\n"))
+  expect tab.texts(css(".verdict .danger")) == [
+    "Missing from this roster: Bronwen Walters, Felix Weiss, Camilla Whitlock, Desmond Wilde, Janet Winslow, Michael Wong, Olivia Wren, Crispin Wyatt, Theresa Yardley, Emre Yilmaz and 2 more.",
+  ]
+  tab.click(keep)
+  expect tab.texts(css(".totals dd"))[0] == "84 of 84"
 }
 
 test "a roster can come from a file, or be the invented one again" {
