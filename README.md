@@ -57,7 +57,9 @@ writer's *n*th letter costs 8 × *n* ÷ their offer, rounded down. Sharing afres
 writers where it's otherwise a draw.
 
 The aims are weights, which are far enough apart for 30 writers and 100 long-silent, or a dozen and
-300. Beyond that, a long enough chain of swaps could add up to outweigh an earlier aim.
+300. Beyond that, a long enough chain of swaps could add up to outweigh an earlier aim. With 600
+long-silent, a contrived chain of 30 writers leaves one classmate with a stranger, so that 29 keep
+their closest friend.
 
 The brief left these open:
 
@@ -89,18 +91,13 @@ The brief left these open:
   the offer away, they're no longer a volunteer, and it warns that the withdrawal will be forgotten.
 - A corrected roster recognizes people by name, so namesakes need telling apart. It warns before a
   respelled name loses a pin, a withdrawal or a forbidden pair.
+- If a roster has some of the present class but not all, its summary names the first ten who are
+  missing, in the present order, and counts the rest. A respelled name is missing under its old
+  spelling. The roster can still be used.
 - Names of people or of groups are the same if they differ only in capitals, or in how a space, an
   apostrophe or an accent was typed.
 - A saved class opens with its pairs and ties as they were. Its cells are read by today's rules when
   its roster is next used, which needs no edit.
-
-## Questions for the owner
-
-- Should a corrected roster name the people that it drops? Today it shows the new count, and warns
-  only of lost decisions and changed offers.
-- Should the aims keep their order at every size? That would take a matching with larger weights
-  than the flow library allows. With 600 long-silent, a contrived chain of 30 writers leaves one
-  classmate with a stranger, so that 29 keep their closest friend.
 
 ## The rules, and how they're checked
 
@@ -144,6 +141,8 @@ Of a corrected roster, whether it keeps the present pairs or is shared afresh, t
   That every row is read, and which names count as the same, are only tested.
 - Nobody in it is in a group with no name, except under Boat or Choir. Which entries count as having
   no name, and the warning about them, are only tested.
+- If it has some of the present class but not all, there's a warning, made from a list of just those
+  who are missing. That its wording names or counts each of them is only tested.
 - A forbidden pair stays forbidden if both names are still there. If not, there's a warning for it.
 - Nobody who had withdrawn is writing again under the same name. If that name is no longer a
   volunteer's, there's a warning for it.
@@ -178,8 +177,8 @@ These are **only tested**:
 ## The code
 
 site/src/rules has no vars or views. Begin with ledger.stet, which holds the hard rules, and then
-outcomes.stet, which says what each change has to do, plan.stet and matching.stet. The state is in
-reunion.stet, draft.stet and navigation.stet, and the views are in site/src/views.
+outcomes.stet, which says what each change has to do, plan.stet, matching.stet and passing_on.stet.
+The state is in reunion.stet, draft.stet and navigation.stet, and the views are in site/src/views.
 
 It uses Stet's look, data table, sortable board, code field, undo, uploads, avatars, icons, dialogs,
 toasts, tabs, tooltips and shortcuts. It leaves out the combobox and menus for choosing a writer,

@@ -66,8 +66,11 @@ test "a roster warns if it would undo what was decided on the desk" {
   decide(tab, "Dan", "Forbid Ann")
   tab.click("One letter fewer for Ann")
   tab.click("Roster")
-  expect tab.texts(css(".verdict .danger"))
-    == ["Ann and Dan would no longer be kept apart.", "Ann's offer would go from 4 to 5."]
+  expect tab.texts(css(".verdict .danger")) == [
+    "Missing from this roster: Dan.",
+    "Ann and Dan would no longer be kept apart.",
+    "Ann's offer would go from 4 to 5.",
+  ]
 }
 
 test "a corrected roster names those whom it drops or respells, and can still be used" {

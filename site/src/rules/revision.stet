@@ -2,6 +2,10 @@
 import ./ledger { Ledger }
 import ./people { Id, Person, has_no_namesakes, have_same_name, name_key }
 import ./plan { Plan }
+import ./wording
+
+// A warning names this many of the missing, and counts the rest.
+const most_named = 10
 
 // Where each of the earlier people is in the new roster.
 fn new_ids(before: Ledger, people: [Person]) -> List<Id?> {
@@ -146,14 +150,25 @@ fn carry_pairs(before: Ledger, ids: [Id?], edit after: Ledger) {
   }
 }
 
-// The decisions that the new roster would undo, as a respelled name would.
+// The people that the new roster would drop, and the decisions that it would undo.
 pub fn warnings(before: Ledger, people: [Person]) -> List<Text> {
+  claim if has_only_some(before, people) {
+    any missing_warning returned warning { result.has(warning) }
+  }
+
+  claim before missing_warning(_, named) {
+    every id, person in before.people { named.has(id) == not is_listed(person, people) }
+  }
+
   claim warns_of_lost_pairs(before, people, result)
   claim every id in 0..before.size() { warns_of_lost_withdrawal(before, id, people, result) }
 
   ids = new_ids(before, people)
   after = carry_over(before, people)
   var found = List<Text>()
+  missing = missing_from(before, people)
+  if 0 < missing.size < before.size() { found.push(missing_warning(before, missing)) }
+
   for (one, other) in before.forbidden {
     invariant every pair in before.forbidden {
       if not _rest.has(pair) and (ids[pair.0] is none or ids[pair.1] is none) {
@@ -185,11 +200,30 @@ pub fn warnings(before: Ledger, people: [Person]) -> List<Text> {
   found
 }
 
+fn missing_from(before: Ledger, people: [Person]) -> List<Id> {
+  claim every id, person in before.people { result.has(id) == not is_listed(person, people) }
+  claim (result.size < before.size()) == any person in before.people { is_listed(person, people) }
+
+  ids = new_ids(before, people)
+  before.ids().filter(id => ids[id] is none)
+}
+
+fn missing_warning(before: Ledger, missing: [Id]) -> Text {
+  var parts: List<Text> = missing[..min(missing.size, most_named)].map(id => before.people[id].name)
+  if missing.size > most_named { parts.push("{missing.size - most_named} more") }
+  "Missing from this roster: {wording.listed(parts)}."
+}
+
 fn pair_warning(one: Person, other: Person) -> Text {
   "{one.name} and {other.name} would no longer be kept apart."
 }
 
 fn withdrawal_warning(writer: Person) -> Text { "{writer.name}'s withdrawal would be forgotten." }
+
+spec fn has_only_some(before: Ledger, people: [Person]) -> Bool {
+  (any person in before.people { is_listed(person, people) })
+    and any person in before.people { not is_listed(person, people) }
+}
 
 // Each forbidden pair has both its names in the new roster, or else has a warning.
 spec fn warns_of_lost_pairs(before: Ledger, people: [Person], found: [Text]) -> Bool {

@@ -26,6 +26,7 @@ test "a decision that can't be kept is warned of" {
   people[cat].offer = 1
   expect carry_over(decided(), people).names_of(cat) == [eve]
   expect warnings(decided(), people) == [
+    "Missing from this roster: Bob and Dan.",
     "Ann and Dan would no longer be kept apart.",
     "Bob's withdrawal would be forgotten.",
     "Cat's offer would go from 4 to 1.",
