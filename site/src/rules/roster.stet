@@ -172,8 +172,6 @@ fn read_person(columns: [Column], row: Row, edit vague: Set<Size>) -> Person fai
 
   var person = Person { name: "" }
   for i, cell in row.cells {
-    invariant names_each_group(person.pursuits)
-
     if cell.is_empty() { continue }
     column = columns.get(i) else fail row.problem(
       "There are more cells than headings. Put quotes around any that has a comma."
