@@ -72,7 +72,8 @@ The brief left these open:
   matches everyone again, and shows the moves first.
 - The name that a pin, or an offer lowered on the desk, passes on is chosen by how the class would
   end up. That includes the letter that a pin frees, which may go to that name or to someone
-  unplaced. Strangers and ties are counted as above. In order, it's the name that:
+  unplaced. Strangers and ties are counted as above, without the cost of a writer's *n*th letter.
+  In order, it's the name that:
   1. leaves the fewest unplaced, then the fewest long-silent among them, and then the fewest others
      who aren't volunteers;
   2. is like for like: long-silent if such a name is being pinned, and otherwise in touch;
@@ -132,8 +133,9 @@ tested.
 | One letter fewer | Lowers it by one, unless it's the last letter or the whole offer is pinned | One unpinned name of a full writer |
 | Share out afresh | Keeps the pinned pairs. That it finds a better sharing is only tested | Any unpinned name |
 
-A pin or a lowered offer also never leaves someone newly unplaced while their former writer keeps an
-unpinned name who needs a letter less, or one whom another writer may write to and has room for.
+A pin, or an offer lowered on the desk, also never leaves someone newly unplaced while their former
+writer keeps an unpinned name who needs a letter less, or one whom another writer may write to and
+has room for.
 
 Of a corrected roster, whether it keeps the present pairs or is shared afresh, these are proved:
 

@@ -42,6 +42,7 @@ pub fn describe(tie: Pursuit) -> Text {
     :house => "under the same roof"
     :boat => "rowed together"
     :choir => "sang together"
+    // Only a class that was saved under earlier rules has one of these with no name.
     :team | :society | :subject if tie.name.is_empty() => "same {tie.kind.name}"
     :team | :society => "{tie.name} together"
     :subject => "read {tie.name} together"
