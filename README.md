@@ -46,6 +46,41 @@ It opens with an invented class of 96 and a dozen writers.
   A paste is refused if stray quotes would run its cells together, or if a cell has a tab in it. In
   a CSV file, that can only be told of ditto marks in different rows.
 
+## Posted letters
+
+On the desk, tick *posted* beside a name, or mark all of a writer's at once. Marking moves nobody
+and leaves pins alone. The desk counts the posted letters, and the class list and its download have
+a Posted column. A writer's page marks those names, and leaves them out of "Please begin with".
+
+- A posted letter stays with its writer until it's unmarked or undone, or a roster that warned of it
+  is used. It counts toward their offer and their long-silent, and never gives way.
+- Pinning it to another writer is refused, and so is forbidding that pair, from either side. A
+  writer whose whole offer is pinned or posted can't take another's name, or one letter fewer.
+- A withdrawn writer keeps their posted letters, though not the pins on them. One that's then
+  unmarked is passed on like the rest, and returns if they do. A writer who comes back doesn't get a
+  name that someone else has posted.
+- A corrected roster keeps a posted letter if both names remain, ahead of any pin. Otherwise its
+  summary names the first ten whose letters would be forgotten, and counts the rest. It's refused at
+  the first line that gives a writer fewer Letters than the posted ones that it keeps.
+
+## Handed-out pages
+
+In Pages, *Mark as handed out* remembers the names and addresses of the pages on show, in place of
+any earlier record. Printing and copying mark nothing.
+
+- The desk and Pages show each page as not handed out, up to date or changed. It's changed just
+  while its names or addresses differ from those handed out. *Changed pages* shows only those.
+- A changed page says who's new, who's no longer needed and who has a new address, on screen, in
+  print and when copied. It never says why, or who has a name now. An address that has been added or
+  erased counts as new.
+- The record lasts through a withdrawal and return, and through a corrected roster that still has
+  the writer's name. If a roster drops or respells the writer, their record goes too. A respelled
+  classmate is new, and their old spelling is no longer needed, but a change of capitals isn't a
+  respelling.
+
+Both kinds of mark are saved with the class, and Undo covers them. A class that was saved before
+there were marks opens with neither.
+
 ## How it chooses
 
 The aims, in order, are to place as many as possible (the long-silent first), to give each writer
