@@ -102,6 +102,13 @@ dialog.slip h2 { font-size: 1.6rem; }
 dialog.slip .scrolls { overflow-y: auto; }
 dialog.slip > footer { display: flex; flex-wrap: wrap; justify-content: flex-end; gap: 0.5rem; }
 
+/* Messages keep clear of a dialog's buttons: beside it if there's room, and otherwise at the top. */
+dialog.slip .toasts { --toasts-inset: 1rem 1rem auto auto; }
+
+@media (min-width: 72rem) {
+  dialog.slip .toasts { --toasts-inset: auto 1rem 1rem auto; max-width: calc((100vw - 42rem) / 2 - 2rem); }
+}
+
 @media print {
   :root:has(.light) { --background: white; }
   .masthead, .toolbar, .toasts { display: none; }

@@ -1,4 +1,4 @@
-import test_tabs { css, wait }
+import test_tabs { css, open_tab, wait }
 import ./helpers { at_first, cards, decide, open_small_class }
 
 with test_tabs
@@ -22,6 +22,17 @@ test "pinning to a full writer says who made room" {
   expect tab.texts(css(".line:has(.pin) .name")) == ["Ivy"]
   decide(tab, "Ivy", "Unpin Bob")
   expect tab.count(css(".pin")) == 0 and cards(tab)[1] == "Bob: Eve Hal Ivy"
+}
+
+test "the message after a pin keeps clear of the dialog's Done button" {
+  set_time_limit(120s)
+  (width, height) = each((1280, 900), (1000, 700), (360, 740))
+  tab = open_tab("/")
+  tab.resize(width, height)
+  tab.click(css("button.name", text: "Rupert Ashby"))
+  tab.click("Pin Gareth Howells")
+  wait(1s)
+  expect not tab.bounding_box(css(".toast")).overlaps(tab.bounding_box("Done"))
 }
 
 test "a pin beyond a writer's offer is refused" {
