@@ -47,8 +47,10 @@ fn without(take ledger: Ledger, writer: Id, name: Id, pinned: Id?) -> Ledger {
 
 fn expect_best_choice(plan: Plan, writer: Id, pinned: Id?) {
   before = plan.ledger
-  names = before.names_of(writer).filter(id => not before.pinned.has(id))
+  names =
+    before.names_of(writer).filter(id => not before.pinned.has(id) and not before.posted.has(id))
   if before.spare(writer) > 0 or names.is_empty() { return }
+  if pinned is some(id) and before.posted.has(id) { return }
 
   change: Change = if pinned is some(id) { :pin(writer, id) } else { :lower_offer(writer) }
   after = change.applied_to(plan).ledger
@@ -82,13 +84,14 @@ fn drawn_plan(seed: u32) -> Plan {
   })
 
   var plan = Plan(Ledger(people))
-  for _ in 0..rng.below(16) {
+  for _ in 0..rng.below(19) {
     (writer, classmate) = (rng.below(writers), rng.below(size))
-    match rng.below(12) {
+    match rng.below(14) {
       0 => plan.withdraw(writer)
       1 | 2 => plan.raise_offer(writer)
       3..=5 => plan.pin(writer, classmate)
       6 | 7 => plan.unpin(classmate)
+      8 | 9 => plan.post([classmate])
       else => plan.forbid(writer, classmate)
     }
   }

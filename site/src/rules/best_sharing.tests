@@ -140,33 +140,38 @@ test "a first sharing is the best by every aim" (class: Class) {
   Model { class, terms, occasion: :whole_class, earlier: nobody }.expect_best(nobody)
 }
 
-test "a fresh sharing is the best around the pins, forbidden pairs and withdrawals" (
+test "a fresh sharing is the best around all that has been decided or posted" (
   class: Class,
-  steps: [Step; 8],
+  steps: [Step; 11],
 ) {
   plan = played(class.people(), steps)
   before = plan.ledger
   terms = Change.share_afresh.applied_to(plan).ledger
-  pins: List<Id?> =
-    List.filled_by(7, id => if before.pinned.has(id) { before.writers[id] } else { none })
-  Model { class, terms, occasion: :whole_class, earlier: before.writers }.expect_best(pins)
+  kept: List<Id?> = List.filled_by(7, id => {
+    if before.pinned.has(id) or before.posted.has(id) { before.writers[id] } else { none }
+  })
+
+  Model { class, terms, occasion: :whole_class, earlier: before.writers }.expect_best(kept)
 }
 
 test "a withdrawn writer's letters go to the best heirs" (
   class: Class,
-  steps: [Step; 4],
+  steps: [Step; 6],
   leaver: Volunteer,
 ) {
   plan = played(class.people(), steps)
   earlier = plan.ledger.writers
   terms = Change.withdraw(leaver).applied_to(plan).ledger
-  others = earlier.map(entry => if entry == leaver { none } else { entry })
+  others: List<Id?> = List.filled_by(7, id => {
+    if earlier[id] == leaver and not plan.ledger.posted.has(id) { none } else { earlier[id] }
+  })
+
   Model { class, terms, occasion: :small_change, earlier }.expect_best(others)
 }
 
 test "any small change finds the best writers for the names that it frees, and the unplaced" (
   class: Class,
-  steps: [Step; 8],
+  steps: [Step; 11],
 ) {
   var plan = played(class.people(), [])
   for step in steps.filter(it => it != :share_afresh) {

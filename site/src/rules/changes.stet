@@ -7,6 +7,9 @@ import ./plan { Plan }
 pub type Change =
   | pin(writer: Id, classmate: Id)
   | unpin(classmate: Id)
+  | post(classmate: Id)
+  | post_all(writer: Id)
+  | unpost(classmate: Id)
   | forbid(one: Id, other: Id)
   | allow(one: Id, other: Id)
   | withdraw(writer: Id)
@@ -29,6 +32,13 @@ pub fn Change.applied_to(self, take plan: Plan) -> Plan {
       or self == :allow(pair.1, pair.0)
   }
 
+  // Nobody gets a second letter: a posted one stays with its writer until that very one is
+  // unmarked.
+  claim every id in old plan.ledger.posted {
+    (result.ledger.posted.has(id) and result.ledger.writers[id] == (old plan).ledger.writers[id])
+      or self == :unpost(id)
+  }
+
   // No change makes room by dropping a classmate or by stretching an offer.
   claim result.ledger.size() == (old plan).ledger.size()
   claim every id, person in old plan.ledger.people {
@@ -38,6 +48,9 @@ pub fn Change.applied_to(self, take plan: Plan) -> Plan {
   match self {
     :pin(writer, classmate) => plan.pin(writer, classmate)
     :unpin(classmate) => plan.unpin(classmate)
+    :post(classmate) => plan.post([classmate])
+    :post_all(writer) => plan.post(plan.ledger.names_of(writer))
+    :unpost(classmate) => plan.unpost(classmate)
     :forbid(one, other) => plan.forbid(one, other)
     :allow(one, other) => plan.allow(one, other)
     :withdraw(writer) => plan.withdraw(writer)
@@ -54,6 +67,9 @@ spec fn Change.is_carried_out(self, before: Ledger, after: Ledger) -> Bool {
   match self {
     :pin(writer, classmate) => outcomes.is_pinning(before, after, writer, classmate)
     :unpin(classmate) => outcomes.is_unpinning(before, after, classmate)
+    :post(classmate) => outcomes.is_posting(before, after, [classmate])
+    :post_all(writer) => outcomes.is_posting(before, after, before.names_of(writer))
+    :unpost(classmate) => outcomes.is_unposting(before, after, classmate)
     :forbid(one, other) => outcomes.is_forbidding(before, after, one, other)
     :allow(one, other) => outcomes.is_allowing(before, after, one, other)
     :withdraw(writer) => outcomes.is_withdrawal(before, after, writer)
@@ -67,20 +83,38 @@ spec fn Change.is_carried_out(self, before: Ledger, after: Ledger) -> Bool {
 
 // Why this change can't be made, if it can't.
 pub fn Change.refusal(self, plan: Plan) -> Text? {
-  claim (result is not none)
-    == (self is :pin(writer, classmate) and not outcomes.may_pin(plan.ledger, writer, classmate))
+  claim (result is none) == match self {
+    :pin(writer, classmate) => outcomes.may_pin(plan.ledger, writer, classmate)
+    :forbid(one, other) => outcomes.may_forbid(plan.ledger, one, other)
+    else => true
+  }
 
-  :pin(writer, classmate) = self else return none
-  if plan.can_pin(writer, classmate) { return none }
+  ledger = plan.ledger
+  match self {
+    :pin(writer, id) if not plan.can_pin(writer, id) => why_not_pinned(ledger, writer, id)
+    :forbid(one, other) if ledger.has_written(one, other) => already_written(ledger, one, other)
+    :forbid(one, other) if ledger.has_written(other, one) => already_written(ledger, other, one)
+    else => none
+  }
+}
 
-  name = plan.ledger.name(writer)
-  if plan.ledger.may_write(writer, classmate) {
-    "All of {name}'s letters are pinned. Unpin one, or raise the offer."
+fn why_not_pinned(ledger: Ledger, writer: Id, classmate: Id) -> Text {
+  name = ledger.name(writer)
+  if ledger.posted.has(classmate) and ledger.writers[classmate] is some(sender) {
+    already_written(ledger, sender, classmate)
   } else if writer == classmate {
     "Nobody writes their own letter."
+  } else if not ledger.may_write(writer, classmate) {
+    "{name} isn't to write to {ledger.name(classmate)}."
+  } else if ledger.posted_load(writer) > 0 {
+    "All of {name}'s letters are pinned or posted. Raise the offer to make room."
   } else {
-    "{name} isn't to write to {plan.ledger.name(classmate)}."
+    "All of {name}'s letters are pinned. Unpin one, or raise the offer."
   }
+}
+
+fn already_written(ledger: Ledger, writer: Id, classmate: Id) -> Text {
+  "{ledger.name(writer)} has already written to {ledger.name(classmate)}."
 }
 
 // The classmates whose writer differs between two sharings of one class.
@@ -102,6 +136,9 @@ fn Change.headline(self, after: Ledger) -> Text {
   match self {
     :pin(writer, classmate) => "{after.name(classmate)} is pinned to {after.name(writer)}."
     :unpin(classmate) => "{after.name(classmate)} is no longer pinned."
+    :post(classmate) => "The letter to {after.name(classmate)} is marked as posted."
+    :post_all(writer) => "All of {after.name(writer)}'s letters are marked as posted."
+    :unpost(classmate) => "The letter to {after.name(classmate)} is no longer marked as posted."
     :forbid(_, _) => "Quietly noted."
     :allow(_, _) => "That pair is allowed again."
     :withdraw(writer) => "{after.name(writer)} has withdrawn."

@@ -11,7 +11,7 @@ data Correction { place: Member, change: Edit }
 
 data Session {
   sketches: [Sketch; 6],
-  steps: [Step; 12],
+  steps: [Step; 16],
   corrections: [Correction; 6],
   newcomer: Sketch?,
 }
@@ -66,7 +66,7 @@ test "a forbidden pair stays apart or is warned of, and no other pair is forbidd
   expect after.forbidden.size == kept
 }
 
-test "a writer keeps as many pins as their offer allows, and the rest are warned of" (
+test "a writer keeps as many pins as their offer and posted letters allow, and the rest are warned of" (
   session: Session,
   keeps_pairs: Bool,
 ) {
@@ -77,7 +77,9 @@ test "a writer keeps as many pins as their offer allows, and the rest are warned
     writer = now else continue
     pins = revised.follow(before.names_of(earlier).filter(id => before.pinned.has(id)))
     held = pins.filter(id => after.pinned.has(id) and after.writers[id] == writer)
-    expect held.size == min(pins.size, after.people[writer].offer)
+    posted = after.names_of(writer).filter(id => after.posted.has(id))
+    free = pins.count(id => posted.has(id))
+    expect held.size == min(pins.size, after.people[writer].offer - posted.size + free)
     kept.extend(held)
   }
 
@@ -86,6 +88,24 @@ test "a writer keeps as many pins as their offer allows, and the rest are warned
     is_lost = before.pinned.has(id) and not kept.any(it => now == it)
     expect revised.warns("{before.name(id)}'s pin would be lost.") == is_lost
   }
+}
+
+test "a writer keeps as many posted letters as their offer allows, and no other is posted" (
+  session: Session,
+  keeps_pairs: Bool,
+) {
+  revised = session.revised(keeps_pairs)
+  (before, after) = (revised.before, revised.after)
+  var kept = List<Id>()
+  for earlier, now in revised.ids {
+    writer = now else continue
+    posted = revised.follow(before.names_of(earlier).filter(id => before.posted.has(id)))
+    held = posted.filter(id => after.posted.has(id) and after.writers[id] == writer)
+    expect held.size == min(posted.size, after.people[writer].offer)
+    kept.extend(held)
+  }
+
+  expect after.posted == Set.of(kept)
 }
 
 test "a withdrawn volunteer stays withdrawn, with the names that they could come back to" (
@@ -117,9 +137,10 @@ test "a writer keeps as many of the present pairs as their offer allows, by need
     names = revised.follow(revised.before.names_of(earlier))
     expect names.count(id => after.writers[id] == writer)
       == min(names.size, after.people[writer].offer)
-    unpinned = after.names_of(writer).filter(id => not after.pinned.has(id))
+    movable =
+      after.names_of(writer).filter(id => not after.pinned.has(id) and not after.posted.has(id))
     for lost in names.filter(id => after.writers[id] is none) {
-      expect unpinned.all(id => need(after.people[id]) >= need(after.people[lost]))
+      expect movable.all(id => need(after.people[id]) >= need(after.people[lost]))
     }
   }
 }

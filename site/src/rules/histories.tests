@@ -1,5 +1,5 @@
-// Generated sessions at the desk, which leave a class of six with pins, forbidden pairs and
-// withdrawals.
+// Generated sessions at the desk, which leave a class of six with pins, posted letters,
+// forbidden pairs and withdrawals.
 import ./changes { Change }
 import ./ledger { Ledger }
 import ./people { Person }
@@ -10,6 +10,9 @@ pub type Member = Int where 0 <= it <= 5
 pub type Step =
   | pin(Member, Member)
   | unpin(Member)
+  | post(Member)
+  | post_all(Member)
+  | unpost(Member)
   | forbid(Member, Member)
   | allow(Member, Member)
   | withdraw(Member)
@@ -22,6 +25,9 @@ pub fn Step.change(self) -> Change {
   match self {
     :pin(writer, id) => :pin(writer, id)
     :unpin(id) => :unpin(id)
+    :post(id) => :post(id)
+    :post_all(writer) => :post_all(writer)
+    :unpost(id) => :unpost(id)
     :forbid(one, other) => :forbid(one, other)
     :allow(one, other) => :allow(one, other)
     :withdraw(writer) => :withdraw(writer)

@@ -10,15 +10,20 @@ pub type Ledger {
   // The classmates who are to stay with their present writer.
   pub readonly pinned: Set<Id> = Set(),
   pub readonly forbidden: Set<(Id, Id)> = Set(),
-  // Each writer who has withdrawn, earliest first, with the names that they had then.
+  // Each writer who has withdrawn, earliest first, with the names that they've passed on.
   pub readonly withdrawn: Map<Id, List<Id>> = Map(),
+  // The classmates whose writer has already posted their letter.
+  pub readonly posted: Set<Id> = Set(),
 }
   // Every classmate has one writer or none.
   claim @writers.size == @people.size
-  // A writer is another member of the class, who hasn't withdrawn.
+  // A writer is another member of the class. One who has withdrawn has only posted letters, and no
+  // pins.
   claim every classmate, entry in @writers {
     if entry is some(writer) {
-      writer < @people.size and writer != classmate and not @withdrawn.has(writer)
+      writer < @people.size
+        and writer != classmate
+        and (not @withdrawn.has(writer) or (@posted.has(classmate) and not @pinned.has(classmate)))
     }
   }
   // Nobody has more letters than they offered to write.
@@ -32,6 +37,7 @@ pub type Ledger {
       and @writers[pair.1] != pair.0
   }
   claim every classmate in @pinned { classmate < @people.size and @writers[classmate] is not none }
+  claim every classmate in @posted { classmate < @people.size and @writers[classmate] is not none }
   claim every writer, names in @withdrawn {
     writer < @people.size and names.all(name => name < @people.size)
   }
@@ -70,6 +76,13 @@ pub fn Ledger.can_take(self, writer: Id, classmate: Id) -> Bool {
   @may_write(writer, classmate) and @spare(writer) > 0
 }
 
+pub fn Ledger.has_written(self, writer: Id, classmate: Id) -> Bool {
+  @posted.has(classmate) and @writers[classmate] == writer
+}
+
+// Whether a name has to stay with its writer when room is needed, or the class is shared afresh.
+pub fn Ledger.is_fixed(self, id: Id) -> Bool { @pinned.has(id) or @posted.has(id) }
+
 // Both the code and its claims use the methods above, so a slip in one would change them together.
 // This says what they have to mean, from the fields alone.
 pub proof fn terms_keep_their_meaning(ledger: Ledger, writer: Id, classmate: Id) {
@@ -89,6 +102,9 @@ pub proof fn terms_keep_their_meaning(ledger: Ledger, writer: Id, classmate: Id)
   claim ledger.spare(writer) == if is_writing { offer - load } else { 0 }
   claim ledger.may_write(writer, classmate) == is_allowed
   claim ledger.can_take(writer, classmate) == (is_allowed and load < offer)
+  claim ledger.has_written(writer, classmate)
+    == any id in ledger.posted { id == classmate and ledger.writers[id] == writer }
+  claim ledger.is_fixed(classmate) == (ledger.pinned.has(classmate) or ledger.posted.has(classmate))
 }
 
 pub fn Ledger.ids(self) -> List<Id> { List.filled_by(@people.size, id => id) }
@@ -118,8 +134,16 @@ pub fn Ledger.names_of(self, writer: Id?) -> List<Id> {
   names
 }
 
-pub fn Ledger.unpinned_names(self, writer: Id) -> List<Id> {
-  @names_of(writer).filter(id => not @pinned.has(id))
+pub fn Ledger.movable_names(self, writer: Id) -> List<Id> {
+  @names_of(writer).filter(id => not @is_fixed(id))
+}
+
+pub fn Ledger.unposted_names(self, writer: Id) -> List<Id> {
+  @names_of(writer).filter(id => not @posted.has(id))
+}
+
+pub fn Ledger.posted_load(self, writer: Id) -> Size {
+  @names_of(writer).count(id => @posted.has(id))
 }
 
 pub fn Ledger.silent_load(self, writer: Id) -> Size {
@@ -132,18 +156,36 @@ pub fn Ledger.try_place(edit self, writer: Id, classmate: Id) {
 }
 
 pub fn Ledger.release(edit self, classmate: Id) {
+  proved require not @posted.has(classmate)
+
   @unpin(classmate)
   @writers[classmate] = none
 }
 
 pub fn Ledger.pin(edit self, classmate: Id) {
-  if @writers[classmate] is not none { _ = @pinned.add(classmate) }
+  writer = @writers[classmate] else return
+  if not @withdrawn.has(writer) { _ = @pinned.add(classmate) }
 }
 
 pub fn Ledger.unpin(edit self, classmate: Id) { _ = @pinned.swap_remove(classmate) }
 
+pub fn Ledger.post(edit self, classmate: Id) {
+  if @writers[classmate] is not none { _ = @posted.add(classmate) }
+}
+
+// A writer who has withdrawn gives the name up, and will come back to it.
+pub fn Ledger.unpost(edit self, classmate: Id) {
+  _ = @posted.swap_remove(classmate)
+  writer = @writers[classmate] else return
+  edit names = @withdrawn.get(writer) else return
+  names.push(classmate)
+  names.sort()
+  @writers[classmate] = none
+}
+
 // This overrides a pin.
 pub fn Ledger.forbid(edit self, one: Id, other: Id) {
+  proved require not @has_written(one, other) and not @has_written(other, one)
   claim @is_forbidden(one, other) and every pair in old @forbidden { @forbidden.has(pair) }
 
   if @writers[one] == other { @release(one) }
@@ -158,8 +200,9 @@ pub fn Ledger.allow(edit self, one: Id, other: Id) {
 
 pub fn Ledger.withdraw(edit self, writer: Id) {
   claim identical(@people, old @people) and identical(@forbidden, old @forbidden)
+  claim identical(@posted, old @posted)
   claim every id, entry in old @writers {
-    @writers[id] == if entry == writer { none } else { entry }
+    @writers[id] == if entry == writer and not @posted.has(id) { none } else { entry }
   }
 
   claim every id: Id {
@@ -176,22 +219,23 @@ pub fn Ledger.withdraw(edit self, writer: Id) {
   }
 
   claim if (old self).is_writing(writer) {
-    @withdrawn.get(writer) == (old self).names_of(writer)
+    @withdrawn.get(writer) == (old self).unposted_names(writer)
   } else {
     identical(self, old self)
   }
 
   if not @is_writing(writer) { return }
-  names = @names_of(writer)
+  names = @unposted_names(writer)
   for classmate in 0..@people.size {
     invariant every id: Id { id == writer or @load(id) == (old self).load(id) }
     invariant every id, entry in old @writers {
       is_done = id < classmate and entry == writer
       @pinned.has(id) == ((old @pinned).has(id) and not is_done)
-        and @writers[id] == if is_done { none } else { entry }
+        and @writers[id] == if is_done and not @posted.has(id) { none } else { entry }
     }
 
-    if @writers[classmate] == writer { @release(classmate) }
+    if @writers[classmate] != writer { continue }
+    if @posted.has(classmate) { @unpin(classmate) } else { @release(classmate) }
   }
 
   @withdrawn[writer] = names
@@ -208,7 +252,7 @@ pub fn Ledger.withdrawn_after(self, writer: Id) -> List<Id> {
   @withdrawn.keys()[position + 1..]
 }
 
-// Returns the names that the writer had when they withdrew.
+// Returns the names that the writer passed on.
 pub fn Ledger.reinstate(edit self, writer: Id) -> List<Id> {
   claim every id: Id {
     @withdrawn.get(id) == if id == writer { none } else { (old @withdrawn).get(id) }

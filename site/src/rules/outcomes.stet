@@ -1,12 +1,14 @@
 // What each of the officer's changes has to do, and what it has to leave alone. These are only for
 // the proofs. They say which names move, and leave the choice of a new writer to the matching.
+// A movable name is one that's neither pinned nor posted.
 import ./ledger { Ledger }
 import ./people { Id, Person, max_class_size }
 
-// All of the writer's names move, and nobody else's does. Only the writer's own pins are released.
+// The writer's unposted names move, and no other does. Only the writer's own pins are released.
 pub spec fn is_withdrawal(before: Ledger, after: Ledger, writer: Id) -> Bool {
   identical(after.people, before.people)
     and identical(after.forbidden, before.forbidden)
+    and identical(after.posted, before.posted)
     and not after.is_writing(writer)
     and keeps_other_withdrawals(before, after, writer)
     and (if before.is_writing(writer) {
@@ -15,15 +17,17 @@ pub spec fn is_withdrawal(before: Ledger, after: Ledger, writer: Id) -> Bool {
       identical(after.withdrawn, before.withdrawn)
     })
     and every id, entry in before.writers {
-      (after.writers[id] != entry) == (entry == writer)
+      (after.writers[id] != entry) == (entry == writer and not before.posted.has(id))
         and after.pinned.has(id) == (before.pinned.has(id) and entry != writer)
     }
 }
 
 spec fn remembers_names(before: Ledger, after: Ledger, writer: Id) -> Bool {
   after.withdrawn.get(writer) is some(names)
-    and names.size == before.load(writer)
-    and every id, entry in before.writers { names.has(id) == (entry == writer) }
+    and names.size == before.load(writer) - before.posted_load(writer)
+    and every id, entry in before.writers {
+      names.has(id) == (entry == writer and not before.posted.has(id))
+    }
 }
 
 // The writer gets back the names that they're owed, so long as their offer still covers those they
@@ -32,6 +36,7 @@ pub spec fn is_return(before: Ledger, after: Ledger, writer: Id) -> Bool {
   identical(after.people, before.people)
     and identical(after.forbidden, before.forbidden)
     and identical(after.pinned, before.pinned)
+    and identical(after.posted, before.posted)
     and not after.withdrawn.has(writer)
     and only_strikes_off_returned(before, after, writer)
     and every id, entry in before.writers {
@@ -71,26 +76,30 @@ spec fn only_strikes_off_returned(before: Ledger, after: Ledger, writer: Id) -> 
   }
 }
 
-// The writer had this name when they withdrew, and it hasn't been pinned or forbidden since.
+// The writer passed this name on, and it hasn't been pinned, posted or forbidden since.
 spec fn is_owed(ledger: Ledger, writer: Id, id: Id) -> Bool {
   ledger.withdrawn.get(writer) is some(names)
     and names.has(id)
     and id != writer
-    and not ledger.pinned.has(id)
+    and not ledger.is_fixed(id)
     and not ledger.is_forbidden(writer, id)
 }
 
 spec fn offer_covers_names(ledger: Ledger, writer: Id) -> Bool {
-  if ledger.withdrawn.get(writer) is some(names) { names.size <= ledger.people[writer].offer }
+  if ledger.withdrawn.get(writer) is some(names) {
+    names.size + ledger.load(writer) <= ledger.people[writer].offer
+  }
 }
 
-// A pin is refused only if the pair isn't allowed, or the writer's whole offer is pinned to others.
+// A pin is refused only if the pair isn't allowed, another writer has posted the letter, or the
+// writer's whole offer is pinned or posted to others.
 pub spec fn may_pin(ledger: Ledger, writer: Id, classmate: Id) -> Bool {
   ledger.may_write(writer, classmate)
-    and (ledger.writers.get(classmate) == some(some(writer)) or has_unpinned_letter(ledger, writer))
+    and (ledger.writers.get(classmate) == some(some(writer))
+      or (not ledger.posted.has(classmate) and has_free_letter(ledger, writer)))
 }
 
-// The classmate goes to the writer. A full writer passes on one unpinned name, and the letter that
+// The classmate goes to the writer. A full writer passes on one movable name, and the letter that
 // the classmate leaves may go to someone who's unplaced. No other name moves, and no pin is lost.
 pub spec fn is_pinning(before: Ledger, after: Ledger, writer: Id, classmate: Id) -> Bool {
   if not may_pin(before, writer, classmate) { return identical(after, before) }
@@ -99,12 +108,13 @@ pub spec fn is_pinning(before: Ledger, after: Ledger, writer: Id, classmate: Id)
   identical(after.people, before.people)
     and identical(after.forbidden, before.forbidden)
     and identical(after.withdrawn, before.withdrawn)
+    and identical(after.posted, before.posted)
     and after.writers[classmate] == writer
     and loses_at_most_one(before, after, writer)
     and every id, entry in before.writers {
       after.pinned.has(id) == (id == classmate or before.pinned.has(id))
         and if id != classmate and after.writers[id] != entry {
-          (entry == writer and needs_room and not before.pinned.has(id))
+          (entry == writer and needs_room and not before.is_fixed(id))
             or (entry is none and after.writers[id] == former)
         }
     }
@@ -115,15 +125,53 @@ pub spec fn is_unpinning(before: Ledger, after: Ledger, classmate: Id) -> Bool {
     and identical(after.writers, before.writers)
     and identical(after.forbidden, before.forbidden)
     and identical(after.withdrawn, before.withdrawn)
+    and identical(after.posted, before.posted)
     and every id: Id {
       after.pinned.has(id) == (id != classmate and before.pinned.has(id))
     }
 }
 
+// Those of the names that have a writer are marked, and nothing else changes.
+pub spec fn is_posting(before: Ledger, after: Ledger, names: [Id]) -> Bool {
+  identical(after.people, before.people)
+    and identical(after.writers, before.writers)
+    and identical(after.pinned, before.pinned)
+    and identical(after.forbidden, before.forbidden)
+    and identical(after.withdrawn, before.withdrawn)
+    and every id, entry in before.writers {
+      after.posted.has(id) == (before.posted.has(id) or (names.has(id) and entry is not none))
+    }
+}
+
+// Nobody moves, except that a writer who has withdrawn passes the name on, and remembers it.
+pub spec fn is_unposting(before: Ledger, after: Ledger, classmate: Id) -> Bool {
+  identical(after.people, before.people)
+    and identical(after.pinned, before.pinned)
+    and identical(after.forbidden, before.forbidden)
+    and (every id, entry in before.writers {
+      after.posted.has(id) == (id != classmate and before.posted.has(id))
+        and (id == classmate or after.writers[id] == entry)
+    })
+    and if before.writers.get(classmate) is some(some(writer)) and before.withdrawn.has(writer) {
+      after.writers[classmate] != writer
+        and keeps_other_withdrawals(before, after, writer)
+        and after.withdrawn.get(writer) is some(names)
+        and is_permutation(names, before.withdrawn[writer] + [classmate])
+    } else {
+      identical(after.writers, before.writers) and identical(after.withdrawn, before.withdrawn)
+    }
+}
+
+pub spec fn may_forbid(ledger: Ledger, one: Id, other: Id) -> Bool {
+  not ledger.has_written(one, other) and not ledger.has_written(other, one)
+}
+
 // A name moves from one of the pair if it's the other's, even if it was pinned. The only other
 // names to move are unplaced ones, which may take a letter that this frees.
 pub spec fn is_forbidding(before: Ledger, after: Ledger, one: Id, other: Id) -> Bool {
+  if not may_forbid(before, one, other) { return identical(after, before) }
   identical(after.people, before.people)
+    and identical(after.posted, before.posted)
     and identical(after.withdrawn, before.withdrawn)
     and after.is_forbidden(one, other)
     and keeps_other_pairs(before, after, one, other)
@@ -145,6 +193,7 @@ pub spec fn is_allowing(before: Ledger, after: Ledger, one: Id, other: Id) -> Bo
   identical(after.people, before.people)
     and identical(after.pinned, before.pinned)
     and identical(after.withdrawn, before.withdrawn)
+    and identical(after.posted, before.posted)
     and not after.is_forbidden(one, other)
     and keeps_other_pairs(before, after, one, other)
     and every id, entry in before.writers {
@@ -165,10 +214,10 @@ pub spec fn is_raising(before: Ledger, after: Ledger, writer: Id) -> Bool {
 }
 
 pub spec fn may_lower(ledger: Ledger, writer: Id) -> Bool {
-  has_unpinned_letter(ledger, writer) and ledger.people[writer].offer > 1
+  has_free_letter(ledger, writer) and ledger.people[writer].offer > 1
 }
 
-// The offer goes down by one. A full writer passes on one unpinned name, and no other name moves.
+// The offer goes down by one. A full writer passes on one movable name, and no other name moves.
 pub spec fn is_lowering(before: Ledger, after: Ledger, writer: Id) -> Bool {
   if not may_lower(before, writer) { return identical(after, before) }
   changes_one_offer(before, after, writer)
@@ -176,19 +225,19 @@ pub spec fn is_lowering(before: Ledger, after: Ledger, writer: Id) -> Bool {
     and loses_at_most_one(before, after, writer)
     and every id, entry in before.writers {
       if after.writers[id] != entry {
-        entry == writer and before.spare(writer) == 0 and not before.pinned.has(id)
+        entry == writer and before.spare(writer) == 0 and not before.is_fixed(id)
       }
     }
 }
 
-// Any name may move but a pinned one.
+// Any name may move but a pinned or posted one.
 pub spec fn is_fresh_sharing(before: Ledger, after: Ledger) -> Bool {
   identical(after.people, before.people)
     and keeps_decisions(before, after)
-    and every id in before.pinned { after.writers[id] == before.writers[id] }
+    and every id, entry in before.writers { not before.is_fixed(id) or after.writers[id] == entry }
 }
 
-// Nobody has lost their letter while their former writer has an unpinned name who needs one less.
+// Nobody has lost their letter while their former writer has a movable name who needs one less.
 pub spec fn respects_need(earlier: [Id?], after: Ledger) -> Bool {
   every lost, former in earlier {
     if former is some(writer) and after.writers[lost] is none {
@@ -197,14 +246,14 @@ pub spec fn respects_need(earlier: [Id?], after: Ledger) -> Bool {
   }
 }
 
-// Nobody has lost their letter while another writer has room for an unpinned name that their former
+// Nobody has lost their letter while another writer has room for a movable name that their former
 // writer has kept.
 pub spec fn wastes_no_room(earlier: [Id?], after: Ledger) -> Bool {
   every lost, former in earlier {
     if former is some(writer) and after.writers[lost] is none {
       every kept, entry in after.writers {
         every heir: Id {
-          if entry == writer and not after.pinned.has(kept) { not after.can_take(heir, kept) }
+          if entry == writer and not after.is_fixed(kept) { not after.can_take(heir, kept) }
         }
       }
     }
@@ -213,7 +262,7 @@ pub spec fn wastes_no_room(earlier: [Id?], after: Ledger) -> Bool {
 
 pub spec fn is_last_in_need(ledger: Ledger, writer: Id, classmate: Id) -> Bool {
   every kept, entry in ledger.writers {
-    if entry == writer and not ledger.pinned.has(kept) {
+    if entry == writer and not ledger.is_fixed(kept) {
       not needs_less(ledger.people[kept], ledger.people[classmate])
     }
   }
@@ -224,11 +273,11 @@ spec fn needs_less(one: Person, other: Person) -> Bool {
   not one.is_silent and (other.is_silent or (one.offer > 0 and other.offer == 0))
 }
 
-// Part of the writer's offer is to spare, or goes to a name that isn't pinned.
-spec fn has_unpinned_letter(ledger: Ledger, writer: Id) -> Bool {
+// Part of the writer's offer is to spare, or goes to a name that's neither pinned nor posted.
+spec fn has_free_letter(ledger: Ledger, writer: Id) -> Bool {
   person = ledger.people.get(writer) else return false
   ledger.load(writer) < person.offer
-    or any id, entry in ledger.writers { entry == writer and not ledger.pinned.has(id) }
+    or any id, entry in ledger.writers { entry == writer and not ledger.is_fixed(id) }
 }
 
 pub spec fn loses_at_most_one(before: Ledger, after: Ledger, writer: Id) -> Bool {
@@ -257,12 +306,14 @@ pub spec fn has_same_terms(one: Ledger, other: Ledger) -> Bool {
     and identical(one.pinned, other.pinned)
     and identical(one.forbidden, other.forbidden)
     and identical(one.withdrawn, other.withdrawn)
+    and identical(one.posted, other.posted)
 }
 
 spec fn keeps_decisions(before: Ledger, after: Ledger) -> Bool {
   identical(after.pinned, before.pinned)
     and identical(after.forbidden, before.forbidden)
     and identical(after.withdrawn, before.withdrawn)
+    and identical(after.posted, before.posted)
 }
 
 spec fn keeps_other_pairs(before: Ledger, after: Ledger, one: Id, other: Id) -> Bool {

@@ -29,7 +29,7 @@ pub fn pass_on(edit ledger: Ledger, writer: Id, pinned: Id?) {
   claim respects_need(old ledger.writers, ledger)
   claim every id, entry in old ledger.writers {
     if ledger.writers[id] != entry {
-      (entry == writer and not ledger.pinned.has(id))
+      (entry == writer and not ledger.is_fixed(id))
         or (entry is none
           and id != pinned
           and ledger.writers[id] is some(heir)
@@ -46,13 +46,13 @@ pub fn pass_on(edit ledger: Ledger, writer: Id, pinned: Id?) {
       if former == writer
           and ledger.writers[lost] is none
           and entry == writer
-          and not ledger.pinned.has(kept) {
+          and not ledger.is_fixed(kept) {
         has_no_writer_but(ledger, kept, writer)
       }
     }
   }
 
-  choice = choose(ledger, writer, pinned) else panic("the writer has an unpinned name")
+  choice = choose(ledger, writer, pinned) else panic("the writer has a name that can move")
   carry_out(edit ledger, choice)
 }
 
@@ -83,7 +83,7 @@ fn carry_out(edit ledger: Ledger, choice: Choice) {
 
 fn choose(ledger: Ledger, writer: Id, pinned: Id?) -> Choice? {
   proved require has_one_letter_for_the_unplaced(ledger, pinned)
-  claim (result is none) == ledger.unpinned_names(writer).is_empty()
+  claim (result is none) == ledger.movable_names(writer).is_empty()
   claim if result is some(choice) {
     choice.is_allowed(ledger) and ledger.writers[choice.name] == writer
   }
@@ -100,7 +100,7 @@ fn choose(ledger: Ledger, writer: Id, pinned: Id?) -> Choice? {
 
   claim if result is some(choice) and choice.heir is none {
     every kept, entry in ledger.writers {
-      if entry == writer and not ledger.pinned.has(kept) {
+      if entry == writer and not ledger.is_fixed(kept) {
         has_no_writer_but(ledger, kept, choice.newcomer?.writer)
       }
     }
@@ -110,14 +110,14 @@ fn choose(ledger: Ledger, writer: Id, pinned: Id?) -> Choice? {
   prices = Prices(ledger)
   waiting = first_in_line(ledger, prices, heirs, pinned)
   wants_silent = pinned is some(id) and ledger.people[id].is_silent
-  names = ledger.unpinned_names(writer)
+  names = ledger.movable_names(writer)
   choices = names.map(name => foresee(ledger, prices, heirs, waiting, name))
   prove every choice in choices {
     choice.follows_from(ledger, waiting) and names.has(choice.name)
   }
 
   prove every kept, entry in ledger.writers {
-    if entry == writer and not ledger.pinned.has(kept) {
+    if entry == writer and not ledger.is_fixed(kept) {
       any choice in choices { choice.name == kept }
     }
   }
@@ -241,7 +241,7 @@ spec fn all_wait_for(ledger: Ledger, pinned: Id?, writer: Id?) -> Bool {
 
 spec fn Choice.is_allowed(self, ledger: Ledger) -> Bool {
   @name < ledger.size()
-    and not ledger.pinned.has(@name)
+    and not ledger.is_fixed(@name)
     and ledger.writers[@name] is not none
     and (if @heir is some(heir) { ledger.can_take(heir, @name) })
     and if @newcomer is some(Pair { writer, classmate }) {

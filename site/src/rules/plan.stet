@@ -94,13 +94,13 @@ pub fn Plan.put_need_first(edit self, earlier: [Id?]) {
   if has_swapped { settle(edit @ledger, :repair) }
 }
 
-// Matches the whole class again, apart from the pinned pairs.
+// Matches the whole class again, apart from the pinned pairs and the posted letters.
 pub fn Plan.share_afresh(edit self) {
   claim outcomes.is_fresh_sharing(old @ledger, @ledger)
 
   earlier = copy @ledger.writers
   for classmate in 0..@ledger.size() {
-    if not @ledger.pinned.has(classmate) { @ledger.release(classmate) }
+    if not @ledger.is_fixed(classmate) { @ledger.release(classmate) }
   }
 
   settle(edit @ledger, :whole_class(earlier))
@@ -113,8 +113,8 @@ pub fn Plan.withdraw(edit self, writer: Id) {
   settle(edit @ledger, :repair)
 }
 
-// The writer gets back the names they had, unless one has been pinned or forbidden since. If their
-// offer has shrunk, they get those who need a letter most.
+// The writer gets back the names they had, unless one has been pinned, posted or forbidden since.
+// If their offer has shrunk, they get those who need a letter most.
 pub fn Plan.reinstate(edit self, writer: Id) {
   claim outcomes.is_return(old @ledger, @ledger, writer)
   claim outcomes.returns_by_need(old @ledger, @ledger, writer)
@@ -140,7 +140,7 @@ fn hand_back(edit ledger: Ledger, writer: Id, names: [Id]) {
     invariant is_handed_back(old ledger, ledger, writer, by_need[..at])
     invariant fills_by_need(old ledger, ledger, writer, by_need[..at])
 
-    if ledger.pinned.has(classmate) or not ledger.can_take(writer, classmate) { continue }
+    if ledger.is_fixed(classmate) or not ledger.can_take(writer, classmate) { continue }
     ledger.release(classmate)
     ledger.try_place(writer, classmate)
   }
@@ -148,7 +148,7 @@ fn hand_back(edit ledger: Ledger, writer: Id, names: [Id]) {
 
 spec fn is_handed_back(before: Ledger, after: Ledger, writer: Id, names: [Id]) -> Bool {
   every id, entry in before.writers {
-    if names.has(id) and not before.pinned.has(id) and before.may_write(writer, id) {
+    if names.has(id) and not before.is_fixed(id) and before.may_write(writer, id) {
       after.writers[id] == writer
         or (after.writers[id] == entry and names.size > before.spare(writer))
     } else {
@@ -160,7 +160,7 @@ spec fn is_handed_back(before: Ledger, after: Ledger, writer: Id, names: [Id]) -
 // A name is only passed over once the offer is filled, by names who need a letter no less.
 spec fn fills_by_need(before: Ledger, after: Ledger, writer: Id, names: [Id]) -> Bool {
   every id, person in before.people {
-    is_due = names.has(id) and not before.pinned.has(id) and before.may_write(writer, id)
+    is_due = names.has(id) and not before.is_fixed(id) and before.may_write(writer, id)
     if is_due and after.writers[id] != writer {
       after.spare(writer) == 0 and every other, entry in before.writers {
         after.writers[other] == entry
@@ -170,13 +170,14 @@ spec fn fills_by_need(before: Ledger, after: Ledger, writer: Id, names: [Id]) ->
   }
 }
 
-// Whether a writer could be pinned to this classmate, if need be by giving up an unpinned name.
+// Whether a writer could be pinned to this classmate, if need be by giving up another name.
 pub fn Plan.can_pin(self, writer: Id, classmate: Id) -> Bool {
   claim result == outcomes.may_pin(@ledger, writer, classmate)
 
-  @ledger.writers[classmate] == writer
-    or @ledger.can_take(writer, classmate)
-    or (@ledger.may_write(writer, classmate) and not @ledger.unpinned_names(writer).is_empty())
+  if @ledger.writers[classmate] == writer { return @ledger.is_writing(writer) }
+  if @ledger.posted.has(classmate) { return false }
+  @ledger.can_take(writer, classmate)
+    or (@ledger.may_write(writer, classmate) and not @ledger.movable_names(writer).is_empty())
 }
 
 pub fn Plan.pin(edit self, writer: Id, classmate: Id) {
@@ -185,6 +186,7 @@ pub fn Plan.pin(edit self, writer: Id, classmate: Id) {
   claim outcomes.wastes_no_room(old @ledger.writers, @ledger)
 
   if not @can_pin(writer, classmate) { return }
+  if @ledger.writers[classmate] == writer { return @ledger.pin(classmate) }
   @ledger.release(classmate)
   proof frees_one_letter(old self, @ledger, classmate)
   if @ledger.spare(writer) == 0 {
@@ -226,6 +228,7 @@ fn place_and_pin(edit ledger: Ledger, writer: Id, classmate: Id) {
   claim identical(ledger.people, old ledger.people)
     and identical(ledger.forbidden, old ledger.forbidden)
     and identical(ledger.withdrawn, old ledger.withdrawn)
+    and identical(ledger.posted, old ledger.posted)
   claim every id: Id {
     ledger.spare(id) == (old ledger).spare(id) - (if id == writer { 1 } else { 0 })
   }
@@ -245,9 +248,24 @@ pub fn Plan.unpin(edit self, classmate: Id) {
   @ledger.unpin(classmate)
 }
 
+pub fn Plan.post(edit self, names: [Id]) {
+  claim outcomes.is_posting(old @ledger, @ledger, names)
+
+  for classmate in names { @ledger.post(classmate) }
+}
+
+pub fn Plan.unpost(edit self, classmate: Id) {
+  claim outcomes.is_unposting(old @ledger, @ledger, classmate)
+
+  if not @ledger.posted.has(classmate) { return }
+  @ledger.unpost(classmate)
+  if @ledger.writers[classmate] is none { settle(edit @ledger, :repair) }
+}
+
 pub fn Plan.forbid(edit self, one: Id, other: Id) {
   claim outcomes.is_forbidding(old @ledger, @ledger, one, other)
 
+  if @ledger.has_written(one, other) or @ledger.has_written(other, one) { return }
   @ledger.forbid(one, other)
   settle(edit @ledger, :repair)
 }
@@ -266,12 +284,13 @@ pub fn Plan.raise_offer(edit self, writer: Id) {
   settle(edit @ledger, :repair)
 }
 
-// An offer can't drop below the writer's pins, and one who'd write no letters withdraws instead.
+// An offer can't drop below the writer's pins and posted letters, and one who'd write no letters
+// withdraws instead.
 pub fn Plan.can_lower_offer(self, writer: Id) -> Bool {
   claim result == outcomes.may_lower(@ledger, writer)
 
   offer = @ledger.people[writer].offer
-  offer > 1 and (@ledger.load(writer) < offer or not @ledger.unpinned_names(writer).is_empty())
+  offer > 1 and (@ledger.load(writer) < offer or not @ledger.movable_names(writer).is_empty())
 }
 
 pub fn Plan.lower_offer(edit self, writer: Id) {
@@ -285,7 +304,7 @@ pub fn Plan.lower_offer(edit self, writer: Id) {
   @ledger.set_offer(writer, offer - 1)
 }
 
-// Returns a classmate to their former writer, in place of the unpinned name who needs a letter
+// Returns a classmate to their former writer, in place of the movable name who needs a letter
 // least. That name has to need one less than the classmate, or as much and be free to go to one of
 // the heirs. Otherwise this does nothing, and returns false.
 fn take_back(edit ledger: Ledger, writer: Id, classmate: Id, heirs: [Id]) -> Bool {
@@ -304,12 +323,12 @@ fn take_back(edit ledger: Ledger, writer: Id, classmate: Id, heirs: [Id]) -> Boo
 
   claim every id, entry in old ledger.writers {
     if id != classmate and ledger.writers[id] != entry {
-      entry == writer and not ledger.pinned.has(id) and is_last_in_need(ledger, writer, id)
+      entry == writer and not ledger.is_fixed(id) and is_last_in_need(ledger, writer, id)
     }
   }
 
   people = ledger.people
-  least = ledger.unpinned_names(writer).min_by(
+  least = ledger.movable_names(writer).min_by(
     id => (
       -matching.rank(people[id]),
       not has_heir(ledger, heirs, id),

@@ -148,8 +148,9 @@ test "people who've been kept apart never meet" (sketches: [Sketch; 6], steps: L
   var plan = Plan(Ledger(class_of(sketches)))
   var apart = List<(Member, Member)>()
   for step in steps {
+    is_refused = step.change().refusal(plan) is not none
     plan = step.change().applied_to(plan)
-    if step is :forbid(one, other) { apart.extend([(one, other), (other, one)]) }
+    if step is :forbid(one, other) and not is_refused { apart.extend([(one, other), (other, one)]) }
     if step is :allow(one, other) {
       apart.retain(pair => pair != (one, other) and pair != (other, one))
     }

@@ -89,7 +89,7 @@ fn earlier_writers(before: Ledger, people: [Person]) -> List<Id?> {
   earlier
 }
 
-// Keeps every forbidden pair, withdrawal, pin and pair that the new roster allows.
+// Keeps every forbidden pair, posted letter, withdrawal, pin and pair that the new roster allows.
 fn carry_over(before: Ledger, people: [Person]) -> Ledger {
   claim result.people == people
   claim if has_no_namesakes(people) { stay_apart(before, result) }
@@ -98,13 +98,14 @@ fn carry_over(before: Ledger, people: [Person]) -> Ledger {
   ids = new_ids(before, people)
   var after = Ledger(people)
   carry_forbidden(before, ids, edit after)
+  carry_posted(before, ids, edit after)
   carry_withdrawals(before, ids, edit after)
   carry_pairs(before, ids, edit after)
   after
 }
 
 fn carry_forbidden(before: Ledger, ids: [Id?], edit after: Ledger) {
-  proved require ids.size == before.size()
+  proved require ids.size == before.size() and after.posted.size == 0
   claim identical(after.people, old after.people)
   claim every pair in before.forbidden {
     if ids[pair.0] is some(one) and ids[pair.1] is some(other) { after.is_forbidden(one, other) }
@@ -118,6 +119,20 @@ fn carry_forbidden(before: Ledger, ids: [Id?], edit after: Ledger) {
     }
 
     after.forbid(ids[one] else continue, ids[other] else continue)
+  }
+}
+
+// These are placed before their writers withdraw again, and before any pin takes a letter.
+fn carry_posted(before: Ledger, ids: [Id?], edit after: Ledger) {
+  proved require ids.size == before.size()
+  claim identical(after.people, old after.people)
+    and identical(after.forbidden, old after.forbidden)
+
+  for id, entry in before.writers {
+    if not before.posted.has(id) { continue }
+    classmate = ids[id] else continue
+    after.try_place(ids[entry else continue] else continue, classmate)
+    after.post(classmate)
   }
 }
 
@@ -140,6 +155,7 @@ fn carry_pairs(before: Ledger, ids: [Id?], edit after: Ledger) {
   claim identical(after.people, old after.people)
     and identical(after.forbidden, old after.forbidden)
   claim identical(after.withdrawn, old after.withdrawn)
+    and identical(after.posted, old after.posted)
 
   for id in before.ids()
       .sorted_by(id => (not before.pinned.has(id), not before.people[id].is_silent)) {

@@ -1,0 +1,61 @@
+// Letters that have been posted.
+import json
+import ./changes { Change }
+import ./histories { Step, played }
+import ./ledger { Ledger }
+import ./people { Id }
+import ./plan { Plan }
+import ./samples { Sketch, ann, bob, cat, class_of, dan, six }
+
+// This keeps its own note of who has posted to whom, in case the ledger forgets a letter.
+test "nobody who has been posted a letter is given another writer" (
+  sketches: [Sketch; 6],
+  steps: List<Step>,
+) {
+  var plan = played(class_of(sketches), [])
+  var senders = Map<Id, Id>()
+  for step in steps {
+    for id, entry in plan.ledger.writers {
+      writer = entry else continue
+      if step == :post(id) or step == :post_all(writer) { senders[id] = writer }
+      if step == :unpost(id) { _ = senders.swap_remove(id) }
+    }
+
+    plan = step.change().applied_to(plan)
+    expect plan.ledger.posted == Set.of(senders.keys())
+    expect senders.all((id, writer) => plan.ledger.writers[id] == writer)
+  }
+}
+
+test "a posted letter's pair can't be forbidden from either side" {
+  plan = played(six(4), [:pin(ann, bob), :post(bob)])
+  change = each(Change.forbid(ann, bob), :forbid(bob, ann))
+  expect change.refusal(plan) == "Ann has already written to Bob."
+  expect change.applied_to(plan) == plan
+}
+
+test "a posted letter can be pinned to its own writer, though that's their whole offer" {
+  plan = played(six(1), [:post(dan), :pin(ann, dan)])
+  expect plan.ledger.pinned.has(dan) and plan.ledger.has_written(ann, dan)
+}
+
+test "a withdrawal releases a posted letter's pin, and nobody else can be pinned to it" {
+  plan = played(six(4), [:pin(ann, dan), :post(dan), :withdraw(ann)])
+  expect plan.ledger.names_of(ann) == [dan] and plan.ledger.pinned.size == 0
+  expect Change.pin(cat, dan).refusal(plan) == "Ann has already written to Dan."
+}
+
+test "an inherited letter that's unmarked goes back to its first writer, whoever returns first" {
+  var plan = played(six(6), [:withdraw(ann), :post(dan), :withdraw(cat), :unpost(dan)])
+  expect plan.ledger.writers[dan] == bob
+  for writer in each([ann, cat], [cat, ann]) { plan.reinstate(writer) }
+  expect plan.ledger.writers[dan] == ann
+}
+
+test "a saved class isn't read if a posted letter has no writer, or a withdrawn writer has another" {
+  plan = played(six(1), [:post(dan), :withdraw(ann)])
+  saved = json.encode(plan)
+  expect json.try_decode<Plan>(saved) == plan
+  damaged = each(`"posted":[]`, `"posted":[0,3]`, `"posted":[3,6]`)
+  expect json.try_decode<Plan>(saved.replace(`"posted":[3]`, damaged)) is none
+}
