@@ -33,6 +33,17 @@ pub const five = """
   Eve,,B,
   """
 
+// Ann writes to Bob, Cat and Dan, and Bob writes to Ann, Eve and Fay.
+pub const six = """
+  Name,Letters,Silent,Staircase,Address
+  Ann,3,,A,
+  Bob,4,,B,
+  Cat,,yes,A,1 Mill Lane
+  Dan,,,A,
+  Eve,,yes,B,
+  Fay,,,B,
+  """
+
 pub fn open_small_class() -> BrowserTab { open_class(small_roster) }
 
 pub fn open_class(text: Str) -> BrowserTab {

@@ -65,7 +65,10 @@ pub fn make(change: Change) {
   if not is_up_to_date() { return }
   if change.refusal(@current) is some(why) { return toasts.show(why, kind: :warning) }
   plan = change.applied_to(@current)
-  toasts.show(change.report(@ledger, plan.ledger))
+
+  // A tick speaks for itself, and a message might cover the next box.
+  is_only_a_tick = change is :post(_) | :unpost(_) and plan.ledger.writers == @ledger.writers
+  if not is_only_a_tick { toasts.show(change.report(@ledger, plan.ledger)) }
   save_as_step(Reunion { title: @title, plan })
 }
 

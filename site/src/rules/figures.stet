@@ -12,6 +12,8 @@ pub data Figures {
   fewest_silent: Int,
   most_silent: Int,
   spare: Int,
+  posted: Int,
+  silent_posted: Int,
 }
 
 pub fn of(ledger: Ledger) -> Figures {
@@ -24,6 +26,8 @@ pub fn of(ledger: Ledger) -> Figures {
     fewest_silent: silent_loads.min() else 0,
     most_silent: silent_loads.max() else 0,
     spare: writers.sum(writer => ledger.spare(writer)),
+    posted: ledger.posted.size,
+    silent_posted: ledger.posted.keys().count(id => ledger.people[id].is_silent),
   }
 }
 

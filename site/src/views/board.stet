@@ -5,7 +5,7 @@ import extra/sortable
 import ../navigation
 import ../reunion
 import ../rules/people { Id }
-import ./marks { NameButton, Reason }
+import ./marks { Letter }
 
 data Entry { id: Id, name: Text }
 
@@ -42,7 +42,7 @@ pub view Board() {
             label={reunion.ledger.name(writer)}
             class="names"
           >
-            view row(entry) { <NameRow id={entry.id}/> }
+            view row(entry) { <Letter id={entry.id}/> }
           </sortable.Column>
         </WriterCard>
       }
@@ -68,6 +68,7 @@ view WriterCard(writer: Id, children: view()) {
       <p class="reason">"No names yet. Drag one here, or share out afresh."</p>
     }
     children()
+    <PostedCount writer={writer}/>
     <footer>
       <OfferStepper writer={writer}/>
       <button
@@ -79,6 +80,23 @@ view WriterCard(writer: Id, children: view()) {
       </button>
     </footer>
   </article>
+}
+
+view PostedCount(writer: Id) {
+  person = reunion.ledger.people.get(writer) else return
+  (posted, load) = (reunion.ledger.posted_load(writer), reunion.ledger.load(writer))
+
+  <div class="posting">
+    <small class="sent">"{posted} of {load} posted"</small>
+    <button
+      class="ghost small"
+      aria-label="Mark all posted for {person.name}"
+      disabled={posted == load}
+      on.click={reunion.make(:post_all(writer))}
+    >
+      "Mark all posted"
+    </button>
+  </div>
 }
 
 view OfferStepper(writer: Id) {
@@ -101,12 +119,5 @@ view OfferStepper(writer: Id) {
     >
       <Icon name={icons.plus}/>
     </button>
-  </div>
-}
-
-view NameRow(id: Id) {
-  <div class="entry" class.moved={reunion.just_moved.has(id)}>
-    <NameButton id={id}/>
-    <Reason plan={reunion.current} id={id}/>
   </div>
 }

@@ -17,6 +17,9 @@ pub view Classmate(id: Id) {
     if reunion.ledger.writers[id] is none {
       <p><strong class="danger">"Unplaced. "</strong><Reason plan={reunion.current} id={id}/></p>
     }
+    if reunion.ledger.posted.has(id) and reunion.ledger.writers[id] is some(writer) {
+      <p>"{reunion.ledger.name(writer)} has posted this letter."</p>
+    }
     <ul class="candidates scrolls" aria-label="Writers, closest first">
       for writer in closest_writers(id) { <Candidate writer={writer} classmate={id}/> }
     </ul>

@@ -8,6 +8,7 @@
 .totals dd { margin: 0; font-size: 2.25rem; line-height: 1.15; }
 .totals dd.silent { color: var(--wax); }
 .totals dt { color: var(--muted-foreground); font-size: 1rem; font-style: italic; font-weight: normal; }
+.progress { margin: -0.75rem 0; font-size: 1.1rem; text-align: center; }
 
 @media (max-width: 40rem) {
   .totals { grid-template-columns: 1fr 1fr; }

@@ -45,4 +45,8 @@ view Totals() {
       <dd>"{@totals.spare}"</dd>
     </div>
   </dl>
+  <p class="progress">
+    "{@totals.posted} of {reunion.ledger.size()}, and {@totals.silent_posted} of the "
+    "{@totals.silent} long-silent, have been posted a letter."
+  </p>
 }

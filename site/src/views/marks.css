@@ -14,3 +14,7 @@ button.name { width: auto; cursor: pointer; text-align: left; }
 button.name:hover { color: var(--navy); text-decoration: underline; }
 .pin { display: flex; color: var(--navy); font-size: 0.85rem; rotate: 30deg; }
 .pin :global(svg) { fill: currentColor; }
+
+.addressee { display: flex; align-items: start; justify-content: space-between; gap: 0.5rem; }
+.postmark { display: flex; flex: none; align-items: center; gap: 0.3rem; margin: -2px 0; min-height: 24px; color: var(--muted-foreground); font-size: 0.8rem; font-weight: normal; cursor: pointer; }
+.postmark:has(:checked) { color: var(--navy); font-weight: bold; }

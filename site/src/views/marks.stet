@@ -31,6 +31,27 @@ pub view NameButton(id: Id) {
   </span>
 }
 
+// A name that has a writer, with the reason, and a box to tick once its letter is posted.
+pub view Letter(id: Id) {
+  person = reunion.ledger.people.get(id) else return
+
+  <div class="entry" class.moved={reunion.just_moved.has(id)}>
+    <div class="addressee">
+      <NameButton id={id}/>
+      <label class="postmark">
+        "posted"
+        <input
+          type="checkbox"
+          aria-label="Posted to {person.name}"
+          checked={reunion.ledger.posted.has(id)}
+          on.change={reunion.make(if checked { :post(id) } else { :unpost(id) })}
+        />
+      </label>
+    </div>
+    <Reason plan={reunion.current} id={id}/>
+  </div>
+}
+
 // Why a classmate has their writer, or has none.
 pub view Reason(plan: Plan, id: Id) {
   ledger = plan.ledger

@@ -11,13 +11,14 @@ pub view Withdrawal(writer: Id) {
   person = reunion.ledger.people.get(writer) else return
 
   <Preview change={:withdraw(writer)} title="If {person.name} withdraws" accept="Withdraw">
-    "Only this writer's names move. Everyone else keeps the names they have."
+    "Only this writer's unposted names move. Everyone else keeps the names they have."
   </Preview>
 }
 
 pub view FreshSharing() {
   <Preview change={:share_afresh} title="If the class is shared out afresh" accept="Share out">
-    "Pinned pairs stay together, and forbidden ones stay apart. Any other name may move."
+    "Pinned pairs and posted letters stay as they are, and forbidden pairs stay apart. Any other "
+    "name may move."
   </Preview>
 }
 

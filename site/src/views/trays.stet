@@ -1,6 +1,7 @@
 // The parts of the desk that only show when there's something in them.
 import ../reunion
-import ./marks { Destinations, NameButton, Reason }
+import ../rules/people { Id }
+import ./marks { Destinations, Letter, NameButton, Reason }
 
 pub view Unplaced() {
   live names = reunion.ledger.names_of(none)
@@ -40,10 +41,21 @@ pub view Withdrawn() {
           </header>
           if names.is_empty() { <p class="muted">"They had no names to pass on."</p> }
           <Destinations plan={reunion.current} names={names}/>
+          <AlreadyPosted writer={writer}/>
         </article>
       }
     </div>
   </section>
+}
+
+view AlreadyPosted(writer: Id) {
+  live names = reunion.ledger.names_of(writer)
+
+  if @names.is_empty() { return }
+  <h4 class="sent">"{@names.size} already posted"</h4>
+  <ul class="kept">
+    for id in @names { <li><Letter id={id}/></li> }
+  </ul>
 }
 
 // This starts folded, in case a volunteer is looking over the officer's shoulder.

@@ -1,0 +1,119 @@
+// Letters that are marked as posted, in the class of six.
+import test_tabs { BrowserTab, css }
+import ./helpers { cards, decide, open_class, six, withdraw }
+
+with test_tabs
+
+const at_first: List<Text> = ["Ann: Bob Cat Dan", "Bob: Ann Eve Fay"]
+
+fn open_with_cat_posted() -> BrowserTab {
+  tab = open_class(six)
+  tab.click("Posted to Cat")
+  tab
+}
+
+fn posted(tab: BrowserTab) -> List<Text> {
+  tab.texts(css(".writer .name, .kept .name")).filter(name => tab.is_checked("Posted to {name}"))
+}
+
+fn unplaced(tab: BrowserTab) -> List<Text> { tab.texts(css(".unplaced .name")) }
+
+test "a mark moves nobody, is counted, and lasts through a reload" {
+  tab = open_with_cat_posted()
+  expect tab.count(css(".toast")) == 0
+  tab.reload()
+  expect cards(tab) == at_first and posted(tab) == ["Cat"]
+  expect tab.is_visible("1 of 6, and 1 of the 2 long-silent, have been posted a letter.")
+  expect tab.texts(css(".sent")) == ["1 of 3 posted", "0 of 3 posted"]
+}
+
+test "marks leave pins alone, and Undo takes back one press at a time" {
+  tab = open_with_cat_posted()
+  decide(tab, "Fay", "Pin Bob")
+  tab.click("Mark all posted for Bob")
+  expect posted(tab) == ["Cat", "Ann", "Eve", "Fay"] and tab.is_disabled("Mark all posted for Bob")
+  expect tab.is_visible("4 of 6, and 2 of the 2 long-silent, have been posted a letter.")
+  tab.click("Posted to Fay")
+  expect posted(tab) == ["Cat", "Ann", "Eve"] and tab.texts(css(".line:has(.pin) .name")) == ["Fay"]
+  for _ in 0..2 { tab.click("Undo") }
+  expect posted(tab) == ["Cat"] and cards(tab) == at_first
+}
+
+test "a posted letter can't be pinned to another writer, or forbidden" {
+  tab = open_with_cat_posted()
+  tab.click(css("button.name", text: "Cat"))
+  expect tab.is_visible("Ann has posted this letter.")
+  tab.click(each("Pin Bob", "Forbid Ann"))
+  expect tab.is_visible("Ann has already written to Cat.")
+  tab.click("Done")
+  expect cards(tab) == at_first and tab.count(css(".pin, .apart")) == 0
+}
+
+test "a posted letter can't be dragged to another writer" {
+  set_time_limit(120s)
+  tab = open_with_cat_posted()
+  tab.resize(1280, 1200)
+  tab.drag(css("button.name", text: "Cat"), css(".writer .entry", showing: "Eve"))
+  expect tab.is_visible("Ann has already written to Cat.") and cards(tab) == at_first
+}
+
+test "a withdrawal passes on only the unposted, and a return leaves what another has posted" {
+  tab = open_with_cat_posted()
+  tab.click("Withdraw Ann")
+  expect tab.texts(css("dialog .name")) == ["Bob", "Dan"]
+  tab.click("Withdraw")
+  tab.reload()
+  expect cards(tab) == ["Bob: Ann Dan Eve Fay"] and unplaced(tab) == ["Bob"]
+  expect tab.texts(css(".withdrawn .kept .name")) == ["Cat"] and tab.is_visible("1 already posted")
+  expect tab.texts(css(".totals dd"))[0] == "5 of 6"
+
+  tab.click("Posted to Dan")
+  tab.click("Bring back Ann")
+  expect cards(tab) == ["Ann: Bob Cat", "Bob: Ann Dan Eve Fay"] and posted(tab) == ["Cat", "Dan"]
+}
+
+test "a withdrawn writer's letter that's unmarked is passed on, and returns with them" {
+  tab = open_with_cat_posted()
+  withdraw(tab, "Ann")
+  tab.click("Posted to Cat")
+  expect cards(tab) == ["Bob: Ann Dan Eve Fay"] and unplaced(tab) == ["Bob", "Cat"]
+  expect tab.is_visible("The letter to Cat is no longer marked as posted. Cat is now unplaced.")
+  expect tab.texts(css(".unplaced .reason"))[1] == "Every writer has all the letters they offered."
+  tab.click("One more letter for Bob")
+  expect cards(tab) == ["Bob: Ann Cat Dan Eve Fay"]
+  tab.click("Bring back Ann")
+  expect cards(tab) == at_first
+}
+
+test "a posted letter doesn't give way to a pin, where an unposted one would" {
+  tab = open_class(six)
+  decide(tab, "Eve", "Pin Ann")
+  expect cards(tab) == ["Ann: Bob Dan Eve", "Bob: Ann Cat Fay"]
+  tab.click("Undo")
+  tab.click("Posted to Cat")
+  decide(tab, "Eve", "Pin Ann")
+  expect cards(tab) == ["Ann: Bob Cat Eve", "Bob: Ann Dan Fay"]
+}
+
+test "a writer who has posted their whole offer keeps those names, and takes no other" {
+  tab = open_with_cat_posted()
+  decide(tab, "Eve", "Pin Ann")
+  tab.click("Mark all posted for Ann")
+  decide(tab, "Eve", "Unpin Ann")
+  tab.click("Share out afresh…")
+  expect tab.is_visible("No names would move.")
+  tab.click("Share out")
+  decide(tab, "Fay", "Pin Ann")
+  expect tab.is_visible("All of Ann's letters are pinned or posted. Raise the offer to make room.")
+  expect tab.is_disabled("One letter fewer for Ann")
+  expect cards(tab) == ["Ann: Bob Cat Eve", "Bob: Ann Dan Fay"]
+}
+
+test "a mark in a tab that missed another's change is neither saved nor shown" {
+  tab = open_class(six)
+  saved = tab.stored(:local, "reunion")
+  tab.click("Posted to Cat")
+  tab.store(:local, "reunion", saved, is_heard: false)
+  tab.click("Posted to Dan")
+  expect posted(tab) == [] and tab.stored(:local, "reunion") == saved
+}
