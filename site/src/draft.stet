@@ -3,6 +3,7 @@ import widgets/dialog
 import ./navigation
 import ./reunion { Reunion }
 import ./rules/invented
+import ./rules/ledger { Ledger }
 import ./rules/revision
 import ./rules/roster { Problem, Roster }
 
@@ -21,7 +22,7 @@ pub live has_unsaved_work =
   not (@edited_text else "").is_blank() or not (@edited_title else "").is_blank()
 
 pub live text = @edited_text else roster.write(reunion.ledger.people)
-pub live reading = read(@text)
+pub live reading = read(@text, reunion.ledger)
 
 // Even an unedited roster has something new if the saved class was read by earlier rules.
 pub live has_changes =
@@ -38,8 +39,9 @@ pub live staying = if @reading is :good(found) {
 pub live title: Text =
   @edited_title else (if @reading is :good(_) and @staying == 0 { "" } else { reunion.title })
 
-fn read(source: Str) -> Reading {
-  :good(roster.read(source) catch problem { return :bad(problem) })
+fn read(source: Str, present: Ledger) -> Reading {
+  found = roster.read(source) catch problem { return :bad(problem) }
+  if revision.refusal(present, found) is some(problem) { :bad(problem) } else { :good(found) }
 }
 
 pub fn set_text(typed: Str) { (@edited_text, @is_typed) = (typed, true) }

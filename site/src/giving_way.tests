@@ -1,5 +1,5 @@
 import test_tabs { BrowserTab, css, open_tab }
-import ./helpers { cards, decide, five, open_class, withdraw }
+import ./helpers { cards, decide, five, open_class, paste_roster, withdraw }
 
 with test_tabs
 
@@ -15,9 +15,7 @@ const four = """
 fn unplaced(tab: BrowserTab) -> List<Text> { tab.texts(css(".unplaced .name")).sorted() }
 
 fn correct_roster(tab: BrowserTab, text: Str) {
-  tab.click("Roster")
-  tab.type("Rows of the roster", "")
-  tab.paste("Rows of the roster", text)
+  paste_roster(tab, text)
   tab.click("Use it, and keep the present pairs")
 }
 

@@ -69,6 +69,12 @@ pub fn withdraw(tab: BrowserTab, name: Str) {
   tab.click("Withdraw")
 }
 
+pub fn paste_roster(tab: BrowserTab, text: Str) {
+  tab.click("Roster")
+  tab.type("Rows of the roster", "")
+  tab.paste("Rows of the roster", text)
+}
+
 // Presses one button in a classmate's dialog.
 pub fn decide(tab: BrowserTab, classmate: Str, button: Str) {
   tab.click(css("button.name", text: classmate))

@@ -1,6 +1,6 @@
 // Letters that are marked as posted, in the class of six.
 import test_tabs { BrowserTab, css }
-import ./helpers { cards, decide, open_class, six, withdraw }
+import ./helpers { cards, decide, open_class, paste_roster, six, withdraw }
 
 with test_tabs
 
@@ -107,6 +107,41 @@ test "a writer who has posted their whole offer keeps those names, and takes no 
   expect tab.is_visible("All of Ann's letters are pinned or posted. Raise the offer to make room.")
   expect tab.is_disabled("One letter fewer for Ann")
   expect cards(tab) == ["Ann: Bob Cat Eve", "Bob: Ann Dan Fay"]
+}
+
+fn open_with_two_posted_and_a_pin() -> BrowserTab {
+  tab = open_with_cat_posted()
+  tab.click("Posted to Dan")
+  decide(tab, "Bob", "Pin Ann")
+  tab
+}
+
+test "a roster can't give a writer fewer letters than they've posted" {
+  tab = open_with_two_posted_and_a_pin()
+  paste_roster(tab, six.replace("Ann,3", each("Ann,1", "Ann,")))
+  expect tab.texts(css(".verdict p")) == ["Line 2: Ann has already posted 2 letters."]
+  expect tab.count(css(".verdict button")) == 0
+}
+
+test "a roster that respells a posted name warns of it, and can be used" {
+  tab = open_with_two_posted_and_a_pin()
+  paste_roster(tab, six.replace("Cat", "Kat"))
+  expect tab.texts(css(".verdict .danger"))
+    == ["Missing from this roster: Cat.", "Posted letters that would be forgotten: Cat."]
+  tab.click("Use it, and keep the present pairs")
+  expect posted(tab) == ["Dan"]
+}
+
+test "a roster keeps posted letters ahead of a pin" {
+  tab = open_with_two_posted_and_a_pin()
+  paste_roster(tab, six.replace("Cat", "Kat"))
+  tab.click("Discard edits")
+  paste_roster(tab, six.replace("Ann,3", "Ann,2"))
+  expect tab.texts(css(".verdict .danger"))
+    == ["Ann's offer would go from 3 to 2.", "Bob's pin would be lost."]
+  tab.click(each("Use it, and keep the present pairs", "Use it, and share out afresh"))
+  expect cards(tab) == ["Ann: Cat Dan", "Bob: Ann Eve Fay"]
+  expect posted(tab) == ["Cat", "Dan"] and unplaced(tab) == ["Bob"]
 }
 
 test "a mark in a tab that missed another's change is neither saved nor shown" {

@@ -4,6 +4,7 @@ import ./histories { Member, Step, played }
 import ./ledger { Ledger }
 import ./people { Id, Person }
 import ./revision
+import ./roster
 import ./samples { Few, Sketch, class_of, need, person }
 
 type Edit = unchanged | in_lower_case | new_offer(Few) | new_contact | respelled | dropped
@@ -106,6 +107,39 @@ test "a writer keeps as many posted letters as their offer allows, and no other 
   }
 
   expect after.posted == Set.of(kept)
+}
+
+test "a roster is refused at the first writer with too few letters, or warns of all it forgets" (
+  session: Session,
+) {
+  revised = session.revised(keeps_pairs: true)
+  (before, people) = (revised.before, revised.after.people)
+  var kept = List.filled(people.size, 0), lost = List<Text>()
+  for id, entry in before.writers {
+    if not before.posted.has(id) { continue }
+    if revised.follow([id, entry else continue]) is [_, writer] {
+      kept[writer] += 1
+    } else {
+      lost.push(before.name(id))
+    }
+  }
+
+  refusal = revision.refusal(before, roster.read(roster.write(people)))
+  if revised.after.ids().first_where(id => kept[id] > people[id].offer) is some(writer) {
+    expect refusal is some(problem)
+      and problem.line == writer + 2
+      and problem.message.starts_with("{people[writer].name} has already posted {kept[writer]} ")
+    return
+  }
+
+  expect refusal is none
+  warnings = revision.warnings(before, people).filter(it => it.starts_with("Posted"))
+  expect warnings.map(it => it.replace(" and ", ", "))
+    == if lost.is_empty() {
+      []
+    } else {
+      ["Posted letters that would be forgotten: {lost.join(", ")}."]
+    }
 }
 
 test "a withdrawn volunteer stays withdrawn, with the names that they could come back to" (

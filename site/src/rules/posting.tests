@@ -5,7 +5,9 @@ import ./histories { Step, played }
 import ./ledger { Ledger }
 import ./people { Id }
 import ./plan { Plan }
-import ./samples { Sketch, ann, bob, cat, class_of, dan, six }
+import ./revision
+import ./roster { Problem }
+import ./samples { Sketch, ann, bob, cat, class_of, dan, person, six }
 
 // This keeps its own note of who has posted to whom, in case the ledger forgets a letter.
 test "nobody who has been posted a letter is given another writer" (
@@ -50,6 +52,21 @@ test "an inherited letter that's unmarked goes back to its first writer, whoever
   expect plan.ledger.writers[dan] == bob
   for writer in each([ann, cat], [cat, ann]) { plan.reinstate(writer) }
   expect plan.ledger.writers[dan] == ann
+}
+
+test "a withdrawn writer's posted letter lasts through a roster, which has to leave them a letter" {
+  before = played(six(4), [:post(dan), :withdraw(ann)]).ledger
+  after = revision.plan_for(before, six(1), keeps_pairs: each(true, false)).ledger
+  expect after.has_written(ann, dan) and after.withdrawn.has(ann)
+  expect revision.refusal(before, roster.read("Name,Letters\n\nDan,\n\nAnn,"))
+    == Problem { line: 5, message: "Ann has already posted 1 letter." }
+}
+
+test "a roster that forgets twelve posted letters names ten, even if it's a different class" {
+  people = List.filled_by(13, i => person("P{i}", offer: if i == 0 { 12 } else { 0 }))
+  expect revision.warnings(played(people, [:post_all(0)]).ledger, six(1)) == [
+    "Posted letters that would be forgotten: P1, P2, P3, P4, P5, P6, P7, P8, P9, P10 and 2 more.",
+  ]
 }
 
 test "a saved class isn't read if a posted letter has no writer, or a withdrawn writer has another" {

@@ -2,9 +2,10 @@
 import ./ledger { Ledger }
 import ./people { Id, Person, has_no_namesakes, have_same_name, name_key }
 import ./plan { Plan }
+import ./roster { Problem, Roster }
 import ./wording
 
-// A warning names this many of the missing, and counts the rest.
+// A warning names this many people, and counts the rest.
 const most_named = 10
 
 // Where each of the earlier people is in the new roster.
@@ -35,6 +36,26 @@ spec fn follows_names(earlier: [Person], people: [Person], ids: [Id?]) -> Bool {
 
 pub fn count_staying(before: Ledger, people: [Person]) -> Int {
   new_ids(before, people).count(id => id is not none)
+}
+
+// A roster can't be used if it gives a writer fewer letters than the posted ones that it keeps.
+pub fn refusal(before: Ledger, found: Roster) -> Problem? {
+  ids = new_ids(before, found.people)
+  senders = before.ids().filter_map(id => kept_sender(before, ids, id))
+  for writer, person in found.people {
+    posted = senders.count(sender => sender == writer)
+    if posted > person.offer {
+      message = "{person.name} has already posted {posted.with_noun("letter", "letters")}."
+      return Problem { line: found.lines[writer], message }
+    }
+  }
+
+  none
+}
+
+// Who has posted this classmate's letter, in the new roster, if both are still in it.
+fn kept_sender(before: Ledger, ids: [Id?], id: Id) -> Id? {
+  if before.posted.has(id) and ids[id] is not none { ids[try before.writers[id]] } else { none }
 }
 
 // The plan for a corrected roster, which either keeps the present pairs or shares out afresh.
@@ -128,10 +149,10 @@ fn carry_posted(before: Ledger, ids: [Id?], edit after: Ledger) {
   claim identical(after.people, old after.people)
     and identical(after.forbidden, old after.forbidden)
 
-  for id, entry in before.writers {
-    if not before.posted.has(id) { continue }
+  for id in 0..before.size() {
+    writer = kept_sender(before, ids, id) else continue
     classmate = ids[id] else continue
-    after.try_place(ids[entry else continue] else continue, classmate)
+    after.try_place(writer, classmate)
     after.post(classmate)
   }
 }
@@ -184,6 +205,8 @@ pub fn warnings(before: Ledger, people: [Person]) -> List<Text> {
   var found = List<Text>()
   missing = missing_from(before, people)
   if 0 < missing.size < before.size() { found.push(missing_warning(before, missing)) }
+  forgotten = forgotten_letters(before, people)
+  if not forgotten.is_empty() { found.push(posted_warning(before, forgotten)) }
 
   for (one, other) in before.forbidden {
     invariant every pair in before.forbidden {
@@ -224,10 +247,31 @@ fn missing_from(before: Ledger, people: [Person]) -> List<Id> {
   before.ids().filter(id => ids[id] is none)
 }
 
+// The classmates whose letter is posted, and wouldn't be once this roster was used.
+fn forgotten_letters(before: Ledger, people: [Person]) -> List<Id> {
+  ids = new_ids(before, people)
+  after = carry_over(before, people)
+  before.ids().filter(id => before.posted.has(id) and not is_carried(before, ids, after, id))
+}
+
+fn is_carried(before: Ledger, ids: [Id?], after: Ledger, id: Id) -> Bool {
+  kept_sender(before, ids, id) is some(writer)
+    and ids[id] is some(classmate)
+    and after.has_written(writer, classmate)
+}
+
 fn missing_warning(before: Ledger, missing: [Id]) -> Text {
-  var parts: List<Text> = missing[..min(missing.size, most_named)].map(id => before.people[id].name)
-  if missing.size > most_named { parts.push("{missing.size - most_named} more") }
-  "Missing from this roster: {wording.listed(parts)}."
+  "Missing from this roster: {first_few(before, missing)}."
+}
+
+fn posted_warning(before: Ledger, forgotten: [Id]) -> Text {
+  "Posted letters that would be forgotten: {first_few(before, forgotten)}."
+}
+
+fn first_few(ledger: Ledger, names: [Id]) -> Text {
+  var parts: List<Text> = names[..min(names.size, most_named)].map(id => ledger.people[id].name)
+  if names.size > most_named { parts.push("{names.size - most_named} more") }
+  wording.listed(parts)
 }
 
 fn pair_warning(one: Person, other: Person) -> Text {

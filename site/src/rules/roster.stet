@@ -8,6 +8,8 @@ import ./people {
 
 pub data Roster {
   people: List<Person>,
+  // The line that each person was read from.
+  lines: List<Size>,
   ignored_columns: List<Text>,
   // The headings under which some entry was left out, because it names no group.
   vague_columns: List<Text>,
@@ -121,6 +123,7 @@ pub fn read(text: Str) -> Roster fails Problem {
   people = read_people(columns, rows[1..], edit vague)
   Roster {
     people,
+    lines: rows[1..].map(row => row.line),
     ignored_columns: ignored_columns(header, rows[1..]),
     vague_columns: Set.of(vague.keys().sorted().map(i => header.cells[i])).keys(),
   }
