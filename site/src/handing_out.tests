@@ -74,7 +74,7 @@ test "the class list finds a classmate's writer" {
   tab.type(css(".register input[type=search]"), "gus")
   wait(1s)
   expect tab.texts(css("tbody tr > *"))
-    == ["Gus", "Long-silent", "Ann", "same staircase in second year"]
+    == ["Gus", "Long-silent", "Ann", "same staircase in second year", ""]
 }
 
 test "the download lists everyone, and doesn't say that a pair was forbidden" {
@@ -85,5 +85,5 @@ test "the download lists everyone, and doesn't say that a pair was forbidden" {
   tab.click("Download all")
   lines = tab.downloads()[0].text().lines().map(line => "{line}")
   expect lines[8..]
-    == ["Hal,Long-silent,Bob,same staircase in first year", "Ivy,In touch,Unplaced,"]
+    == ["Hal,Long-silent,Bob,same staircase in first year,", "Ivy,In touch,Unplaced,,"]
 }

@@ -27,6 +27,45 @@ test "a mark moves nobody, is counted, and lasts through a reload" {
   expect tab.texts(css(".sent")) == ["1 of 3 posted", "0 of 3 posted"]
 }
 
+test "a writer's page marks a posted name where it was, and doesn't ask them to begin with it" {
+  tab = open_with_cat_posted()
+  tab.click("Ann's page")
+  expect tab.texts(css(".leaf h3")) == ["Cat", "Bob", "Dan"]
+  expect tab.texts(css(".leaf li:has(.postmark) h3")) == ["Cat"] and tab.is_visible("posted")
+  expect tab.texts(css(".greeting")) == ["Thank you for writing to 3 classmates."]
+  tab.click("Copy")
+  expect tab.copied() == """
+    Dear Ann,
+
+    Thank you for writing to 3 classmates.
+
+    Cat (long-silent) (posted): same staircase
+      1 Mill Lane
+    Bob: same class, no closer tie on record
+    Dan: same staircase
+
+    """
+}
+
+test "of two long-silent names, a page asks for the one that isn't posted" {
+  tab = open_class(six.replace("Dan,,", "Dan,,yes").replace("Fay,,", "Fay,,yes"))
+  tab.click("Posted to Cat")
+  tab.click("Ann's page")
+  expect tab.texts(css(".leaf h3")) == ["Cat", "Dan", "Bob"]
+  expect tab.has_text(css(".greeting"), "Please begin with the one we haven't heard from")
+}
+
+test "the class list and its download end with a Posted column" {
+  tab = open_with_cat_posted()
+  tab.click("Class")
+  expect tab.texts(css("tbody tr > :last-child")) == ["", "", "yes", "", "", ""]
+  tab.click("Download all")
+  lines = tab.downloads()[0].text().lines().map(line => "{line}")
+  expect lines[0].ends_with("Classmate,Contact,Writer,Reason,Posted")
+  expect lines[3..5]
+    == ["Cat,Long-silent,Ann,same staircase,yes", "Dan,In touch,Ann,same staircase,"]
+}
+
 test "marks leave pins alone, and Undo takes back one press at a time" {
   tab = open_with_cat_posted()
   decide(tab, "Fay", "Pin Bob")

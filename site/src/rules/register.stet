@@ -7,11 +7,12 @@ import ./ties
 
 // An unplaced classmate's reason is left blank. It may give away a forbidden pair, and these rows
 // go into a file that could be passed around.
-pub data Row { id: Id, name: Text, contact: Text, writer: Text, reason: Text }
+pub data Row { id: Id, name: Text, contact: Text, writer: Text, reason: Text, posted: Text }
 pub Row is fields.Fields
 
 pub fn rows(ledger: Ledger) -> List<Row> {
   claim result.size == ledger.size()
+  claim every id, row in result { row.posted == if ledger.posted.has(id) { "yes" } else { "" } }
   claim every id, row in result {
     row.name == ledger.people[id].name
       and if ledger.writers[id] is some(writer) {
@@ -27,16 +28,17 @@ pub fn rows(ledger: Ledger) -> List<Row> {
 fn row_for(ledger: Ledger, id: Id) -> Row {
   person = ledger.people[id]
   contact = if person.is_silent { "Long-silent" } else { "In touch" }
-  row = Row { id, name: person.name, contact, writer: "Unplaced", reason: "" }
+  posted = if ledger.posted.has(id) { "yes" } else { "" }
+  row = Row { id, name: person.name, contact, writer: "Unplaced", reason: "", posted }
   writer = ledger.people[ledger.writers[id] else return row]
   Row { ..row, writer: writer.name, reason: ties.reason(writer, person) }
 }
 
 pub fn as_csv(ledger: Ledger) -> Text {
   var out = csv.Writer.for_people(',')
-  out.write_row(["Classmate", "Contact", "Writer", "Reason"])
+  out.write_row(["Classmate", "Contact", "Writer", "Reason", "Posted"])
   for row in rows(ledger) {
-    out.write_row([row.name, row.contact, row.writer, row.reason])
+    out.write_row([row.name, row.contact, row.writer, row.reason, row.posted])
   }
 
   // Excel needs the byte order mark to read accents.

@@ -17,6 +17,7 @@ pub view ClassList() {
     data_table.column("contact", "Contact", filter: true),
     data_table.column("writer", "Writer", filter: true),
     data_table.column("reason", "Reason", cell_class: "wrap"),
+    data_table.column("posted", "Posted", filter: true),
   ]
   live table = data_table.table(@rows, row => row.name, @columns)
 

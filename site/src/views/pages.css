@@ -25,6 +25,7 @@
 .frame { position: relative; display: flex; margin: 4px 0 0.6rem; }
 .frame .cameo { background: radial-gradient(ellipse at 50% 35%, #f6ebcd, #d9c396); color: #5b4526; font-size: 1.7rem; }
 .emblem { position: absolute; right: -0.6rem; bottom: -0.1rem; display: grid; place-items: center; width: 1.75rem; height: 1.75rem; border: 2px solid var(--cream); border-radius: 50%; background: var(--navy); color: var(--cream); font-size: 0.8rem; }
+.postmark { position: absolute; top: 0; left: 75%; padding: 0 0.35rem; border: 1px solid; border-radius: 2px; background: var(--cream); color: var(--navy); font-size: 0.85rem; white-space: nowrap; rotate: -8deg; }
 
 @media screen and (max-width: 52rem) {
   .album { grid-template-columns: minmax(0, 1fr); gap: 1rem; }

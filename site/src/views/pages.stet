@@ -6,12 +6,13 @@ import widgets/toasts
 import ../navigation
 import ../reunion
 import ../rules/people { Id, Kind }
-import ../rules/sheet { Entry, Sheet }
+import ../rules/sheet { Entry, Letter, Sheet }
 import ./marks { Seal }
 
 fn sheet_for(writer: Id) -> Sheet {
-  people = reunion.ledger.people
-  sheet.of(people[writer], reunion.ledger.names_of(writer).map(id => people[id]))
+  ledger = reunion.ledger
+  letters = ledger.names_of(writer).map(id => Letter { to: ledger.people[id], is_posted: ledger.posted.has(id) })
+  sheet.of(ledger.people[writer], letters)
 }
 
 action copy_text(text: Text) {
@@ -93,6 +94,7 @@ view Portrait(entry: Entry) {
     <div class="frame">
       <Avatar name={entry.name} class="cameo"/>
       if entry.kind is some(kind) { <span class="emblem"><Emblem kind={kind}/></span> }
+      if entry.is_posted { <span class="postmark">"posted"</span> }
     </div>
     <h3>{entry.name}</h3>
     <p class="reason">{entry.reason}</p>
