@@ -1,4 +1,5 @@
 // Carries the officer's decisions over to a corrected roster. People are recognized by name.
+import ./handouts { Handouts }
 import ./ledger { Ledger }
 import ./people { Id, Person, has_no_namesakes, have_same_name, name_key }
 import ./plan { Plan }
@@ -72,6 +73,11 @@ pub fn plan_for(before: Ledger, people: [Person], keeps_pairs: Bool) -> Plan {
   }
 
   plan
+}
+
+// A writer's record follows their name, and goes if the name does.
+pub fn handouts_for(before: Ledger, people: [Person], given: Handouts) -> Handouts {
+  given.renumbered(new_ids(before, people))
 }
 
 // Two people who were kept apart still are, wherever their names are in the new roster.

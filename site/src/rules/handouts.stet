@@ -1,0 +1,125 @@
+// What was on each writer's page when it was handed out, and how the page differs now.
+import json { Json }
+import ./ledger { Ledger }
+import ./people { Id, name_key }
+import ./wording
+
+pub data Addressee { name: Text, address: Text }
+
+pub type Handouts { pub readonly pages: Map<Id, List<Addressee>> = Map() }
+pub Handouts is Json
+
+pub table Standing | label: Str {
+  not_handed_out   | "not handed out"
+  up_to_date       | "up to date"
+  changed          | "changed"
+}
+
+// These are only names, so a note can't say why one moved, or where to.
+data Differences { added: List<Text>, dropped: List<Text>, readdressed: List<Text> }
+
+pub fn Handouts.new() -> Handouts { Handouts {} }
+
+// The names and addresses on a writer's page. A file may end an address's lines with CR LF, which
+// the roster's field turns into LF at the first edit, and that isn't a new address.
+pub fn addressees(ledger: Ledger, writer: Id) -> List<Addressee> {
+  ledger.names_of(writer).map(id => {
+    person = ledger.people[id]
+    Addressee { name: person.name, address: person.address.replace("\r\n", "\n") }
+  })
+}
+
+pub fn Handouts.record(edit self, ledger: Ledger, writers: [Id]) {
+  claim every writer: Id {
+    @pages.get(writer)
+      == if writers.has(writer) {
+        some(addressees(ledger, writer))
+      } else {
+        (old @pages).get(writer)
+      }
+  }
+
+  for writer in writers { @pages[writer] = addressees(ledger, writer) }
+}
+
+// The same records for a corrected roster, in which each earlier person has this id, or none.
+pub fn Handouts.renumbered(self, ids: [Id?]) -> Handouts {
+  var pages = Map<Id, List<Addressee>>()
+  for earlier, now in ids {
+    if now is some(writer) and @pages.get(earlier) is some(given) { pages[writer] = given }
+  }
+
+  Handouts { pages }
+}
+
+pub fn Handouts.standing(self, ledger: Ledger, writer: Id) -> Standing {
+  claim (result == :not_handed_out) == not @pages.has(writer)
+  claim if @pages.get(writer) is some(given) {
+    (result == :up_to_date) == are_same(given, addressees(ledger, writer))
+  }
+
+  found = differences(@pages.get(writer) else return :not_handed_out, addressees(ledger, writer))
+  if found.is_empty() { :up_to_date } else { :changed }
+}
+
+// What a changed page tells its writer. Any other page has no notes.
+pub fn Handouts.notes(self, ledger: Ledger, writer: Id) -> List<Text> {
+  claim result.is_empty() == (@standing(ledger, writer) != :changed)
+
+  found = differences(@pages.get(writer) else return [], addressees(ledger, writer))
+  note("New", found.added)
+    + note("No longer needed", found.dropped)
+    + note("New address", found.readdressed)
+}
+
+fn note(heading: Str, names: [Text]) -> List<Text> {
+  if names.is_empty() { [] } else { ["{heading}: {wording.listed(names)}."] }
+}
+
+fn differences(given: [Addressee], now: [Addressee]) -> Differences {
+  claim result.is_empty() == are_same(given, now)
+  claim every name: Text {
+    result.added.has(name) == any it in now { it.name == name and not has_name(given, it) }
+  }
+
+  claim every name: Text {
+    result.dropped.has(name) == any it in given { it.name == name and not has_name(now, it) }
+  }
+
+  claim every name: Text {
+    result.readdressed.has(name) == any it in now {
+      it.name == name and has_name(given, it) and not has_address(given, it)
+    }
+  }
+
+  given_names = Set.of(given.map(it => name_key(it.name)))
+  given_addresses = Set.of(given.map(it => (name_key(it.name), it.address)))
+  present_names = Set.of(now.map(it => name_key(it.name)))
+  Differences {
+    added: now.filter(it => not given_names.has(name_key(it.name))).map(it => it.name),
+    dropped: given.filter(it => not present_names.has(name_key(it.name))).map(it => it.name),
+    readdressed: now
+      .filter(it => given_names.has(name_key(it.name)))
+      .filter(it => not given_addresses.has((name_key(it.name), it.address)))
+      .map(it => it.name),
+  }
+}
+
+fn Differences.is_empty(self) -> Bool {
+  @added.is_empty() and @dropped.is_empty() and @readdressed.is_empty()
+}
+
+// Everyone on the page was handed out at that address, and nobody else was.
+spec fn are_same(given: [Addressee], now: [Addressee]) -> Bool {
+  (every it in now { has_address(given, it) }) and every it in given { has_name(now, it) }
+}
+
+spec fn has_name(page: [Addressee], wanted: Addressee) -> Bool {
+  any it in page { name_key(it.name) == name_key(wanted.name) }
+}
+
+spec fn has_address(page: [Addressee], wanted: Addressee) -> Bool {
+  any it in page {
+    name_key(it.name) == name_key(wanted.name) and it.address == wanted.address
+  }
+}
