@@ -17,10 +17,11 @@ import ./views/editor { Editor }
 import ./views/pages { WriterPages }
 import ./views/previews
 
-// Apart from Undo and Redo, no control goes around the claims of these two functions.
+// Apart from Undo and Redo, no control goes around the claims of these three functions.
 claim before reunion.save_as_step(next) {
   any Change.applied_to returned changed { identical(next.plan, changed) }
     or any revision.plan_for returned revised { identical(next.plan, revised) }
+    or any reunion.with_pages_handed_out returned marked { identical(next, marked) }
 }
 
 claim never uses reunion.save except [reunion.save_as_step, reunion.step_back, reunion.step_forward]

@@ -81,8 +81,9 @@ pub fn discard() {
 pub fn adopt(keeps_pairs: Bool) {
   :good(found) = @reading else return
   plan = revision.plan_for(reunion.ledger, found.people, keeps_pairs)
+  handouts = revision.handouts_for(reunion.ledger, found.people, reunion.handed_out)
   chosen = if @title.is_blank() { "Class reunion" } else { @title.trim() }
-  if not reunion.replace_with(Reunion { title: chosen, plan }) { return }
+  if not reunion.replace_with(Reunion { title: chosen, plan, handouts }) { return }
 
   discard()
   navigation.go_to(:desk)

@@ -10,20 +10,22 @@ pub table Section | label: Str {
 
 pub type Overlay = classmate(Id) | withdrawal(writer: Id) | fresh_sharing
 
+pub type Selection = one(writer: Id) | all | changed
+
 pub var section = Section.desk
 pub var overlay: Overlay? = none
 
-// Whose page is showing, or none for every page. If it isn't a writer, the first writer's shows.
-pub var shown_writer: Id? = 0
+// Which pages are showing. If it's someone who isn't a writer, the first writer's shows.
+pub var shown_pages = Selection.one(0)
 
 pub fn go_to(chosen: Section) {
   @section = chosen
   Window.scroll_to("top")
 }
 
-pub fn show_page(writer: Id?) {
+pub fn show_pages(chosen: Selection) {
   if @section != :pages { go_to(:pages) }
-  @shown_writer = writer
+  @shown_pages = chosen
 }
 
 pub fn open(chosen: Overlay) { @overlay = chosen }

@@ -5,11 +5,12 @@ import extra/undo { History }
 import widgets/toasts
 import ./navigation
 import ./rules/changes { Change }
+import ./rules/handouts { Handouts }
 import ./rules/invented
 import ./rules/people { Id }
 import ./rules/plan { Plan }
 
-pub data Reunion { title: Text, plan: Plan }
+pub data Reunion { title: Text, plan: Plan, handouts: Handouts = Handouts() }
 pub Reunion is Json
 
 live store = storage.slot("reunion", first_reunion(), on.outside_change: forget_the_past())
@@ -22,6 +23,10 @@ pub var just_moved = List<Id>()
 pub live title = @store.value.title
 pub live current = @store.value.plan
 pub live ledger = @current.ledger
+pub live handed_out = @store.value.handouts
+pub live changed_pages =
+  @ledger.active_writers().filter(writer => @handed_out.standing(@ledger, writer) == :changed)
+
 pub live is_invented = @title == invented.title
 pub live is_unreadable = @store.is_unreadable
 pub live has_failed_to_save = @store.has_failed
@@ -69,7 +74,20 @@ pub fn make(change: Change) {
   // A tick speaks for itself, and a message might cover the next box.
   is_only_a_tick = change is :post(_) | :unpost(_) and plan.ledger.writers == @ledger.writers
   if not is_only_a_tick { toasts.show(change.report(@ledger, plan.ledger)) }
-  save_as_step(Reunion { title: @title, plan })
+  save_as_step(Reunion { ..@store.value, plan })
+}
+
+pub fn hand_out(writers: List<Id>) {
+  if not is_up_to_date() { return }
+  save_as_step(with_pages_handed_out(@store.value, writers))
+  toasts.show("{writers.size.with_noun("page is", "pages are")} marked as handed out.")
+}
+
+fn with_pages_handed_out(take marked: Reunion, writers: [Id]) -> Reunion {
+  claim identical(result.plan, old marked.plan)
+
+  marked.handouts.record(marked.plan.ledger, writers)
+  marked
 }
 
 // Returns false if another tab's change got in the way.

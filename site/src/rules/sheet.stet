@@ -16,11 +16,12 @@ pub data Entry {
   shared: Text,
 }
 
-pub data Sheet { writer: Text, entries: List<Entry> }
+// The notes say what has changed since the page was handed out.
+pub data Sheet { writer: Text, notes: List<Text>, entries: List<Entry> }
 
 // The long-silent come first, so that theirs aren't the letters that never get written.
-pub fn of(writer: Person, letters: [Letter]) -> Sheet {
-  claim result.writer == writer.name
+pub fn of(writer: Person, letters: [Letter], notes: [Text]) -> Sheet {
+  claim result.writer == writer.name and result.notes == notes
   claim is_permutation(
     result.entries.map(it => (it.name, it.address, it.is_silent, it.is_posted)),
     letters.map(it => (it.to.name, it.to.address, it.to.is_silent, it.is_posted)),
@@ -30,7 +31,7 @@ pub fn of(writer: Person, letters: [Letter]) -> Sheet {
   }
 
   entries = letters.map(letter => entry_for(writer, letter))
-  Sheet { writer: writer.name, entries: entries.sorted_by(entry => not entry.is_silent) }
+  Sheet { writer: writer.name, notes, entries: entries.sorted_by(entry => not entry.is_silent) }
 }
 
 fn entry_for(writer: Person, letter: Letter) -> Entry {
@@ -67,5 +68,6 @@ pub fn Sheet.as_text(self) -> Text {
     "{entry.name}{silence}{posted}: {entry.reason}{address}\n"
   })
 
-  "Dear {@writer},\n\n{@greeting()}\n\n{lines.join("")}"
+  notes = if @notes.is_empty() { "" } else { "{@notes.join("\n")}\n\n" }
+  "Dear {@writer},\n\n{@greeting()}\n\n{notes}{lines.join("")}"
 }

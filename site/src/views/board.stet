@@ -5,7 +5,7 @@ import extra/sortable
 import ../navigation
 import ../reunion
 import ../rules/people { Id }
-import ./marks { Letter }
+import ./marks { Letter, PageStanding }
 
 data Entry { id: Id, name: Text }
 
@@ -62,6 +62,7 @@ view WriterCard(writer: Id, children: view()) {
           "{reunion.ledger.load(writer)} of {person.offer.with_noun("letter", "letters")} · "
           "{reunion.ledger.silent_load(writer)} long-silent"
         </small>
+        <p class="muted"><small>"Page "</small><PageStanding writer={writer}/></p>
       </div>
     </header>
     if reunion.ledger.load(writer) == 0 {

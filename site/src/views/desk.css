@@ -9,6 +9,8 @@
 .totals dd.silent { color: var(--wax); }
 .totals dt { color: var(--muted-foreground); font-size: 1rem; font-style: italic; font-weight: normal; }
 .progress { margin: -0.75rem 0; font-size: 1.1rem; text-align: center; }
+.resend { margin: -0.75rem 0; text-align: center; }
+.resend button { color: var(--wax); text-decoration: underline; }
 
 @media (max-width: 40rem) {
   .totals { grid-template-columns: 1fr 1fr; }

@@ -1,5 +1,6 @@
 // The officer's own view of the whole class.
 import ../draft
+import ../navigation
 import ../reunion
 import ../rules/figures
 import ./board { Board }
@@ -49,4 +50,12 @@ view Totals() {
     "{@totals.posted} of {reunion.ledger.size()}, and {@totals.silent_posted} of the "
     "{@totals.silent} long-silent, have been posted a letter."
   </p>
+  if not reunion.changed_pages.is_empty() {
+    <p class="resend">
+      <button class="link" on.click={navigation.show_pages(:changed)}>
+        "{reunion.changed_pages.size.with_noun("page has", "pages have")} changed since being "
+        "handed out"
+      </button>
+    </p>
+  }
 }

@@ -52,6 +52,13 @@ pub view Letter(id: Id) {
   </div>
 }
 
+// Whether a writer's page is still the one that they were handed.
+pub view PageStanding(writer: Id) {
+  live standing = reunion.handed_out.standing(reunion.ledger, writer)
+
+  <small class="standing {@standing.name}">{@standing.label}</small>
+}
+
 // Why a classmate has their writer, or has none.
 pub view Reason(plan: Plan, id: Id) {
   ledger = plan.ledger

@@ -3,6 +3,7 @@
 .writers { gap: 0; border: 0; box-shadow: none; }
 .writers :global([role="tab"]) { padding-inline: 0.75rem; border: 0; box-shadow: none; }
 .writers :global([aria-selected="true"]) { background: var(--cream); box-shadow: inset 0 0 0 1px var(--gilt); }
+.writers .entry { padding-block: 0.2rem; text-align: left; }
 .sheets { margin: 0; padding: 0; }
 
 .leaf { padding: 3.25rem clamp(1.5rem, 4vw, 3rem); outline: 3px double var(--gilt); outline-offset: -1rem; text-align: center; overflow-wrap: anywhere; }
@@ -10,6 +11,7 @@
 .leaf h2 { color: var(--navy); font-size: clamp(1.9rem, 5vw, 2.75rem); line-height: 1.15; }
 .from { margin-top: 1rem; color: var(--muted-foreground); font-size: 1.15rem; font-style: italic; }
 .greeting { max-width: 28rem; margin: 0 auto; }
+.notes { margin-top: 0.75rem; padding: 0.4rem 0.75rem; border-block: 1px solid var(--gilt); color: var(--wax); }
 
 .flourish { display: flex; align-items: center; justify-content: center; gap: 0.75rem; margin: 0.75rem 0; color: var(--gilt); }
 .flourish::before, .flourish::after { content: ""; width: 5rem; border-top: 1px solid; }

@@ -3,16 +3,16 @@ import avatar { Avatar }
 import icons { Icon }
 import widgets/tabs
 import widgets/toasts
-import ../navigation
+import ../navigation { Selection }
 import ../reunion
 import ../rules/people { Id, Kind }
 import ../rules/sheet { Entry, Letter, Sheet }
-import ./marks { Seal }
+import ./marks { PageStanding, Seal }
 
 fn sheet_for(writer: Id) -> Sheet {
   ledger = reunion.ledger
   letters = ledger.names_of(writer).map(id => Letter { to: ledger.people[id], is_posted: ledger.posted.has(id) })
-  sheet.of(ledger.people[writer], letters)
+  sheet.of(ledger.people[writer], letters, reunion.handed_out.notes(ledger, writer))
 }
 
 action copy_text(text: Text) {
@@ -28,16 +28,17 @@ action copy_text(text: Text) {
 pub view WriterPages() {
   live writers = reunion.ledger.active_writers()
 
-  // The last choice, none, shows every page.
-  live choices: List<Id?> = @writers.map(writer => some(writer)) + [none]
-  live chosen: Id? = if @choices.has(navigation.shown_writer) {
-    navigation.shown_writer
-  } else {
-    @choices[0]
+  live choices = @writers.map(writer => Selection.one(writer)) + [:all, :changed]
+  live chosen =
+    if @choices.has(navigation.shown_pages) { navigation.shown_pages } else { @choices[0] }
+
+  live shown: List<Id> = match @chosen {
+    :one(writer) => [writer]
+    :all => @writers
+    :changed => reunion.changed_pages
   }
 
-  live sheets =
-    @writers.filter(writer => @chosen is none or @chosen == writer).map(writer => sheet_for(writer))
+  live sheets = @shown.map(writer => sheet_for(writer))
 
   if @writers.is_empty() {
     <p class="empty">"There are no writers yet. Choose a name on the desk to enlist one."</p>
@@ -53,22 +54,32 @@ pub view WriterPages() {
         is_vertical
         items={@choices}
         selected={@chosen}
-        on.select={navigation.show_page(value)}
+        on.select={navigation.show_pages(value)}
       >
         view label(choice) {
-          if choice is some(writer) { {reunion.ledger.name(writer)} } else { <em>"Every page"</em> }
+          match choice {
+            :one(writer) => <span class="entry">
+              <span>{reunion.ledger.name(writer)}</span><PageStanding writer={writer}/>
+            </span>
+            :all => <em>"Every page"</em>
+            :changed => <em>"Changed pages"</em>
+          }
         }
       </tabs.Tabs>
       <div class="row">
-        <button class="primary" on.click={Window.print()}>
+        <button class="primary" disabled={@shown.is_empty()} on.click={Window.print()}>
           <Icon name={icons.printer}/>"Print"
         </button>
-        <button on.click={copy_text(@sheets.map(it => it.as_text()).join("\n\n"))}>
+        <button disabled={@shown.is_empty()} on.click={copy_text(@sheets.map(it => it.as_text()).join("\n\n"))}>
           <Icon name={icons.clipboard}/>"Copy"
+        </button>
+        <button disabled={@shown.is_empty()} on.click={reunion.hand_out(@shown)}>
+          <Icon name={icons.check}/>"Mark as handed out"
         </button>
       </div>
     </div>
     <tabs.Panel id="writers" class="sheets">
+      if @shown.is_empty() { <p class="empty">"No page has changed since it was handed out."</p> }
       for page in @sheets key page.writer { <YearbookPage page={page}/> }
     </tabs.Panel>
   </div>
@@ -82,6 +93,11 @@ view YearbookPage(page: Sheet) {
       <h2>{page.writer}</h2>
       <div class="flourish"><Icon name={icons.feather}/></div>
       <p class="greeting">{page.greeting()}</p>
+      if not page.notes.is_empty() {
+        <div class="notes">
+          for note in page.notes { <p>{note}</p> }
+        </div>
+      }
     </header>
     <ul class="portraits">
       for entry in page.entries { <Portrait entry={entry}/> }

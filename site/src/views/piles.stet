@@ -55,7 +55,7 @@ view Pile(writer: Id) {
     <button
       class="plain owner"
       aria-label="{person.name}'s page"
-      on.click={navigation.show_page(writer)}
+      on.click={navigation.show_pages(:one(writer))}
     >
       {person.name}
     </button>
