@@ -1,4 +1,4 @@
-import test_tabs { css, open_tab }
+import test_tabs { BrowserTab, css, open_tab }
 import ./helpers { cards, open_class, open_small_class, withdraw }
 
 with test_tabs
@@ -56,17 +56,33 @@ test "every section fits a phone" {
   }
 }
 
-// Every name on the desk, whether it has a writer or is unplaced.
-const desk_names = ".writer .name, .unplaced .name"
+// The names that have a writer, even one who has posted the letter and withdrawn.
+const placed_names = ".writer .name, .kept .name"
+const desk_names = "{placed_names}, .unplaced .name"
+
+fn open_largest_class() -> BrowserTab {
+  rows = List.filled_by(1000, i => "P{i},{if i < 12 { 85 } else { 0 }},{i % 4 == 0},S{i % 7}")
+  open_class("Name,Letters,Silent,Staircase\n{rows.join("\n")}")
+}
 
 test "the largest class is shared out, and loses nobody when a writer withdraws" {
   set_time_limit(120s)
-  rows = List.filled_by(1000, i => "P{i},{if i < 12 { 85 } else { 0 }},{i % 4 == 0},S{i % 7}")
-  tab = open_class("Name,Letters,Silent,Staircase\n{rows.join("\n")}")
+  tab = open_largest_class()
   totals = tab.texts(css(".totals dd"))
   expect totals[0] == "1000 of 1000" and totals[2] == "20–21"
   withdraw(tab, "P3")
   expect tab.is_visible("65 unplaced") and tab.count(css(desk_names)) == 1000
+}
+
+test "the largest class keeps its marks through a withdrawal" {
+  set_time_limit(120s)
+  tab = open_largest_class()
+  tab.click("Mark all posted for P3")
+  posted = tab.count(css(".writer:nth-child(4) .name"))
+  for button in ["Pages", "Every page", "Mark as handed out", "Desk"] { tab.click(button) }
+  withdraw(tab, "P3")
+  expect tab.count(css(".kept .name")) == posted and tab.count(css(".unplaced, .resend")) == 0
+  expect tab.texts(css(".standing")) == List.filled(11, "up to date")
 }
 
 test "whatever is pressed, the desk has each classmate once" {
@@ -77,6 +93,6 @@ test "whatever is pressed, the desk has each classmate once" {
     tab.reload()
     names = tab.texts(css(desk_names))
     expect Set.of(names).size == names.size
-    expect tab.texts(css(".totals dd"))[0] == "{tab.count(css(".writer .name"))} of {names.size}"
+    expect tab.texts(css(".totals dd"))[0] == "{tab.count(css(placed_names))} of {names.size}"
   }
 }

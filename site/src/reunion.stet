@@ -24,9 +24,11 @@ pub live title = @store.value.title
 pub live current = @store.value.plan
 pub live ledger = @current.ledger
 pub live handed_out = @store.value.handouts
-pub live changed_pages =
-  @ledger.active_writers().filter(writer => @handed_out.standing(@ledger, writer) == :changed)
 
+pub live standings =
+  Map.of(@ledger.active_writers(), writer => (writer, @handed_out.standing(@ledger, writer)))
+
+pub live changed_pages = @standings.keys().filter(writer => @standings[writer] == :changed)
 pub live is_invented = @title == invented.title
 pub live is_unreadable = @store.is_unreadable
 pub live has_failed_to_save = @store.has_failed

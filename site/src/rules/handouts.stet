@@ -92,16 +92,21 @@ fn differences(given: [Addressee], now: [Addressee]) -> Differences {
     }
   }
 
-  given_names = Set.of(given.map(it => name_key(it.name)))
-  given_addresses = Set.of(given.map(it => (name_key(it.name), it.address)))
-  present_names = Set.of(now.map(it => name_key(it.name)))
+  // Comparing names is slow, so it's spared for a page that's exactly the same.
+  if given == now {
+    return Differences { added: [], dropped: [], readdressed: [] }
+  }
+
+  before = given.map(it => (name_key(it.name), it))
+  after = now.map(it => (name_key(it.name), it))
+  (given_names, present_names) = (Set.of(before.map(it => it.0)), Set.of(after.map(it => it.0)))
+  given_addresses = Set.of(before.map(it => (it.0, it.1.address)))
   Differences {
-    added: now.filter(it => not given_names.has(name_key(it.name))).map(it => it.name),
-    dropped: given.filter(it => not present_names.has(name_key(it.name))).map(it => it.name),
-    readdressed: now
-      .filter(it => given_names.has(name_key(it.name)))
-      .filter(it => not given_addresses.has((name_key(it.name), it.address)))
-      .map(it => it.name),
+    added: after.filter(it => not given_names.has(it.0)).map(it => it.1.name),
+    dropped: before.filter(it => not present_names.has(it.0)).map(it => it.1.name),
+    readdressed: after
+      .filter(it => given_names.has(it.0) and not given_addresses.has((it.0, it.1.address)))
+      .map(it => it.1.name),
   }
 }
 

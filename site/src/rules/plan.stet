@@ -259,7 +259,7 @@ pub fn Plan.unpost(edit self, classmate: Id) {
 
   if not @ledger.posted.has(classmate) { return }
   @ledger.unpost(classmate)
-  if @ledger.writers[classmate] is none { settle(edit @ledger, :repair) }
+  if is_overlooked(@ledger, classmate) { settle(edit @ledger, :repair) }
 }
 
 pub fn Plan.forbid(edit self, one: Id, other: Id) {

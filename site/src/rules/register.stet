@@ -12,7 +12,10 @@ pub Row is fields.Fields
 
 pub fn rows(ledger: Ledger) -> List<Row> {
   claim result.size == ledger.size()
-  claim every id, row in result { row.posted == if ledger.posted.has(id) { "yes" } else { "" } }
+  claim every id, row in result {
+    row.posted == if ledger.posted.has(id) { "yes" } else { "" }
+  }
+
   claim every id, row in result {
     row.name == ledger.people[id].name
       and if ledger.writers[id] is some(writer) {

@@ -211,7 +211,7 @@ pub fn warnings(before: Ledger, people: [Person]) -> List<Text> {
   var found = List<Text>()
   missing = missing_from(before, people)
   if 0 < missing.size < before.size() { found.push(missing_warning(before, missing)) }
-  forgotten = forgotten_letters(before, people)
+  forgotten = forgotten_letters(before, ids, after)
   if not forgotten.is_empty() { found.push(posted_warning(before, forgotten)) }
 
   for (one, other) in before.forbidden {
@@ -253,10 +253,8 @@ fn missing_from(before: Ledger, people: [Person]) -> List<Id> {
   before.ids().filter(id => ids[id] is none)
 }
 
-// The classmates whose letter is posted, and wouldn't be once this roster was used.
-fn forgotten_letters(before: Ledger, people: [Person]) -> List<Id> {
-  ids = new_ids(before, people)
-  after = carry_over(before, people)
+// The classmates whose letter is posted, and hasn't been carried over.
+fn forgotten_letters(before: Ledger, ids: [Id?], after: Ledger) -> List<Id> {
   before.ids().filter(id => before.posted.has(id) and not is_carried(before, ids, after, id))
 }
 

@@ -25,7 +25,12 @@ pub fn reason(plan: Plan, classmate: Id) -> Reason {
   others = ledger.active_writers().filter(writer => writer != classmate)
   if others.is_empty() { return :no_writers }
   if others.all(writer => ledger.is_forbidden(writer, classmate)) { return :all_forbidden }
-  if others.any(writer => ledger.spare(writer) > 0) { return :spare_forbidden }
+
+  // Nobody is overlooked, so only a forbidden writer can have room, and only theirs is counted.
+  if others.any(writer => ledger.is_forbidden(writer, classmate) and ledger.spare(writer) > 0) {
+    return :spare_forbidden
+  }
+
   if ledger.spare(classmate) > 0 { :only_self } else { :all_full }
 }
 

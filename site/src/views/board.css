@@ -1,6 +1,7 @@
 .cards { display: grid; grid-template-columns: repeat(auto-fill, minmax(min(17rem, 100%), 1fr)); gap: 1rem; }
 
-.writer { display: flex; flex-direction: column; gap: 0.5rem; padding: 0.9rem; }
+/* Containment spares the browser the other cards when one changes, which shows in a large class. */
+.writer { display: flex; flex-direction: column; gap: 0.5rem; padding: 0.9rem; contain: content; }
 .writer header { display: flex; align-items: center; gap: 0.8rem; padding-bottom: 0.75rem; border-bottom: 3px double var(--rule); }
 .writer h3 { font-size: 1.2rem; }
 

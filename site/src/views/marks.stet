@@ -54,9 +54,9 @@ pub view Letter(id: Id) {
 
 // Whether a writer's page is still the one that they were handed.
 pub view PageStanding(writer: Id) {
-  live standing = reunion.handed_out.standing(reunion.ledger, writer)
+  standing = reunion.standings.get(writer) else return
 
-  <small class="standing {@standing.name}">{@standing.label}</small>
+  <small class="standing {standing.name}">{standing.label}</small>
 }
 
 // Why a classmate has their writer, or has none.

@@ -11,7 +11,8 @@ import ./marks { PageStanding, Seal }
 
 fn sheet_for(writer: Id) -> Sheet {
   ledger = reunion.ledger
-  letters = ledger.names_of(writer).map(id => Letter { to: ledger.people[id], is_posted: ledger.posted.has(id) })
+  letters = ledger.names_of(writer)
+    .map(id => Letter { to: ledger.people[id], is_posted: ledger.posted.has(id) })
   sheet.of(ledger.people[writer], letters, reunion.handed_out.notes(ledger, writer))
 }
 
@@ -29,8 +30,11 @@ pub view WriterPages() {
   live writers = reunion.ledger.active_writers()
 
   live choices = @writers.map(writer => Selection.one(writer)) + [:all, :changed]
-  live chosen =
-    if @choices.has(navigation.shown_pages) { navigation.shown_pages } else { @choices[0] }
+  live chosen = if @choices.has(navigation.shown_pages) {
+    navigation.shown_pages
+  } else {
+    @choices[0]
+  }
 
   live shown: List<Id> = match @chosen {
     :one(writer) => [writer]
@@ -70,7 +74,10 @@ pub view WriterPages() {
         <button class="primary" disabled={@shown.is_empty()} on.click={Window.print()}>
           <Icon name={icons.printer}/>"Print"
         </button>
-        <button disabled={@shown.is_empty()} on.click={copy_text(@sheets.map(it => it.as_text()).join("\n\n"))}>
+        <button
+          disabled={@shown.is_empty()}
+          on.click={copy_text(@sheets.map(it => it.as_text()).join("\n\n"))}
+        >
           <Icon name={icons.clipboard}/>"Copy"
         </button>
         <button disabled={@shown.is_empty()} on.click={reunion.hand_out(@shown)}>
@@ -79,7 +86,9 @@ pub view WriterPages() {
       </div>
     </div>
     <tabs.Panel id="writers" class="sheets">
-      if @shown.is_empty() { <p class="empty">"No page has changed since it was handed out."</p> }
+      if @shown.is_empty() {
+        <p class="empty">"No page has changed since it was handed out."</p>
+      }
       for page in @sheets key page.writer { <YearbookPage page={page}/> }
     </tabs.Panel>
   </div>
