@@ -23,6 +23,14 @@ pub fn Handouts.new() -> Handouts { Handouts {} }
 // The names and addresses on a writer's page. A file may end an address's lines with CR LF, which
 // the roster's field turns into LF at the first edit, and that isn't a new address.
 pub fn addressees(ledger: Ledger, writer: Id) -> List<Addressee> {
+  claim every it: Addressee {
+    result.has(it) == any id, person in ledger.people {
+      ledger.writers[id] == writer
+        and it.name == person.name
+        and it.address == person.address.replace("\r\n", "\n")
+    }
+  }
+
   ledger.names_of(writer).map(id => {
     person = ledger.people[id]
     Addressee { name: person.name, address: person.address.replace("\r\n", "\n") }
@@ -44,6 +52,14 @@ pub fn Handouts.record(edit self, ledger: Ledger, writers: [Id]) {
 
 // The same records for a corrected roster, in which each earlier person has this id, or none.
 pub fn Handouts.renumbered(self, ids: [Id?]) -> Handouts {
+  claim every writer, given in result.pages {
+    any earlier, now in ids { now == writer and @pages.get(earlier) == given }
+  }
+
+  claim every earlier, now in ids {
+    if now is some(writer) and @pages.has(earlier) { result.pages.has(writer) }
+  }
+
   var pages = Map<Id, List<Addressee>>()
   for earlier, now in ids {
     if now is some(writer) and @pages.get(earlier) is some(given) { pages[writer] = given }
@@ -87,9 +103,7 @@ fn differences(given: [Addressee], now: [Addressee]) -> Differences {
   }
 
   claim every name: Text {
-    result.readdressed.has(name) == any it in now {
-      it.name == name and has_name(given, it) and not has_address(given, it)
-    }
+    result.readdressed.has(name) == any it in now { it.name == name and is_readdressed(given, it) }
   }
 
   // Comparing names is slow, so it's spared for a page that's exactly the same.
@@ -97,17 +111,54 @@ fn differences(given: [Addressee], now: [Addressee]) -> Differences {
     return Differences { added: [], dropped: [], readdressed: [] }
   }
 
-  before = given.map(it => (name_key(it.name), it))
-  after = now.map(it => (name_key(it.name), it))
-  (given_names, present_names) = (Set.of(before.map(it => it.0)), Set.of(after.map(it => it.0)))
-  given_addresses = Set.of(before.map(it => (it.0, it.1.address)))
   Differences {
-    added: after.filter(it => not given_names.has(it.0)).map(it => it.1.name),
-    dropped: before.filter(it => not present_names.has(it.0)).map(it => it.1.name),
-    readdressed: after
-      .filter(it => given_names.has(it.0) and not given_addresses.has((it.0, it.1.address)))
-      .map(it => it.1.name),
+    added: absent_from(given, now),
+    dropped: absent_from(now, given),
+    readdressed: readdressed_since(given, now),
   }
+}
+
+fn absent_from(page: [Addressee], others: [Addressee]) -> List<Text> {
+  claim result.is_empty() == every it in others { has_name(page, it) }
+  claim every name: Text {
+    result.has(name) == any it in others { it.name == name and not has_name(page, it) }
+  }
+
+  names = Set.of(page.map(it => name_key(it.name)))
+  prove every it in others { names.has(name_key(it.name)) == has_name(page, it) }
+  others.filter(it => not names.has(name_key(it.name))).map(it => it.name)
+}
+
+fn readdressed_since(given: [Addressee], now: [Addressee]) -> List<Text> {
+  claim result.is_empty() == every it in now { not is_readdressed(given, it) }
+  claim every name: Text {
+    result.has(name) == any it in now { it.name == name and is_readdressed(given, it) }
+  }
+
+  var addresses = Map<Text, List<Text>>()
+  for at, it in given {
+    invariant every key: Text {
+      addresses.has(key) == any done in given[..at] { name_key(done.name) == key }
+    }
+
+    invariant every key, known in addresses {
+      every address: Text {
+        known.has(address)
+          == any done in given[..at] { name_key(done.name) == key and done.address == address }
+      }
+    }
+
+    addresses.get_or_insert(name_key(it.name), []).push(it.address)
+  }
+
+  prove every it in now {
+    (addresses.get(name_key(it.name)) is some(known) and not known.has(it.address))
+      == is_readdressed(given, it)
+  }
+
+  now
+    .filter(it => addresses.get(name_key(it.name)) is some(known) and not known.has(it.address))
+    .map(it => it.name)
 }
 
 fn Differences.is_empty(self) -> Bool {
@@ -117,6 +168,10 @@ fn Differences.is_empty(self) -> Bool {
 // Everyone on the page was handed out at that address, and nobody else was.
 spec fn are_same(given: [Addressee], now: [Addressee]) -> Bool {
   (every it in now { has_address(given, it) }) and every it in given { has_name(now, it) }
+}
+
+spec fn is_readdressed(given: [Addressee], it: Addressee) -> Bool {
+  has_name(given, it) and not has_address(given, it)
 }
 
 spec fn has_name(page: [Addressee], wanted: Addressee) -> Bool {

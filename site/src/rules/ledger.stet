@@ -139,6 +139,11 @@ pub fn Ledger.movable_names(self, writer: Id) -> List<Id> {
 }
 
 pub fn Ledger.unposted_names(self, writer: Id) -> List<Id> {
+  claim result.size == @load(writer) - @posted_load(writer)
+  claim every id: Id {
+    result.has(id) == (id < @people.size and @writers[id] == writer and not @posted.has(id))
+  }
+
   @names_of(writer).filter(id => not @posted.has(id))
 }
 

@@ -309,6 +309,12 @@ pub spec fn has_same_terms(one: Ledger, other: Ledger) -> Bool {
     and identical(one.posted, other.posted)
 }
 
+pub spec fn keeps_posted(before: Ledger, after: Ledger) -> Bool {
+  every id in before.posted {
+    after.posted.has(id) and after.writers.get(id) == before.writers.get(id)
+  }
+}
+
 spec fn keeps_decisions(before: Ledger, after: Ledger) -> Bool {
   identical(after.pinned, before.pinned)
     and identical(after.forbidden, before.forbidden)

@@ -74,6 +74,7 @@ fn first_with_room(ledger: Ledger, classmate: Id) -> Id? {
 // Keeps the pairs that the ledger has, and places the rest of the class.
 pub fn Plan.new(take ledger: Ledger) -> Plan {
   claim has_same_terms(old ledger, result.ledger)
+  claim outcomes.keeps_posted(old ledger, result.ledger)
 
   settle(edit ledger, :whole_class([]))
   Plan { ledger }
@@ -83,10 +84,13 @@ pub fn Plan.new(take ledger: Ledger) -> Plan {
 // place of a name who needs one less.
 pub fn Plan.put_need_first(edit self, earlier: [Id?]) {
   claim has_same_terms(old @ledger, @ledger)
+  claim outcomes.keeps_posted(old @ledger, @ledger)
 
   heirs = @ledger.writers_with_room()
   var has_swapped = false
   for classmate in @ledger.names_of(none) {
+    invariant outcomes.keeps_posted(old @ledger, @ledger)
+
     writer = earlier[classmate] else continue
     if take_back(edit @ledger, writer, classmate, heirs) { has_swapped = true }
   }
@@ -259,6 +263,7 @@ pub fn Plan.unpost(edit self, classmate: Id) {
 
   if not @ledger.posted.has(classmate) { return }
   @ledger.unpost(classmate)
+  prove every id in 0..@ledger.size() { id == classmate or not is_overlooked(@ledger, id) }
   if is_overlooked(@ledger, classmate) { settle(edit @ledger, :repair) }
 }
 

@@ -1,6 +1,7 @@
 // Carries the officer's decisions over to a corrected roster. People are recognized by name.
 import ./handouts { Handouts }
 import ./ledger { Ledger }
+import ./outcomes
 import ./people { Id, Person, has_no_namesakes, have_same_name, name_key }
 import ./plan { Plan }
 import ./roster { Problem, Roster }
@@ -64,6 +65,9 @@ pub fn plan_for(before: Ledger, people: [Person], keeps_pairs: Bool) -> Plan {
   claim result.ledger.people == people
   claim if has_no_namesakes(people) { stay_apart(before, result.ledger) }
   claim if has_no_namesakes(people) { stay_withdrawn(before, result.ledger) }
+  claim every id in before.posted {
+    if carries_letter(before, people, id) { keeps_letter(before, result.ledger, id) }
+  }
 
   var plan = Plan(carry_over(before, people))
   if keeps_pairs {
@@ -72,11 +76,20 @@ pub fn plan_for(before: Ledger, people: [Person], keeps_pairs: Bool) -> Plan {
     plan.share_afresh()
   }
 
+  prove outcomes.keeps_posted(carry_over(before, people), plan.ledger)
   plan
 }
 
 // A writer's record follows their name, and goes if the name does.
 pub fn handouts_for(before: Ledger, people: [Person], given: Handouts) -> Handouts {
+  claim if has_no_namesakes(before.people) and has_no_namesakes(people) {
+    every earlier, person in before.people {
+      every now, other in people {
+        if have_same_name(person, other) { result.pages.get(now) == given.pages.get(earlier) }
+      }
+    }
+  }
+
   given.renumbered(new_ids(before, people))
 }
 
@@ -103,6 +116,20 @@ spec fn stay_withdrawn(before: Ledger, after: Ledger) -> Bool {
       if have_same_name(before.people[earlier], person) { not after.is_writing(now) }
     }
   }
+}
+
+// Someone of the classmate's name has a posted letter, from someone of their writer's name.
+spec fn keeps_letter(before: Ledger, after: Ledger, id: Id) -> Bool {
+  before.writers.get(id) is some(some(sender)) and any now in after.posted {
+    have_same_name(before.people[id], after.people[now])
+      and after.writers[now] is some(writer)
+      and have_same_name(before.people[sender], after.people[writer])
+  }
+}
+
+// plan_for keeps every letter of which this is true, and warnings names the others.
+spec fn carries_letter(before: Ledger, people: [Person], id: Id) -> Bool {
+  keeps_letter(before, carry_over(before, people), id)
 }
 
 // The writer that each of the new roster's people had, if both are still in it.
@@ -203,6 +230,11 @@ pub fn warnings(before: Ledger, people: [Person]) -> List<Text> {
     every id, person in before.people { named.has(id) == not is_listed(person, people) }
   }
 
+  claim every id in before.posted {
+    carries_letter(before, people, id)
+      or any posted_warning(_, named) returned warning { named.has(id) and result.has(warning) }
+  }
+
   claim warns_of_lost_pairs(before, people, result)
   claim every id in 0..before.size() { warns_of_lost_withdrawal(before, id, people, result) }
 
@@ -255,6 +287,9 @@ fn missing_from(before: Ledger, people: [Person]) -> List<Id> {
 
 // The classmates whose letter is posted, and hasn't been carried over.
 fn forgotten_letters(before: Ledger, ids: [Id?], after: Ledger) -> List<Id> {
+  proved require follows_names(before.people, after.people, ids)
+  claim every id in before.posted { keeps_letter(before, after, id) or result.has(id) }
+
   before.ids().filter(id => before.posted.has(id) and not is_carried(before, ids, after, id))
 }
 
