@@ -43,6 +43,8 @@
   .leaf { padding: 2.25rem 2rem; box-shadow: none; print-color-adjust: exact; box-decoration-break: clone; }
   .leaf + .leaf { margin: 0; break-before: page; }
   .from { margin-top: 0.25rem; }
+  .leaf:has(.notes) .flourish { display: none; }
+  .notes { margin-top: 0.4rem; padding-block: 0.2rem; font-size: 0.9rem; line-height: 1.25; }
   .portraits { margin-top: 1rem; row-gap: 0.6rem; }
   .portraits .reason { font-size: 0.85rem; }
   .frame { margin-bottom: 0.3rem; }
