@@ -96,13 +96,13 @@ The aims are weights, which are far enough apart for 30 writers and 100 long-sil
 long-silent, a contrived chain of 30 writers leaves one classmate with a stranger, so that 29 keep
 their closest friend.
 
-The brief left these open:
+The brief left these open. A *movable* name is one that's neither pinned nor posted.
 
 - Volunteers are classmates, so they get a letter too, never from themselves. If letters run short,
   they're the first to go without.
 - A forbidden pair is forbidden in both directions, and forbidding overrides a pin.
 - A change moves few names, since pages may already have been handed out. A pin to a full writer
-  passes on one of their unpinned names, as does lowering a full writer's offer. A new or larger
+  passes on one of their movable names, as does lowering a full writer's offer. A new or larger
   offer takes in only the unplaced, and so does a letter that a change frees. *Share out afresh…*
   matches everyone again, and shows the moves first.
 - The name that a pin, or an offer lowered on the desk, passes on is chosen by how the class would
@@ -115,16 +115,17 @@ The brief left these open:
   3. leaves the fewest with a stranger;
   4. keeps the most points of ties.
 - If an offer is lowered in the roster, the present pairs are kept, and a name that's left over finds
-  no other writer, the one to give way is whichever of that writer's unpinned names needs a letter
+  no other writer, the one to give way is whichever of that writer's movable names needs a letter
   least: volunteers first, then others who are in touch, and the long-silent last. A long-silent
   volunteer counts as long-silent. Of equals, it's one whom another writer has room for, and then
   the one with the weakest tie to the writer.
 - After such a small change, a writer may get one more long-silent name than is even, if that
   spares the classmate a stranger. There, a step from even weighs 6, and a stranger 5.
 - Withdrawing releases the writer's pins. One who comes back gets their names back, apart from any
-  that have been pinned or forbidden since, or have gone back to a writer who withdrew before them.
-  If a roster has lowered their offer meanwhile, they get those who need a letter most. If it takes
-  the offer away, they're no longer a volunteer, and it warns that the withdrawal will be forgotten.
+  that have been pinned, posted or forbidden since, or have gone back to a writer who withdrew before
+  them. If a roster has lowered their offer meanwhile, they get those who need a letter most. If it
+  takes the offer away, they're no longer a volunteer, and it warns that the withdrawal will be
+  forgotten.
 - A corrected roster recognizes people by name, so namesakes need telling apart. It warns before a
   respelled name loses a pin, a withdrawal or a forbidden pair.
 - If a roster has some of the present class but not all, its summary names the first ten who are
@@ -145,31 +146,41 @@ proofs cover calls that return, and don't rule out a panic.
 - Nobody is unplaced while a writer who may write to them has a letter to spare.
 - Just one reason fits each unplaced classmate, and that's the one given. It never blames a
   forbidden pair or mentions a spare letter unless there is one. Its wording isn't proved.
-- Nobody has more letters than they offered.
+- Nobody has more letters than they offered, counting those that are posted.
+- No change on the desk takes a posted letter from its writer, or unmarks it, except unmarking that
+  very one. A writer who has withdrawn has only posted letters.
 - Neither of a forbidden pair writes to the other, and no change on the desk forgets the pair until
   it's allowed.
-- A writer's page has each classmate that it's given once, with their address, and the long-silent
-  first. The class list has everyone beside their writer, and gives no reason for the unplaced.
-  Giving a page its writer's names, drawing it and writing the download are only tested.
+- A writer's page has each classmate that it's given once, with their address and any posted mark,
+  and the long-silent first. The class list has everyone beside their writer, says "yes" for just
+  the posted, and gives no reason for the unplaced. Giving a page its writer's names and notes,
+  drawing it and writing the download are only tested.
+- Marking pages as handed out records just those writers' present names and addresses, and changes
+  no other record. A page with a record is up to date just if all its names were handed out at their
+  present addresses, and no other name was. Otherwise it's changed, and only then has notes. They're
+  made from lists of just those who are new, no longer needed or at a new address. Putting those
+  lists into words, and which names count as the same, are only tested.
 
 Each change on the desk is proved to do what this table says. It moves no other name, and changes no
-other pin, forbidden pair, withdrawal or offer. Which writer gets a name that's passed on is only
-tested.
+other pin, posted mark, forbidden pair, withdrawal or offer. Which writer gets a name that's passed
+on is only tested.
 
 | Change | What it does | Who else may move |
 |-|-|-|
-| Withdraw | Moves all of the writer's names, remembers them and releases their pins | Nobody |
-| Bring back | Returns those names, except any now pinned or forbidden. An offer that's too small is filled by need. No other name is struck off another withdrawn writer's list | The unplaced |
-| Pin | Pins the classmate to the writer. It's refused only if the writer may not write to them, or has the whole offer pinned to others | One unpinned name of a full writer, and the unplaced to the writer that the classmate left |
+| Withdraw | Moves all of the writer's unposted names, remembers them and releases all the writer's pins | Nobody |
+| Bring back | Returns those names, except any now pinned, posted or forbidden. An offer that's too small is filled by need. No other name is struck off another withdrawn writer's list | The unplaced |
+| Pin | Pins the classmate to the writer. It's refused only if the writer may not write to them, another has posted the letter, or the whole offer is pinned or posted to others | One movable name of a full writer, and the unplaced to the writer that the classmate left |
 | Unpin | Releases the pin | Nobody |
-| Forbid | Keeps the pair apart, and parts them even if pinned | The unplaced, to one of the pair |
+| Mark as posted | Marks the name if it has a writer, or all of one writer's names | Nobody |
+| Unmark | Removes the mark. A withdrawn writer gives the name up, and it joins those that they'll come back to | Nobody |
+| Forbid | Keeps the pair apart, and parts them even if pinned. It's refused only if one has posted to the other | The unplaced, to one of the pair |
 | Allow | Forgets the pair | One of the pair who's unplaced, to the other |
 | One more letter | Raises the offer by one, up to 1,000 | The unplaced, to that writer |
-| One letter fewer | Lowers it by one, unless it's the last letter or the whole offer is pinned | One unpinned name of a full writer |
-| Share out afresh | Keeps the pinned pairs. That it finds a better sharing is only tested | Any unpinned name |
+| One letter fewer | Lowers it by one, unless it's the last letter or the whole offer is pinned or posted | One movable name of a full writer |
+| Share out afresh | Keeps the pinned pairs and posted letters. That it finds a better sharing is only tested | Any movable name |
 
 A pin, or an offer lowered on the desk, also never leaves someone newly unplaced while their former
-writer keeps an unpinned name who needs a letter less, or one whom another writer may write to and
+writer keeps a movable name who needs a letter less, or one whom another writer may write to and
 has room for.
 
 Of a corrected roster, whether it keeps the present pairs or is shared afresh, these are proved:
@@ -183,21 +194,28 @@ Of a corrected roster, whether it keeps the present pairs or is shared afresh, t
 - A forbidden pair stays forbidden if both names are still there. If not, there's a warning for it.
 - Nobody who had withdrawn is writing again under the same name. If that name is no longer a
   volunteer's, there's a warning for it.
+- A posted letter stays posted, between people of the same two names, or else there's a warning made
+  from a list that has it. That it does stay whenever both names remain, the warning's wording, and
+  the refusal of too few Letters are only tested.
+- A writer who's still there keeps their record of what was handed out, and nobody else who was
+  there gains one, so long as the earlier class had no namesakes.
 
 It's also proved that, apart from Undo and Redo, the page saves only a sharing that came from one of
-those changes or from a corrected roster. That relies on Stet's experimental model of pages, and
-doesn't say that a control asks for the right change, or starts from the latest sharing.
+those changes, from a corrected roster, or from marking pages, which leaves the sharing as it was.
+That relies on Stet's experimental model of pages, and doesn't say that a control asks for the right
+change, starts from the latest sharing or passes on the record of handed-out pages.
 
 One rule is **checked at run time**: a saved class isn't read if it breaks an offer, a forbidden
-pair or a withdrawal, or leaves someone unplaced who could have a writer.
+pair or a withdrawal, has a posted letter with no writer, or leaves someone unplaced who could have a
+writer.
 
 These are **only tested**:
 
 - The quality of the matching, including the even spread, the closest ties and who inherits a
-  withdrawn writer's letters. On generated classes of seven, with pins, forbidden pairs and
-  withdrawals, the first sharing and each kind of change are compared with trying every sharing, for
-  all the aims. Larger classes have only examples. The sizes up to which the aims keep their order
-  were worked out by hand.
+  withdrawn writer's letters. On generated classes of seven, with pins, posted letters, forbidden
+  pairs and withdrawals, the first sharing and each kind of change are compared with trying every
+  sharing, for all the aims. Larger classes have only examples. The sizes up to which the aims keep
+  their order were worked out by hand.
 - That after a pin, or an offer lowered on the desk, no other choice of name would have done better.
   On generated classes of 6 to 12, and two of 1,000, that's compared with trying each name in turn.
 - That when a roster makes one name give way, it finds a writer if any with no greater need could
@@ -206,16 +224,22 @@ These are **only tested**:
   withdrawn writers' names, warns of lost pins, invents no decision, and leaves out whoever needs a
   letter least. That's tried on generated corrections, after generated sessions at the desk.
 - That writers who withdraw and come back, in any order, end up with their own names.
-- Finding, scoring and wording ties, the desk's totals, and the rest of reading and writing a roster.
+- Finding, scoring and wording ties, the desk's totals, "Please begin with", and the rest of reading
+  and writing a roster.
 - That a writer's page and the download never mention a pin or a forbidden pair.
 - All that the page draws and its controls do, including dragging, saving, Undo, a second tab
   and asking about unsaved work.
+
+How many sheets the pages print on, and how quick a mark is, were only **measured by hand**. In a
+class of 1,000 with 12 to 100 writers, a mark takes about 0.1 s, including drawing. If all 1,000
+volunteer, it takes about 0.25 s.
 
 ## The code
 
 site/src/rules has no vars or views. Begin with ledger.stet, which holds the hard rules, and then
 outcomes.stet, which says what each change has to do, plan.stet, matching.stet and passing_on.stet.
-The state is in reunion.stet, draft.stet and navigation.stet, and the views are in site/src/views.
+handouts.stet compares pages with those handed out. The state is in reunion.stet, draft.stet and
+navigation.stet, and the views are in site/src/views.
 
 It uses Stet's look, data table, sortable board, code field, undo, uploads, avatars, icons, dialogs,
 toasts, tabs, tooltips and shortcuts. It leaves out the combobox and menus for choosing a writer,
