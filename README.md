@@ -122,10 +122,10 @@ The brief left these open. A *movable* name is one that's neither pinned nor pos
 - After such a small change, a writer may get one more long-silent name than is even, if that
   spares the classmate a stranger. There, a step from even weighs 6, and a stranger 5.
 - Withdrawing releases the writer's pins. One who comes back gets their names back, apart from any
-  that have been pinned, posted or forbidden since, or have gone back to a writer who withdrew before
-  them. If a roster has lowered their offer meanwhile, they get those who need a letter most. If it
-  takes the offer away, they're no longer a volunteer, and it warns that the withdrawal will be
-  forgotten.
+  that have been pinned, posted or forbidden since, or have gone back to a writer who withdrew
+  before them. If a roster has lowered their offer meanwhile, they get those who need a letter most.
+  If it takes the offer away, they're no longer a volunteer, and it warns that the withdrawal will
+  be forgotten.
 - A corrected roster recognizes people by name, so namesakes need telling apart. It warns before a
   respelled name loses a pin, a withdrawal or a forbidden pair.
 - If a roster has some of the present class but not all, its summary names the first ten who are
@@ -206,8 +206,8 @@ That relies on Stet's experimental model of pages, and doesn't say that a contro
 change, starts from the latest sharing or passes on the record of handed-out pages.
 
 One rule is **checked at run time**: a saved class isn't read if it breaks an offer, a forbidden
-pair or a withdrawal, has a posted letter with no writer, or leaves someone unplaced who could have a
-writer.
+pair or a withdrawal, has a posted letter with no writer, or leaves someone unplaced who could have
+a writer.
 
 These are **only tested**:
 

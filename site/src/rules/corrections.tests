@@ -4,7 +4,7 @@ import ./histories { Member, Step, played }
 import ./ledger { Ledger }
 import ./people { Id, Person }
 import ./revision
-import ./roster
+import ./roster { Roster }
 import ./samples { Few, Sketch, class_of, need, person }
 
 type Edit = unchanged | in_lower_case | new_offer(Few) | new_contact | respelled | dropped
@@ -124,7 +124,9 @@ test "a roster is refused at the first writer with too few letters, or warns of 
     }
   }
 
-  refusal = revision.refusal(before, roster.read(roster.write(people)))
+  lines = List.filled_by(people.size, id => Size(id + 2))
+  refusal =
+    revision.refusal(before, Roster { people, lines, ignored_columns: [], vague_columns: [] })
   if revised.after.ids().first_where(id => kept[id] > people[id].offer) is some(writer) {
     expect refusal is some(problem)
       and problem.line == writer + 2
