@@ -46,6 +46,22 @@ It opens with an invented class of 96 and a dozen writers.
   A paste is refused if stray quotes would run its cells together, or if a cell has a tab in it. In
   a CSV file, that can only be told of ditto marks in different rows.
 
+## Taking over from a writer
+
+The dialog that *Withdraw…* opens asks *Who takes over*, if there's another writer and a name to pass
+on. It begins at *Share them out* each time. Choose a writer, and the names that the withdrawal
+passes on go to them, whatever their ties and however many are long-silent.
+
+- The names aren't pinned. Like any that were inherited, they may move again, and they return if the
+  writer comes back. The choice isn't remembered, so a letter that's unmarked later is shared out.
+- **The brief's rules come first.** The chosen writer never gets more letters than they offered,
+  their own letter, or a name that they're kept apart from. Their offer isn't raised, and none of
+  their own names gives way. They take as many as they can, the rest are shared out, and the dialog
+  says so.
+- If they have room for only some, they get those that leave the class best off, by the aims under
+  "How it chooses". So choosing a writer never leaves more people unplaced, or more of the
+  long-silent, than sharing the names out would.
+
 ## Posted letters
 
 On the desk, tick *posted* beside a name, or mark all of a writer's at once. Marking moves nobody
