@@ -64,7 +64,13 @@ fn Class.people(self) -> List<Person> {
 type Occasion = whole_class | small_change
 
 // `terms` has the offers, forbidden pairs and withdrawals that a sharing has to keep to.
-data Model { class: Class, terms: Ledger, occasion: Occasion, earlier: List<Id?> }
+data Model {
+  class: Class,
+  terms: Ledger,
+  occasion: Occasion,
+  earlier: List<Id?>,
+  successor: Id? = none,
+}
 
 // How far a sharing falls short of each aim, most important first.
 fn Model.shortfalls(self, writers: [Id?]) -> List<Int> {
@@ -101,7 +107,9 @@ fn Model.shortfalls(self, writers: [Id?]) -> List<Int> {
     :small_change => [6 * unevenness + 5 * strangers, -points]
   }
 
-  [unplaced, unplaced_silent, unplaced_in_touch] + rest
+  // Before any aim, a writer who takes over gets all the names that they can.
+  taken = if @successor is none { 0 } else { writers.count(it => it == @successor) }
+  [-taken, unplaced, unplaced_silent, unplaced_in_touch] + rest
 }
 
 fn Model.allows(self, writers: [Id?], writer: Id, id: Id) -> Bool {
@@ -160,13 +168,14 @@ test "a withdrawn writer's letters go to the best heirs" (
   leaver: Volunteer,
 ) {
   plan = played(class.people(), steps)
+  successor: Id? = each(none, (leaver + 1) % volunteers)
   earlier = plan.ledger.writers
-  terms = Change.withdraw(leaver).applied_to(plan).ledger
+  terms = Change.withdraw(leaver, successor).applied_to(plan).ledger
   others: List<Id?> = List.filled_by(7, id => {
     if earlier[id] == leaver and not plan.ledger.posted.has(id) { none } else { earlier[id] }
   })
 
-  Model { class, terms, occasion: :small_change, earlier }.expect_best(others)
+  Model { class, terms, occasion: :small_change, earlier, successor }.expect_best(others)
 }
 
 test "any small change finds the best writers for the names that it frees, and the unplaced" (
@@ -187,6 +196,9 @@ test "any small change finds the best writers for the names that it frees, and t
       if now == before.writers[id] or terms.pinned.has(id) or is_returned { now } else { none }
     })
 
-    Model { class, terms, occasion: :small_change, earlier: before.writers }.expect_best(fixed)
+    successor: Id? = if step is :hand_over(_, chosen) { chosen } else { none }
+    Model { class, terms, occasion: :small_change, earlier: before.writers, successor }.expect_best(
+      fixed
+    )
   }
 }

@@ -12,7 +12,7 @@ pub type Change =
   | unpost(classmate: Id)
   | forbid(one: Id, other: Id)
   | allow(one: Id, other: Id)
-  | withdraw(writer: Id)
+  | withdraw(writer: Id, successor: Id?)
   | reinstate(writer: Id)
   | raise_offer(writer: Id)
   | lower_offer(writer: Id)
@@ -53,7 +53,7 @@ pub fn Change.applied_to(self, take plan: Plan) -> Plan {
     :unpost(classmate) => plan.unpost(classmate)
     :forbid(one, other) => plan.forbid(one, other)
     :allow(one, other) => plan.allow(one, other)
-    :withdraw(writer) => plan.withdraw(writer)
+    :withdraw(writer, successor) => plan.withdraw(writer, successor)
     :reinstate(writer) => plan.reinstate(writer)
     :raise_offer(writer) => plan.raise_offer(writer)
     :lower_offer(writer) => plan.lower_offer(writer)
@@ -72,7 +72,7 @@ spec fn Change.is_carried_out(self, before: Ledger, after: Ledger) -> Bool {
     :unpost(classmate) => outcomes.is_unposting(before, after, classmate)
     :forbid(one, other) => outcomes.is_forbidding(before, after, one, other)
     :allow(one, other) => outcomes.is_allowing(before, after, one, other)
-    :withdraw(writer) => outcomes.is_withdrawal(before, after, writer)
+    :withdraw(writer, _) => outcomes.is_withdrawal(before, after, writer)
     :reinstate(writer) =>
       outcomes.is_return(before, after, writer) and outcomes.returns_by_need(before, after, writer)
     :raise_offer(writer) => outcomes.is_raising(before, after, writer)
@@ -141,7 +141,7 @@ fn Change.headline(self, after: Ledger) -> Text {
     :unpost(classmate) => "The letter to {after.name(classmate)} is no longer marked as posted."
     :forbid(_, _) => "Quietly noted."
     :allow(_, _) => "That pair is allowed again."
-    :withdraw(writer) => "{after.name(writer)} has withdrawn."
+    :withdraw(writer, _) => "{after.name(writer)} has withdrawn."
     :reinstate(writer) => "{after.name(writer)} is writing again."
     :raise_offer(writer) | :lower_offer(writer) =>
       "{after.name(writer)} offers {after.people[writer].offer.with_noun("letter", "letters")}."

@@ -16,6 +16,7 @@ pub type Step =
   | forbid(Member, Member)
   | allow(Member, Member)
   | withdraw(Member)
+  | hand_over(Member, successor: Member)
   | reinstate(Member)
   | raise(Member)
   | lower(Member)
@@ -30,7 +31,8 @@ pub fn Step.change(self) -> Change {
     :unpost(id) => :unpost(id)
     :forbid(one, other) => :forbid(one, other)
     :allow(one, other) => :allow(one, other)
-    :withdraw(writer) => :withdraw(writer)
+    :withdraw(writer) => :withdraw(writer, none)
+    :hand_over(writer, successor) => :withdraw(writer, successor)
     :reinstate(writer) => :reinstate(writer)
     :raise(writer) => :raise_offer(writer)
     :lower(writer) => :lower_offer(writer)

@@ -22,6 +22,10 @@ const largest_scale = 10
 // classmate the only writer who knew them. This lets that writer take one name more than is even.
 const silent_step_in_repair = 12_000
 
+// Passing over a writer who takes over outweighs evenness, strangers and ties. It never competes
+// with placing people, since a name can move to a writer with room without anyone losing a letter.
+const passing_over_cost = priority_step
+
 // A tie that's stronger than this counts as no better.
 const strongest_tie = 40
 
@@ -31,8 +35,9 @@ const full_page_points = 8
 const source = 0
 const sink = 1
 
-// Where two sharings of the whole class are equally good, the earlier writers are preferred.
-pub type Occasion = whole_class(earlier: List<Id?>) | repair
+// Where two sharings of the whole class are equally good, the earlier writers are preferred. A
+// takeover is a repair in which the successor gets as many names as they can.
+pub type Occasion = whole_class(earlier: List<Id?>) | repair | takeover(successor: Id)
 
 pub data Pair { writer: Id, classmate: Id }
 
@@ -45,13 +50,14 @@ fn writer_node(id: Id) -> Int { 4 + 3 * id }
 
 pub fn propose(ledger: Ledger, occasion: Occasion) -> List<Pair> {
   earlier: List<Id?> = if occasion is :whole_class(before) { before } else { [] }
+  successor: Id? = if occasion is :takeover(chosen) { chosen } else { none }
   all_silent = ledger.people.count(person => person.is_silent)
   scale = scale_for(all_silent)
-  step = scale * (if occasion is :repair { silent_step_in_repair } else { silent_step })
+  step = scale * (if occasion is :whole_class(_) { silent_step } else { silent_step_in_repair })
   writers = ledger.active_writers()
-  edges = ledger.names_of(none)
-      .flat_map(id => classmate_edges(ledger, id, writers, earlier.get(id) else none, scale))
-    + writers.flat_map(id => writer_edges(ledger, id, step, all_silent))
+  edges = ledger.names_of(none).flat_map(
+    id => classmate_edges(ledger, id, writers, earlier.get(id) else none, successor, scale)
+  ) + writers.flat_map(id => writer_edges(ledger, id, step, all_silent))
   network = graph.Network.from_edges(2 + 3 * ledger.size(), edges.map(edge => (edge.from, edge.to)))
     else panic("every edge joins two of the nodes")
 
@@ -81,6 +87,7 @@ fn classmate_edges(
   classmate: Id,
   writers: [Id],
   earlier: Id?,
+  successor: Id?,
   scale: Int,
 ) -> List<Edge> {
   person = ledger.people[classmate]
@@ -92,7 +99,8 @@ fn classmate_edges(
       from: node,
       to: if person.is_silent { gate_node(writer) } else { writer_node(writer) },
       cost: distance(ledger.people[writer], person, scale)
-        + (if earlier == writer { 0 } else { move_cost }),
+        + (if earlier == writer { 0 } else { move_cost })
+        + (if successor is none or successor == writer { 0 } else { passing_over_cost }),
       pair: Pair { writer, classmate },
     })
   }

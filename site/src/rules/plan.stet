@@ -110,11 +110,23 @@ pub fn Plan.share_afresh(edit self) {
   settle(edit @ledger, :whole_class(earlier))
 }
 
-pub fn Plan.withdraw(edit self, writer: Id) {
+// A successor takes over as many of the names as the rules allow, and the rest are shared out.
+pub fn Plan.withdraw(edit self, writer: Id, successor: Id? = none) {
   claim outcomes.is_withdrawal(old @ledger, @ledger, writer)
 
   @ledger.withdraw(writer)
+  if successor is some(chosen) { take_over(edit @ledger, chosen) }
   settle(edit @ledger, :repair)
+}
+
+fn take_over(edit ledger: Ledger, successor: Id) {
+  // If there's room for only some, the matching picks them with the other writers in mind.
+  for pair in matching.propose(ledger, :takeover(successor)) {
+    if pair.writer == successor { ledger.try_place(successor, pair.classmate) }
+  }
+
+  // The matching isn't proved, so this pass makes sure that the successor has all they can take.
+  for classmate in 0..ledger.size() { ledger.try_place(successor, classmate) }
 }
 
 // The writer gets back the names they had, unless one has been pinned, posted or forbidden since.

@@ -10,7 +10,7 @@ import ./marks { Destinations }
 pub view Withdrawal(writer: Id) {
   person = reunion.ledger.people.get(writer) else return
 
-  <Preview change={:withdraw(writer)} title="If {person.name} withdraws" accept="Withdraw">
+  <Preview change={:withdraw(writer, none)} title="If {person.name} withdraws" accept="Withdraw">
     "Only this writer's unposted names move. Everyone else keeps the names they have."
   </Preview>
 }
