@@ -147,6 +147,12 @@ pub fn Ledger.unposted_names(self, writer: Id) -> List<Id> {
   @names_of(writer).filter(id => not @posted.has(id))
 }
 
+// Those who could be asked to take over, if this writer has any name to pass on.
+pub fn Ledger.possible_successors(self, writer: Id) -> List<Id> {
+  if @unposted_names(writer).is_empty() { return [] }
+  @active_writers().filter(id => id != writer)
+}
+
 pub fn Ledger.posted_load(self, writer: Id) -> Size {
   @names_of(writer).count(id => @posted.has(id))
 }

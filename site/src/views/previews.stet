@@ -8,17 +8,31 @@ import ../rules/people { Id }
 import ./marks { Destinations }
 
 pub view Withdrawal(writer: Id) {
+  var successor: Id? = none
+  live candidates = reunion.ledger.possible_successors(writer)
+
   person = reunion.ledger.people.get(writer) else return
 
-  <Preview change={:withdraw(writer, none)} title="If {person.name} withdraws" accept="Withdraw">
-    "Only this writer's unposted names move. Everyone else keeps the names they have."
+  <Preview change={:withdraw(writer, @successor)} title="If {person.name} withdraws" accept="Withdraw">
+    <p class="muted">"Only this writer's unposted names move. Everyone else keeps the names they have."</p>
+    if not @candidates.is_empty() {
+      <label class="successor">
+        "Who takes over"
+        <select value={edit @successor}>
+          <option value="">"Share them out"</option>
+          for id in @candidates { <option value="{id}">{reunion.ledger.name(id)}</option> }
+        </select>
+      </label>
+    }
   </Preview>
 }
 
 pub view FreshSharing() {
   <Preview change={:share_afresh} title="If the class is shared out afresh" accept="Share out">
-    "Pinned pairs and posted letters stay as they are, and forbidden pairs stay apart. Any other "
-    "name may move."
+    <p class="muted">
+      "Pinned pairs and posted letters stay as they are, and forbidden pairs stay apart. Any other "
+      "name may move."
+    </p>
   </Preview>
 }
 
@@ -34,7 +48,7 @@ view Preview(change: Change, title: Str, accept: Str, children: view()) {
   <dialog.Dialog aria-label={title} class="slip" on.close={navigation.close()}>
     <header>
       <h2>{title}</h2>
-      <p class="muted">children()</p>
+      children()
       <Comparison before={figures.of(reunion.ledger)} after={figures.of(@after.ledger)}/>
     </header>
     <div class="scrolls">

@@ -1,0 +1,145 @@
+// One writer takes over from another, by the choice in the withdrawal's dialog.
+import test_tabs { BrowserTab, css, open_tab }
+import ./helpers { cards, decide, open_class, withdraw }
+
+with test_tabs
+
+const friends = """
+  Name,Letters,Silent,Staircase,Choir,Subject
+  Ann,3,,A (1-3),,Law
+  Bob,6,,B,Chapel,Law
+  Cat,6,,C,Chapel,Art
+  Dan,,yes,A (1-3),,Law
+  Eve,,,A (1-3),,Art
+  Fay,,,A (1-3),,Art
+  """
+
+const at_first: List<Text> = ["Ann: Dan Eve Fay", "Bob: Ann Cat", "Cat: Bob"]
+const choice = "Who takes over"
+
+fn choices(tab: BrowserTab) -> List<Text> { tab.texts(css("dialog option")) }
+
+fn heirs(tab: BrowserTab) -> List<Text> { tab.texts(css("dialog .heir")) }
+
+fn pinned(tab: BrowserTab) -> List<Text> { tab.texts(css(".line:has(.pin) .name")) }
+
+fn hand_over(tab: BrowserTab, writer: Str, successor: Str) {
+  tab.click("Withdraw {writer}")
+  tab.type(choice, successor)
+  tab.click("Withdraw")
+}
+
+test "the preview follows the choice, which changes nothing and isn't remembered" {
+  tab = open_class(friends)
+  tab.click("Withdraw Ann")
+  expect choices(tab) == ["Share them out", "Bob", "Cat"]
+  expect tab.texts(css("dialog .name")) == ["Dan", "Eve", "Fay"]
+  expect heirs(tab) == ["Bob", "Cat", "Cat"]
+
+  tab.type(choice, "Bob")
+  expect heirs(tab) == ["Bob", "Bob", "Bob"]
+  expect tab.texts(css(".comparison dd")) == ["6 → 6", "6 → 4", "0–1 → 0–1"]
+  stranger = "same class, no closer tie on record"
+  expect tab.texts(css("dialog .reason")) == ["read Law together", stranger, stranger]
+  tab.type(choice, "Share them out")
+  expect heirs(tab) == ["Bob", "Cat", "Cat"]
+  tab.type(choice, "Cat")
+  expect heirs(tab) == ["Cat", "Cat", "Cat"] and tab.texts(css(".comparison dd"))[1] == "6 → 5"
+
+  tab.click("Leave it as it is")
+  expect cards(tab) == at_first and tab.is_disabled("Undo")
+  tab.click("Withdraw Ann")
+  expect tab.value(choice) == "" and heirs(tab) == ["Bob", "Cat", "Cat"]
+}
+
+test "only the successor's page changes, and the names return with the writer" {
+  tab = open_class(friends)
+  for button in ["Pages", "Every page", "Mark as handed out", "Desk"] { tab.click(button) }
+  hand_over(tab, "Ann", "Bob")
+  tab.reload()
+  expect cards(tab) == ["Bob: Ann Cat Dan Eve Fay", "Cat: Bob"] and pinned(tab).is_empty()
+  expect tab.texts(css(".writer .reason"))[2] == "read Law together"
+  expect tab.texts(css(".withdrawn .heir")) == ["Bob", "Bob", "Bob"]
+  expect tab.texts(css(".standing")) == ["changed", "up to date"]
+  tab.click("Bob's page")
+  expect tab.texts(css(".leaf .notes p")) == ["New: Dan, Eve and Fay."]
+
+  for button in ["Desk", "Bring back Ann"] { tab.click(button) }
+  expect cards(tab) == at_first and tab.texts(css(".standing")) == List.filled(3, "up to date")
+}
+
+test "a takeover releases a pin, and one Undo takes it all back" {
+  set_time_limit(120s)
+  tab = open_class(friends)
+  decide(tab, "Eve", "Pin Ann")
+  hand_over(tab, "Ann", "Cat")
+  taken_over: List<Text> = ["Bob: Ann Cat", "Cat: Bob Dan Eve Fay"]
+  expect cards(tab) == taken_over and pinned(tab).is_empty()
+  tab.click("Undo")
+  expect cards(tab) == at_first and pinned(tab) == ["Eve"]
+  tab.click("Redo")
+  expect cards(tab) == taken_over and pinned(tab).is_empty()
+}
+
+test "names that were taken over may move when the class is shared afresh" {
+  tab = open_class(friends)
+  hand_over(tab, "Ann", "Bob")
+  for button in ["Share out afresh…", "Share out"] { tab.click(button) }
+  expect cards(tab) == ["Bob: Ann Cat Dan", "Cat: Bob Eve Fay"]
+}
+
+test "a posted letter isn't taken over, even once it's unmarked" {
+  tab = open_class(friends)
+  tab.click("Posted to Eve")
+  hand_over(tab, "Ann", "Bob")
+  expect cards(tab) == ["Bob: Ann Cat Dan Fay", "Cat: Bob"]
+  expect tab.texts(css(".kept .name")) == ["Eve"]
+  tab.click("Posted to Eve")
+  expect cards(tab) == ["Bob: Ann Cat Dan Fay", "Cat: Bob Eve"]
+}
+
+test "there's no choice without a name to pass on, or another writer" {
+  tab = open_class(friends)
+  for button in ["Mark all posted for Cat", "Withdraw Cat"] { tab.click(button) }
+  expect not tab.is_visible(choice)
+  for button in ["Withdraw", "Withdraw Ann"] { tab.click(button) }
+  expect tab.is_visible(choice) and choices(tab) == ["Share them out", "Bob"]
+  for button in ["Withdraw", "Withdraw Bob"] { tab.click(button) }
+  expect not tab.is_visible(choice) and heirs(tab) == List.filled(5, "Unplaced")
+}
+
+test "with the choice untouched, the invented class is shared out as it always was" {
+  tab = open_tab("/")
+  withdraw(tab, "Raymond Chan")
+  (names, writers) = (tab.texts(css(".withdrawn .name")), tab.texts(css(".withdrawn .heir")))
+  expect List.filled_by(names.size, i => "{names[i]} to {writers[i]}").sorted() == [
+    "Alison Carmody to Ruth Trevelyan",
+    "Catriona Rourke to Ruth Trevelyan",
+    "Harriet Bell to Meera Ghosh",
+    "Howard Slade to Harriet Bell",
+    "Janet Winslow to Meera Ghosh",
+    "Julian Naylor to Tunde Adeyemi",
+    "Meera Ghosh to Harriet Bell",
+  ]
+}
+
+test "Undo's keys can't withdraw the chosen writer behind the dialog" {
+  tab = open_class(friends)
+  withdraw(tab, "Bob")
+  for button in ["Bring back Bob", "Withdraw Ann"] { tab.click(button) }
+  tab.type(choice, "Bob")
+  tab.press_in("Withdraw", "ctrl+z")
+  expect choices(tab) == ["Share them out", "Bob", "Cat"] and heirs(tab) == ["Bob", "Bob", "Bob"]
+}
+
+test "the choice works by keyboard" {
+  set_time_limit(120s)
+  tab = open_class(friends)
+  tab.press_in("Withdraw Ann", "enter")
+  tab.press("shift+tab")
+  expect tab.is_focused(choice)
+  tab.press("down")
+  expect heirs(tab) == ["Bob", "Bob", "Bob"] and tab.is_focused(choice)
+  for key in ["tab", "tab", "enter"] { tab.press(key) }
+  expect cards(tab) == ["Bob: Ann Cat Dan Eve Fay", "Cat: Bob"]
+}
