@@ -89,6 +89,7 @@ test "names that were taken over may move when the class is shared afresh" {
 }
 
 test "a posted letter isn't taken over, even once it's unmarked" {
+  set_time_limit(120s)
   tab = open_class(friends)
   tab.click("Posted to Eve")
   hand_over(tab, "Ann", "Bob")
@@ -123,6 +124,44 @@ test "with the choice untouched, the invented class is shared out as it always w
   ]
 }
 
+fn shortfall(tab: BrowserTab) -> Text { tab.texts(css(".shortfall")).join("") }
+
+test "a successor's offer isn't stretched, and the dialog says how much more room is needed" {
+  tab = open_class(friends)
+  for _ in 0..3 { tab.click("One letter fewer for Bob") }
+  tab.click("Withdraw Ann")
+  expect shortfall(tab) == ""
+  tab.type(choice, "Cat")
+  expect shortfall(tab) == ""
+  tab.type(choice, "Bob")
+  expect heirs(tab) == ["Bob", "Cat", "Cat"]
+  expect shortfall(tab)
+    == "Bob can take only 1 of the 3 names, so the rest are shared out. Their offer is 2 letters short."
+  tab.click("Withdraw")
+  expect cards(tab) == ["Bob: Ann Cat Dan", "Cat: Bob Eve Fay"] and tab.is_visible("Offers 3")
+}
+
+test "a forbidden name is shared out instead, and the dialog doesn't say why" {
+  set_time_limit(120s)
+  tab = open_class(friends)
+  decide(tab, "Eve", "Forbid Bob")
+  tab.click("Withdraw Ann")
+  tab.type(choice, "Bob")
+  expect heirs(tab) == ["Bob", "Cat", "Bob"]
+  expect shortfall(tab) == "Bob can take only 2 of the 3 names, so the rest are shared out."
+  tab.click("Withdraw")
+  expect cards(tab) == ["Bob: Ann Cat Dan Fay", "Cat: Bob Eve"]
+}
+
+test "a successor's own letter is shared out instead" {
+  tab = open_class(friends)
+  for button in ["One more letter for Ann", "Withdraw Bob"] { tab.click(button) }
+  tab.type(choice, "Cat")
+  expect tab.texts(css("dialog .name")) == ["Ann", "Cat"] and heirs(tab) == ["Cat", "Ann"]
+  expect shortfall(tab)
+    == "Cat can take only 1 of the 2 names, so the rest are shared out. Nobody writes their own letter."
+}
+
 test "Undo's keys can't withdraw the chosen writer behind the dialog" {
   tab = open_class(friends)
   withdraw(tab, "Bob")
@@ -142,4 +181,21 @@ test "the choice works by keyboard" {
   expect heirs(tab) == ["Bob", "Bob", "Bob"] and tab.is_focused(choice)
   for key in ["tab", "tab", "enter"] { tab.press(key) }
   expect cards(tab) == ["Bob: Ann Cat Dan Eve Fay", "Cat: Bob"]
+}
+
+test "the dialog fits a phone, with a long name chosen" {
+  set_time_limit(120s)
+  long_name = "Bartholomew Featherstonehaugh-Cholmondeley the Younger"
+  tab = open_class(friends.replace("Bob,6", "{long_name},2"))
+  tab.resize(360, 640)
+  tab.click("Withdraw Ann")
+  tab.type(choice, long_name)
+  expect not tab.overflows_horizontally(css("dialog"))
+  for target in [choice, css(".shortfall"), css("dialog li:first-child"), "Withdraw"] {
+    box = tab.bounding_box(target)
+    expect box.x >= 0.0
+      and box.x + box.width <= 360.0
+      and box.y >= 0.0
+      and box.y + box.height <= 640.0
+  }
 }

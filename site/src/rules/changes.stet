@@ -117,6 +117,28 @@ fn already_written(ledger: Ledger, writer: Id, classmate: Id) -> Text {
   "{ledger.name(writer)} has already written to {ledger.name(classmate)}."
 }
 
+// Says so if a writer who takes over can't have every name. It doesn't mention a forbidden pair,
+// since the two volunteers may well be watching.
+pub fn Change.shortfall(self, ledger: Ledger) -> Text? {
+  :withdraw(writer, some(successor)) = self else return none
+  names = ledger.unposted_names(writer)
+  allowed = names.count(id => ledger.may_write(successor, id))
+  spare = ledger.spare(successor)
+  taken = min(allowed, spare)
+  if taken == names.size { return none }
+
+  name = ledger.name(successor)
+  var text: Text = if taken == 0 {
+    "{name} can't take any, so the names are shared out."
+  } else {
+    "{name} can take only {taken} of the {names.size} names, so the rest are shared out."
+  }
+
+  if spare < allowed { text.add(" Their offer is {(allowed - spare).with_noun("letter", "letters")} short.") }
+  if names.has(successor) { text.add(" Nobody writes their own letter.") }
+  text
+}
+
 // The classmates whose writer differs between two sharings of one class.
 pub fn moved(before: Ledger, after: Ledger) -> List<Id> {
   claim every id: Id {

@@ -67,3 +67,22 @@ test "choosing a successor leaves no more unplaced than sharing out, and none in
     expect unmet_needs(taken_over) == unmet_needs(shared)
   }
 }
+
+test "there's a note of how many names the successor gets just if that isn't all of them" (
+  sketches: [Sketch; 6],
+  steps: [Step; 8],
+  leaver: Member,
+) {
+  plan = played(class_of(sketches), steps)
+  for successor in plan.ledger.possible_successors(leaver) {
+    change = Change.withdraw(leaver, successor)
+    after = change.applied_to(plan).ledger
+    names = after.withdrawn[leaver]
+    taken = names.count(id => after.writers[id] == successor)
+    opening = if taken == 0 { "can't take any," } else { "can take only {taken} of" }
+    match change.shortfall(plan.ledger) {
+      none => expect taken == names.size
+      some(note) => expect taken < names.size and note.starts_with("P{successor} {opening}")
+    }
+  }
+}

@@ -4,3 +4,4 @@
 
 .successor { display: flex; flex-wrap: wrap; align-items: center; gap: 0.2rem 0.75rem; }
 .successor select { flex: 1 1 10rem; width: 0; }
+.shortfall { color: var(--wax); font-size: 0.9rem; overflow-wrap: anywhere; }

@@ -9,11 +9,12 @@ import ./marks { Destinations }
 
 pub view Withdrawal(writer: Id) {
   var successor: Id? = none
+  live change = Change.withdraw(writer, @successor)
   live candidates = reunion.ledger.possible_successors(writer)
 
   person = reunion.ledger.people.get(writer) else return
 
-  <Preview change={:withdraw(writer, @successor)} title="If {person.name} withdraws" accept="Withdraw">
+  <Preview change={@change} title="If {person.name} withdraws" accept="Withdraw">
     <p class="muted">"Only this writer's unposted names move. Everyone else keeps the names they have."</p>
     if not @candidates.is_empty() {
       <label class="successor">
@@ -23,6 +24,9 @@ pub view Withdrawal(writer: Id) {
           for id in @candidates { <option value="{id}">{reunion.ledger.name(id)}</option> }
         </select>
       </label>
+      <p class="shortfall" role="status">
+        if @change.shortfall(reunion.ledger) is some(note) { {note} }
+      </p>
     }
   </Preview>
 }
