@@ -199,3 +199,18 @@ test "the dialog fits a phone, with a long name chosen" {
       and box.y + box.height <= 640.0
   }
 }
+
+test "on a phone held sideways, the names can be scrolled to and the buttons stay in view" {
+  set_time_limit(120s)
+  tab = open_class(friends)
+  tab.resize(740, 360)
+  tab.click("Withdraw Ann")
+  buttons = tab.bounding_box(css("dialog footer"))
+  field = tab.bounding_box(choice)
+  expect field.y >= 0.0
+    and field.y + field.height <= buttons.y
+    and buttons.y + buttons.height <= 360.0
+  tab.scroll_by(css("dialog"), 0.0, 1000.0)
+  names = tab.bounding_box(css("dialog .destinations"))
+  expect names.y >= 0.0 and names.y + names.height <= tab.bounding_box("Withdraw").y
+}

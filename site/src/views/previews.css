@@ -5,3 +5,9 @@
 .successor { display: flex; flex-wrap: wrap; align-items: center; gap: 0.2rem 0.75rem; }
 .successor select { flex: 1 1 10rem; width: 0; }
 .shortfall { color: var(--wax); font-size: 0.9rem; overflow-wrap: anywhere; }
+
+/* On a short screen the choice would squeeze out the names, so it scrolls away with them. */
+@media (max-height: 39rem) {
+  header:has(.successor) ~ .scrolls { flex: none; }
+  header:has(.successor) ~ footer { position: sticky; bottom: 0; padding-top: 0.5rem; background: var(--cream); box-shadow: 0 1.5rem var(--cream); }
+}
