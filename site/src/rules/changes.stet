@@ -45,6 +45,17 @@ pub fn Change.applied_to(self, take plan: Plan) -> Plan {
     result.ledger.people[id].offer <= person.offer or self == :raise_offer(id)
   }
 
+  // Doing a friend a favor never costs a writer one of their own names, or ties them to a new one.
+  claim if self is :withdraw(writer, some(successor)) and successor != writer {
+    every id, entry in old plan.ledger.writers {
+      if entry == successor {
+        result.ledger.writers[id] == successor
+      } else if result.ledger.writers[id] == successor {
+        not result.ledger.is_fixed(id)
+      }
+    }
+  }
+
   match self {
     :pin(writer, classmate) => plan.pin(writer, classmate)
     :unpin(classmate) => plan.unpin(classmate)
@@ -72,7 +83,8 @@ spec fn Change.is_carried_out(self, before: Ledger, after: Ledger) -> Bool {
     :unpost(classmate) => outcomes.is_unposting(before, after, classmate)
     :forbid(one, other) => outcomes.is_forbidding(before, after, one, other)
     :allow(one, other) => outcomes.is_allowing(before, after, one, other)
-    :withdraw(writer, _) => outcomes.is_withdrawal(before, after, writer)
+    :withdraw(writer, successor) => outcomes.is_withdrawal(before, after, writer)
+      and if successor is some(chosen) { outcomes.is_takeover(before, after, writer, chosen) }
     :reinstate(writer) =>
       outcomes.is_return(before, after, writer) and outcomes.returns_by_need(before, after, writer)
     :raise_offer(writer) => outcomes.is_raising(before, after, writer)
@@ -134,7 +146,10 @@ pub fn Change.shortfall(self, ledger: Ledger) -> Text? {
     "{name} can take only {taken} of the {names.size} names, so the rest are shared out."
   }
 
-  if spare < allowed { text.add(" Their offer is {(allowed - spare).with_noun("letter", "letters")} short.") }
+  if spare < allowed {
+    text.add(" Their offer is {(allowed - spare).with_noun("letter", "letters")} short.")
+  }
+
   if names.has(successor) { text.add(" Nobody writes their own letter.") }
   text
 }

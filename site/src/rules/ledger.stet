@@ -149,6 +149,11 @@ pub fn Ledger.unposted_names(self, writer: Id) -> List<Id> {
 
 // Those who could be asked to take over, if this writer has any name to pass on.
 pub fn Ledger.possible_successors(self, writer: Id) -> List<Id> {
+  spec has_names = any id, entry in @writers { entry == writer and not @posted.has(id) }
+  claim every id: Id {
+    result.has(id) == (has_names and id != writer and @is_writing(id))
+  }
+
   if @unposted_names(writer).is_empty() { return [] }
   @active_writers().filter(id => id != writer)
 }

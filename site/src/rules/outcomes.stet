@@ -22,6 +22,17 @@ pub spec fn is_withdrawal(before: Ledger, after: Ledger, writer: Id) -> Bool {
     }
 }
 
+// Each name that's passed on goes to the successor, unless the pair isn't allowed or the successor
+// ends up with all the letters that they offered.
+pub spec fn is_takeover(before: Ledger, after: Ledger, writer: Id, successor: Id) -> Bool {
+  every id, entry in before.writers {
+    is_passed_on = entry == writer and not before.posted.has(id)
+    if is_passed_on and successor != writer and before.may_write(successor, id) {
+      after.writers[id] == successor or after.load(successor) == before.people[successor].offer
+    }
+  }
+}
+
 spec fn remembers_names(before: Ledger, after: Ledger, writer: Id) -> Bool {
   after.withdrawn.get(writer) is some(names)
     and names.size == before.load(writer) - before.posted_load(writer)

@@ -113,13 +113,31 @@ pub fn Plan.share_afresh(edit self) {
 // A successor takes over as many of the names as the rules allow, and the rest are shared out.
 pub fn Plan.withdraw(edit self, writer: Id, successor: Id? = none) {
   claim outcomes.is_withdrawal(old @ledger, @ledger, writer)
+  claim if successor is some(chosen) { outcomes.is_takeover(old @ledger, @ledger, writer, chosen) }
 
   @ledger.withdraw(writer)
+
+  // A withdrawal makes no room, so those who were unplaced before it stay unplaced.
+  prove every id, entry in old @ledger.writers {
+    if entry is none { passing_on.has_no_writer_but(@ledger, id, none) }
+  }
+
+  spec freed = @ledger
   if successor is some(chosen) { take_over(edit @ledger, chosen) }
   settle(edit @ledger, :repair)
+  prove only_fills(freed, @ledger)
 }
 
 fn take_over(edit ledger: Ledger, successor: Id) {
+  claim only_fills(old ledger, ledger)
+  claim every id, entry in old ledger.writers {
+    ledger.writers[id] == entry or ledger.writers[id] == successor
+  }
+
+  claim every id, entry in ledger.writers {
+    entry is not none or not ledger.can_take(successor, id)
+  }
+
   // If there's room for only some, the matching picks them with the other writers in mind.
   for pair in matching.propose(ledger, :takeover(successor)) {
     if pair.writer == successor { ledger.try_place(successor, pair.classmate) }

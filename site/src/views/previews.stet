@@ -15,7 +15,9 @@ pub view Withdrawal(writer: Id) {
   person = reunion.ledger.people.get(writer) else return
 
   <Preview change={@change} title="If {person.name} withdraws" accept="Withdraw">
-    <p class="muted">"Only this writer's unposted names move. Everyone else keeps the names they have."</p>
+    <p class="muted">
+      "Only this writer's unposted names move. Everyone else keeps the names they have."
+    </p>
     if not @candidates.is_empty() {
       <label class="successor">
         "Who takes over"
