@@ -74,6 +74,16 @@ test "the largest class is shared out, and loses nobody when a writer withdraws"
   expect tab.is_visible("65 unplaced") and tab.count(css(desk_names)) == 1000
 }
 
+test "in the largest class, a writer takes over every name but their own" {
+  set_time_limit(120s)
+  rows = List.filled_by(1000, i => "P{i},{if i < 2 { 1000 } else { 0 }},{i % 4 == 0},S{i % 2}")
+  tab = open_class("Name,Letters,Silent,Staircase\n{rows.join("\n")}")
+  tab.click("Withdraw P0")
+  tab.type("Who takes over", "P1")
+  tab.click("Withdraw")
+  expect tab.count(css(".writer .name")) == 999 and tab.texts(css(".unplaced .name")) == ["P1"]
+}
+
 test "the largest class keeps its marks through a withdrawal" {
   set_time_limit(120s)
   tab = open_largest_class()
