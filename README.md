@@ -16,7 +16,8 @@ It opens with an invented class of 96 and a dozen writers.
 
 - **Desk** shows each writer's pile, with the long-silent in red. Choose a name to pin or forbid a
   pair, or drag it to another writer to pin it there. *Withdraw…* shows who would inherit the
-  letters before anything changes. Undo goes back up to 100 changes, until the page is reloaded.
+  letters before anything changes, and lets one writer take them over. Undo goes back up to 100
+  changes, until the page is reloaded.
 - **Pages** has each writer's yearbook page, with a reason beside every name, to print or to copy.
 - **Class** lists everyone, to search or download.
 - **Roster** takes up to 1,000 rows from a spreadsheet or a CSV file. Edits aren't saved until the
@@ -57,7 +58,7 @@ passes on go to them, whatever their ties and however many are long-silent.
 - **The brief's rules come first.** The chosen writer never gets more letters than they offered,
   their own letter, or a name that they're kept apart from. Their offer isn't raised, and none of
   their own names gives way. They take as many as they can, the rest are shared out, and the dialog
-  says so.
+  says so. It says how many letters their offer is short, but never mentions a forbidden pair.
 - If they have room for only some, they get those that leave the class best off, by the aims under
   "How it chooses". So choosing a writer never leaves more people unplaced, or more of the
   long-silent, than sharing the names out would.
@@ -178,12 +179,13 @@ proofs cover calls that return, and don't rule out a panic.
   lists into words, and which names count as the same, are only tested.
 
 Each change on the desk is proved to do what this table says. It moves no other name, and changes no
-other pin, posted mark, forbidden pair, withdrawal or offer. Which writer gets a name that's passed
-on is only tested.
+other pin, posted mark, forbidden pair, withdrawal or offer. Unless someone takes over, which
+writer gets a name that's passed on is only tested.
 
 | Change | What it does | Who else may move |
 |-|-|-|
 | Withdraw | Moves all of the writer's unposted names, remembers them and releases all the writer's pins | Nobody |
+| Withdraw, with a writer taking over | The same, and each name goes to that writer, unless they may not write to it or their offer ends up full. They keep their own names, and none of the new ones is pinned | Nobody |
 | Bring back | Returns those names, except any now pinned, posted or forbidden. An offer that's too small is filled by need. No other name is struck off another withdrawn writer's list | The unplaced |
 | Pin | Pins the classmate to the writer. It's refused only if the writer may not write to them, another has posted the letter, or the whole offer is pinned or posted to others | One movable name of a full writer, and the unplaced to the writer that the classmate left |
 | Unpin | Releases the pin | Nobody |
@@ -232,6 +234,9 @@ These are **only tested**:
   pairs and withdrawals, the first sharing and each kind of change are compared with trying every
   sharing, for all the aims. Larger classes have only examples. The sizes up to which the aims keep
   their order were worked out by hand.
+- Which names a writer takes over if they have room for only some, which is compared in the same
+  way, and that choosing them leaves no more unplaced than sharing out. The dialog's note of how many
+  they can take is only tested too, as is that Withdraw does what the preview showed.
 - That after a pin, or an offer lowered on the desk, no other choice of name would have done better.
   On generated classes of 6 to 12, and two of 1,000, that's compared with trying each name in turn.
 - That when a roster makes one name give way, it finds a writer if any with no greater need could
@@ -246,9 +251,10 @@ These are **only tested**:
 - All that the page draws and its controls do, including dragging, saving, Undo, a second tab
   and asking about unsaved work.
 
-How many sheets the pages print on, and how quick a mark is, were only **measured by hand**. In a
-class of 1,000 with 12 to 100 writers, a mark takes about 0.1 s, including drawing. If all 1,000
-volunteer, it takes about 0.25 s.
+How many sheets the pages print on, and how quick a mark or a preview is, were only **measured by
+hand**. In a class of 1,000 with 12 to 100 writers, a mark takes about 0.1 s, including drawing. If
+all 1,000 volunteer, it takes about 0.25 s. The preview follows a choice of who takes over in 0.1 to
+0.2 s.
 
 ## The code
 
@@ -259,4 +265,5 @@ navigation.stet, and the views are in site/src/views.
 
 It uses Stet's look, data table, sortable board, code field, undo, uploads, avatars, icons, dialogs,
 toasts, tabs, tooltips and shortcuts. It leaves out the combobox and menus for choosing a writer,
-since the officer needs to compare all the writers at once, and each has two buttons.
+since the officer needs to compare all the writers at once, and each has two buttons. *Who takes
+over* is a plain select, since the list is short, and its arrow keys then step through the previews.
