@@ -156,38 +156,43 @@ The brief left these open. A *movable* name is one that's neither pinned nor pos
 ## The rules, and how they're checked
 
 These are **proved** of the code in site/src/rules, for every class and any series of changes. The
-proofs cover calls that return, and don't rule out a panic.
+proofs don't rule out a crash or a hang, and don't cover what's drawn, printed, copied or downloaded.
+Where a rule compares names, which spellings count as the same is only tested. A *change on the
+desk* is one of those in the table below, so it doesn't include Undo or a corrected roster.
 
-- Every classmate has exactly one writer or is unplaced. Each writer's list, and the list of the
-  unplaced, has just the right names, once each.
+- Every classmate has exactly one writer or is unplaced, and nobody writes their own letter. Each
+  writer's list, and the list of the unplaced, has just the right names, once each.
 - Nobody is unplaced while a writer who may write to them has a letter to spare.
-- Just one reason fits each unplaced classmate, and that's the one given. It never blames a
-  forbidden pair or mentions a spare letter unless there is one. Its wording isn't proved.
+- Each unplaced classmate is given the one reason that fits. It blames a forbidden pair, or mentions
+  a spare letter, only if there is one. Its wording isn't proved.
 - Nobody has more letters than they offered, counting those that are posted.
 - No change on the desk takes a posted letter from its writer, or unmarks it, except unmarking that
   very one. A writer who has withdrawn has only posted letters.
 - Neither of a forbidden pair writes to the other, and no change on the desk forgets the pair until
   it's allowed.
-- A writer's page has each classmate that it's given once, with their address and any posted mark,
-  and the long-silent first. The class list has everyone beside their writer, says "yes" for just
-  the posted, and gives no reason for the unplaced. Giving a page its writer's names and notes,
-  drawing it and writing the download are only tested.
-- Marking pages as handed out records just those writers' present names and addresses, and changes
-  no other record. A page with a record is up to date just if all its names were handed out at their
-  present addresses, and no other name was. Otherwise it's changed, and only then has notes. They're
-  made from lists of just those who are new, no longer needed or at a new address. Putting those
-  lists into words, and which names count as the same, are only tested.
+- A writer's page lists each name that it's given once, with the address and any posted mark, and
+  the long-silent first. Giving it the right writer's names and notes is only tested.
+- The rows of the class list have everyone beside their writer, and say "yes" for just the posted.
+- The rows that the download is made from give no reason for the unplaced. **On screen, the class
+  list does give the reason,** as do the desk and its dialogs, and it may mention a forbidden pair.
+- Marking pages as handed out records their present names and addresses, and changes no other
+  page's record.
+- A handed-out page is up to date if it has the same names and addresses as then. Otherwise it's
+  changed, and only a changed page has notes.
+- The lists of who's new, no longer needed or at a new address have just the right names. Turning
+  them into the notes is only tested.
 
 Each change on the desk is proved to do what this table says. It moves no other name, and changes no
-other pin, posted mark, forbidden pair, withdrawal or offer. Unless someone takes over, which
-writer gets a name that's passed on is only tested.
+other pin, posted mark, forbidden pair, withdrawal or offer. Where the table doesn't say which name
+moves, or which writer gets it, that choice is only tested. A name that's passed on may be left
+unplaced.
 
 | Change | What it does | Who else may move |
 |-|-|-|
 | Withdraw | Moves all of the writer's unposted names, remembers them and releases all the writer's pins | Nobody |
 | Withdraw, with a writer taking over | The same, and each name goes to that writer, unless they may not write to it or their offer ends up full. They keep their own names, and none of the new ones is pinned | Nobody |
-| Bring back | Returns those names, except any now pinned, posted or forbidden. An offer that's too small is filled by need. No other name is struck off another withdrawn writer's list | The unplaced |
-| Pin | Pins the classmate to the writer. It's refused only if the writer may not write to them, another has posted the letter, or the whole offer is pinned or posted to others | One movable name of a full writer, and the unplaced to the writer that the classmate left |
+| Bring back | Returns the remembered names, except any now pinned, posted or forbidden. If the offer is too small, it returns those who need a letter most. Other withdrawn writers still remember all their names, apart from any that this returns | The unplaced |
+| Pin | Pins the classmate to the writer. It's refused only if the writer may not write to them, another has posted the letter, or the whole offer is pinned or posted to others | One movable name of a full writer, and the unplaced, to the classmate's former writer |
 | Unpin | Releases the pin | Nobody |
 | Mark as posted | Marks the name if it has a writer, or all of one writer's names | Nobody |
 | Unmark | Removes the mark. A withdrawn writer gives the name up, and it joins those that they'll come back to | Nobody |
@@ -197,31 +202,31 @@ writer gets a name that's passed on is only tested.
 | One letter fewer | Lowers it by one, unless it's the last letter or the whole offer is pinned or posted | One movable name of a full writer |
 | Share out afresh | Keeps the pinned pairs and posted letters. That it finds a better sharing is only tested | Any movable name |
 
-A pin, or an offer lowered on the desk, also never leaves someone newly unplaced while their former
-writer keeps a movable name who needs a letter less, or one whom another writer may write to and
-has room for.
+If a pin, or an offer lowered on the desk, costs someone their letter, two things are proved of the
+movable names that their writer keeps. None needs a letter less, and no writer who still has room
+may write to any of them.
 
 Of a corrected roster, whether it keeps the present pairs or is shared afresh, these are proved:
 
 - A roster that's accepted has no namesakes, and the new class is just the people that were read.
-  That every row is read, and which names count as the same, are only tested.
+  That every row is read is only tested.
 - Nobody in it is in a group with no name, except under Boat or Choir. Which entries count as having
   no name, and the warning about them, are only tested.
-- If it has some of the present class but not all, there's a warning, made from a list of just those
-  who are missing. That its wording names or counts each of them is only tested.
+- If it has some of the present class but not all, there's a warning about just those who are
+  missing. Its wording is only tested.
 - A forbidden pair stays forbidden if both names are still there. If not, there's a warning for it.
 - Nobody who had withdrawn is writing again under the same name. If that name is no longer a
   volunteer's, there's a warning for it.
-- A posted letter stays posted, between people of the same two names, or else there's a warning made
-  from a list that has it. That it does stay whenever both names remain, the warning's wording, and
-  the refusal of too few Letters are only tested.
+- A posted letter stays posted, between the same two names, or else there's a warning about it.
+  That it does stay whenever both names remain, the warning's wording, and the refusal of too few
+  Letters are only tested.
 - A writer who's still there keeps their record of what was handed out, and nobody else who was
   there gains one, so long as the earlier class had no namesakes.
 
-It's also proved that, apart from Undo and Redo, the page saves only a sharing that came from one of
-those changes, from a corrected roster, or from marking pages, which leaves the sharing as it was.
-That relies on Stet's experimental model of pages, and doesn't say that a control asks for the right
-change, starts from the latest sharing or passes on the record of handed-out pages.
+It's also proved that nothing else alters the saved sharing: only a change on the desk, a corrected
+roster, Undo or Redo. That relies on Stet's experimental model of pages. It's only tested that each
+control asks for the right change, starts from the latest sharing and keeps the record of handed-out
+pages.
 
 One rule is **checked at run time**: a saved class isn't read if it breaks an offer, a forbidden
 pair or a withdrawal, has a posted letter with no writer, or leaves someone unplaced who could have
