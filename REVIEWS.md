@@ -86,3 +86,77 @@ These follow README.md or aren't ruled out by it, but each could hurt someone.
 - **Should there be a backup?** The download has no addresses, ties, pins or forbidden pairs, and
   isn't a roster. If the saved class can't be read, the desk says so and shows the invented one. The
   next change saves that, and the old text stays in the browser where the page can't get it back.
+
+## 2027-01-08, second review, at 73b75b4
+
+I looked where the review above didn't, and found three more bugs, each seen in the built page in
+Chromium. None breaks a proved rule. The code hasn't changed since that review, so its findings stand.
+
+### What I tried
+
+- Dragging by mouse, finger and keyboard, and by tapping a handle and then a place. That included an
+  empty card, refused drops, a class of 1,000, and an Undo or another tab's change during a drag.
+- The first sharing of 40 random classes of 40 to 250, with 6 to 25 writers, against a separate
+  solver written from README.md's aims. Each was as good as the best.
+- 146 random corrected rosters, with the rows shuffled, after pins, forbidden pairs, withdrawals and
+  both kinds of mark. I checked what was kept, the warnings about pins, and the names, addresses and
+  notes on 428 writers' pages. Nothing failed.
+- Adding rows to a roster that's in use, about 40 odd pastes, files that are cut short or in other
+  encodings, the class list's search, Ctrl+Z in fields and dialogs, and printing long addresses.
+
+### Bugs, worst first
+
+**1. Rows that are added from a spreadsheet become nonsense names, with no warning.** Paste the
+ticket's roster from a spreadsheet, under `Name, Letters, Silent, Staircase, Choir, Subject`, and use
+it. Go back to Roster, which now shows it with commas, and paste two latecomers from the same
+spreadsheet after the last row. Here → is a tab.
+
+    Gus→→yes→B→Chapel→Law
+    Hal→4→→C→→Art
+
+- *Right:* the rows are refused, or read as a long-silent Gus and a volunteer Hal. README.md says
+  that a paste is refused "if a cell has a tab in it".
+- *Seen:* the summary says "8 classmates, 1 long-silent, and 3 volunteers", and the roster can be
+  used. Cat's page then asks her to write to "Gus yes B Chapel Law", who isn't long-silent and has no
+  ties. Bob's has "Hal 4 C Art", whose offer is lost. Ann's own row, pasted again this way, isn't
+  refused as listed twice, so she gets two letters.
+
+**2. A name that's dropped on a writer's pile is pinned to a different writer.** In the invented
+class, in a window of 1280 by 900, scroll so that the piles and the first cards both show. Drag Colin
+Bagshaw from Tunde Adeyemi's card to Desmond Wilde's pile, and let go on its envelopes or his name.
+
+- *Right:* Colin is pinned to Desmond, or nothing happens. README.md says that the desk "shows each
+  writer's pile", and to "drag it to another writer to pin it there".
+- *Seen:* he's pinned to Carys Edwards, whose card is below that pile. Dropped on Carys's own pile,
+  he's pinned to Harriet Bell. Letting go over the Undo button pins him to Carys too. A gap does open
+  in the card that gets him, and the message names its writer.
+
+**3. A Turkish name in capitals is taken for another person.** Under `Name,Letters`, use
+`Emre Yılmaz,1` and `EMRE YILMAZ,`. `İpek Işık` and `İPEK IŞIK` go the same way.
+
+- *Right:* it's refused as a name that's listed twice. README.md says that names are the same if
+  they differ only in capitals.
+- *Seen:* it's accepted, and he's given his own letter to write.
+
+### For the owner to decide
+
+These follow README.md or aren't ruled out by it, but each could hurt someone.
+
+- **Should a wholly different roster warn that it replaces a real class?** With a real class whose
+  pages are handed out, press *Fill with the invented class* and then *Use this roster*. If there's
+  no pin, posted letter, withdrawal or forbidden pair, nothing warns, though a roster that drops one
+  person does. After a reload, the class and its record of pages are gone for good.
+- **Should enlisting writers on the desk spread the long-silent?** Use a roster with no Letters, of
+  Ann, Bob and four long-silent. Enlist Ann and raise her to four letters, and then do so for Bob.
+  Ann has all four and Bob none, with three letters to spare. The desk shows "0–4", but doesn't
+  suggest sharing afresh.
+- **Should "yes" under Choir or Boat tie with a named choir or boat?** It ties only with another
+  entry that has no name, so "yes" and "Chapel Choir" have "no closer tie on record". README.md's
+  reason, that a college has its choir, suggests that they would.
+- **Should more ways of typing a cell be understood, or have a warning?** Each of these loses a tie
+  silently: Chess and Drama on two lines of one cell, which become "Chess Drama"; years without round
+  brackets, as in `A 1-2` or `A [2]`; and an invisible zero-width space, which also lets a name be
+  listed twice. Two people with "✗", "☐" or "No." under Choir "sang together", and two with "ditto"
+  under Staircase get "same staircase".
+- **Should a writer's second printed sheet have their name?** Twelve names with four-line addresses
+  can run to a second sheet of A4, which doesn't say whose it is.
