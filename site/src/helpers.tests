@@ -44,6 +44,17 @@ pub const six = """
   Fay,,,B,
   """
 
+// Ann writes to Dan, Eve and Fay, Bob to Ann and Cat, and Cat to Bob. Only Bob has room for more.
+pub const only_bob_spare = """
+  Name,Letters,Silent,Staircase,Choir,Subject
+  Ann,3,,A (1-3),,Law
+  Bob,6,,B,Chapel,Law
+  Cat,1,,C,Chapel,Art
+  Dan,,yes,A (1-3),,Law
+  Eve,,,A (1-3),,Art
+  Fay,,,A (1-3),,Art
+  """
+
 pub fn open_small_class() -> BrowserTab { open_class(small_roster) }
 
 pub fn open_class(text: Str) -> BrowserTab {

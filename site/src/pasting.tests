@@ -1,5 +1,7 @@
 import test_tabs { BrowserTab, css, open_tab }
-import ./helpers { at_first, cards, decide, five, open_class, open_small_class, small_roster }
+import ./helpers {
+  at_first, cards, decide, five, open_class, only_bob_spare, open_small_class, small_roster,
+}
 
 with test_tabs
 
@@ -45,6 +47,23 @@ test "a mistake is pointed out, and the half-finished roster waits in its sectio
   expect tab.value(field) == "Name,Silent\nAnn,maybe"
   tab.click("Discard edits")
   expect tab.value(field).contains("1 Mill Lane") and tab.is_disabled(keep)
+}
+
+test "latecomers' rows from a spreadsheet are refused until they come with its headings" {
+  sheet = only_bob_spare.replace(",", "\t")
+  latecomers = "Gus\t\tyes\tB\tChapel\tLaw\nHal\t4\t\tC\t\tArt"
+  tab = open_class("Name\nZoë")
+  tab.click("Roster")
+  paste_over(tab, sheet)
+  tab.click("Use this roster")
+  tab.click("Roster")
+  paste_over(tab, "{tab.value(field)}{latecomers}")
+  expect tab.texts(css(".verdict p")) == [
+    "Line 8: This row has tabs, but the headings don't. Paste the whole spreadsheet again, with its headings.",
+  ]
+  expect tab.count(css(".verdict button")) == 0
+  paste_over(tab, "{sheet}\n{latecomers}")
+  expect tab.is_visible("8 classmates, 2 long-silent, and 4 volunteers offering 14 letters.")
 }
 
 test "a corrected roster keeps a forbidden pair apart, whether or not it's shared afresh" {

@@ -31,6 +31,9 @@ expect complaint("Name,Boat\nAnn,A (1985)").starts_with("2: The brackets in “A
 expect complaint("Name,Boat\nLee, Ann,A").starts_with("2: There are more cells")
 expect complaint("Name\n\"Ann\nBob").starts_with("2: This can't be read")
 
+expect read("Name,Letters\nAnn,\t2\nBob\t\t").people
+  == [Person { name: "Ann", offer: 2 }, Person { name: "Bob" }]
+
 test "a class can have a thousand people, and no more" {
   text = write(List.filled_by(1000, i => Person { name: "P{i}" }))
   expect read(text).people.size == 1000
