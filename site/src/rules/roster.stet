@@ -37,7 +37,9 @@ fn column_for(heading: Str) -> Column {
   }
 }
 
-data Row { line: Size, cells: List<Text> }
+type Row { line: Size, cells: List<Text> }
+  // A tab inside a cell means that several cells have been taken for one.
+  claim every cell in @cells { not cell.has('\t') }
 
 const separators: List<csv.Separator> = ['\t', ',', ';', '|']
 

@@ -34,6 +34,41 @@ expect complaint("Name\n\"Ann\nBob").starts_with("2: This can't be read")
 expect read("Name,Letters\nAnn,\t2\nBob\t\t").people
   == [Person { name: "Ann", offer: 2 }, Person { name: "Bob" }]
 
+const grid: List<List<Text>> = [
+  ["Full name", "Society", "Other notes", "Address"],
+  ["Ann Lee", "Film Club", "Moved away", "Mill Lane"],
+  ["Bob Roy", "Bell Ringers", "Ask Ann", "The Elms"],
+]
+
+// The grid as a roster, with one of its cells typed differently.
+fn grid_with(separator: Str, row: Size, column: Size, cell: Str) -> Text {
+  var rows = copy grid
+  rows[row][column] = cell
+  rows.map(cells => cells.join(separator)).join("\n")
+}
+
+test "a tab inside any cell is refused at its line, whatever separates the columns" {
+  (separator, row, column) = (each(",", ";", "|", "\t"), each(0..3), each(0..4))
+  cell = "{grid[row][column]}{each("\t", " \t\t")}B"
+  quoted = complaint(grid_with(separator, row, column, "\"{cell}\""))
+  expect quoted.starts_with("{row + 1}: ")
+  expect quoted.contains("but the headings don't") == (separator != "\t" and row > 0)
+
+  // Without quotes, a tab is what parts the columns if it comes straight after the Name heading.
+  if separator != "\t" and (row, column) != (0, 0) {
+    expect complaint(grid_with(separator, row, column, cell)).starts_with("{row + 1}: ")
+  }
+}
+
+test "tabs around any cell of a classmate's row are ignored" {
+  (separator, row, column) = (each(",", ";", "|"), each(1..3), each(0..4))
+  cell = grid[row][column]
+  for padded in ["\t{cell}", "{cell}\t\t", " \t\"{cell}\"\t", "\"\t{cell}\t\""] {
+    expect read(grid_with(separator, row, column, padded))
+      == read(grid_with(separator, row, column, cell))
+  }
+}
+
 test "a class can have a thousand people, and no more" {
   text = write(List.filled_by(1000, i => Person { name: "P{i}" }))
   expect read(text).people.size == 1000
