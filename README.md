@@ -44,8 +44,10 @@ It opens with an invented class of 96 and a dozen writers.
   Subjects are separated by a semicolon, or by a comma straight after a closing bracket. In a CSV
   file, any cell with a comma needs quotes.
 
-  A paste is refused if stray quotes would run its cells together, or if a cell has a tab in it. In
-  a CSV file, that can only be told of ditto marks in different rows.
+  A roster is refused if a cell has a tab inside it, whatever separates its columns. The roster
+  that's in use is shown with commas, so to add rows from a spreadsheet, paste the whole of it again.
+  Tabs around a cell's text are ignored. It's also refused if stray quotes would run its cells
+  together, though in a CSV file that can only be told of ditto marks in different rows.
 
 ## Taking over from a writer
 
@@ -210,6 +212,8 @@ Of a corrected roster, whether it keeps the present pairs or is shared afresh, t
 
 - A roster that's accepted has no namesakes, and the new class is just the people that were read.
   That every row is read is only tested.
+- None of the cells that it was read from has a tab inside it. The refusal's line and wording are
+  only tested.
 - Nobody in it is in a group with no name, except under Boat or Choir. Which entries count as having
   no name, and the warning about them, are only tested.
 - If it has some of the present class but not all, there's a warning about just those who are

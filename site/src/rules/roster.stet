@@ -69,22 +69,35 @@ fn read_rows(text: Str) -> List<Row> fails Problem {
   separator = separator_of(text)
   strict = made_strict(text, separator)
   var reader = csv.reader(strict, separator)
-  var rows = List<Row>()
+  var rows = List<Row>(), headings_have_tabs = false
   loop {
     has_row = reader.next() catch e {
       fail Problem { line: e.line, message: "This can't be read, because {e.kind.message()}." }
     }
 
     if not has_row { return rows }
-    row = Row { line: reader.line, cells: reader.row.map(cell => "{unicode.trim(cell)}") }
     if reader.row.any(cell => has_run_together(cell, separator)) {
-      fail row.problem(
-        "A quote mark runs several cells together. Remove it, or if it's a ditto mark, write out what it stands for."
-      )
+      fail Problem {
+        line: reader.line,
+        message: "A quote mark runs several cells together. Remove it, or if it's a ditto mark, write out what it stands for.",
+      }
     }
 
-    if row.cells.any(cell => not cell.is_empty()) { rows.push(row) }
+    if rows.is_empty() { headings_have_tabs = reader.row.any(cell => cell.has('\t')) }
+    trimmed = reader.row.map(cell => "{unicode.trim(cell)}")
+    if trimmed.any(cell => cell.has('\t')) {
+      fail Problem { line: reader.line, message: tab_complaint(headings_have_tabs) }
+    }
+
+    if trimmed.any(cell => not cell.is_empty()) {
+      rows.push(Row { line: reader.line, cells: trimmed })
+    }
   }
+}
+
+table tab_complaint(headings_have_tabs: Bool) -> Str {
+  false => "This row has tabs, but the headings don't. Paste the whole spreadsheet again, with its headings."
+  true  => "A cell has a tab inside it. Remove the tab, or paste the whole spreadsheet again."
 }
 
 // Two stray quotes make one cell of all that's between them, which may be whole classmates. A tab

@@ -34,6 +34,10 @@ expect complaint("Name\n\"Ann\nBob").starts_with("2: This can't be read")
 expect read("Name,Letters\nAnn,\t2\nBob\t\t").people
   == [Person { name: "Ann", offer: 2 }, Person { name: "Bob" }]
 
+expect complaint("\t\nName\nAnn\nGus\t\tyes").starts_with("4: This row has tabs, but")
+expect complaint("Name,Letters\n\"Gus\"\t\"4\"").starts_with("2: This row has tabs, but")
+expect complaint("Name,\tLetters\nGus\t4").starts_with("2: A cell has a tab inside it.")
+
 const grid: List<List<Text>> = [
   ["Full name", "Society", "Other notes", "Address"],
   ["Ann Lee", "Film Club", "Moved away", "Mill Lane"],
