@@ -1,6 +1,6 @@
 // One writer takes over from another, by the choice in the withdrawal's dialog.
 import test_tabs { BrowserTab, css, open_tab }
-import ./helpers { cards, decide, open_class, withdraw }
+import ./helpers { cards, decide, only_bob_spare, open_class, withdraw }
 
 with test_tabs
 
@@ -160,6 +160,30 @@ test "a successor's own letter is shared out instead" {
   expect tab.texts(css("dialog .name")) == ["Ann", "Cat"] and heirs(tab) == ["Cat", "Ann"]
   expect shortfall(tab)
     == "Cat can take only 1 of the 2 names, so the rest are shared out. Nobody writes their own letter."
+}
+
+test "the dialog doesn't say that the rest are shared out if one would be unplaced" {
+  set_time_limit(120s)
+  tab = open_class(only_bob_spare)
+  tab.click("Withdraw Bob")
+  tab.type(choice, "Cat")
+  expect heirs(tab) == ["Unplaced", "Unplaced"]
+  expect shortfall(tab)
+    == "Cat can't take any. Their offer is 1 letter short. Nobody writes their own letter."
+
+  tab.click("Leave it as it is")
+  decide(tab, "Eve", "Forbid Bob")
+  tab.click("Withdraw Ann")
+  tab.type(choice, "Bob")
+  expect heirs(tab) == ["Bob", "Unplaced", "Bob"]
+  expect shortfall(tab) == "Bob can take only 2 of the 3 names."
+
+  tab.click("Leave it as it is")
+  for _ in 0..5 { tab.click("One more letter for Cat") }
+  tab.click("Withdraw Ann")
+  tab.type(choice, "Bob")
+  expect heirs(tab) == ["Bob", "Cat", "Bob"]
+  expect shortfall(tab) == "Bob can take only 2 of the 3 names, so the rest are shared out."
 }
 
 test "Undo's keys can't withdraw the chosen writer behind the dialog" {

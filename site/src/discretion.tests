@@ -1,0 +1,30 @@
+// What the page says of someone who's unplaced, while volunteers may be watching.
+import test_tabs { BrowserTab, css }
+import ./helpers { decide, only_bob_spare, open_class }
+
+with test_tabs
+
+const no_spare = "No writer who could take them has a letter to spare."
+const choice = "Who takes over"
+
+fn previewed_reasons(tab: BrowserTab) -> List<Text> {
+  tab.texts(css("dialog .entry:has(.danger) .reason"))
+}
+
+test "only Eve's own dialog says that she's unplaced because of a forbidden pair" {
+  set_time_limit(120s)
+  tab = open_class(only_bob_spare)
+  decide(tab, "Eve", "Forbid Bob")
+  tab.click("Withdraw Ann")
+  expect previewed_reasons(tab) == [no_spare]
+  tab.type(choice, "Bob")
+  expect previewed_reasons(tab) == [no_spare]
+  tab.click("Withdraw")
+  expect tab.texts(css(".unplaced .reason, .withdrawn .entry:has(.danger) .reason"))
+    == [no_spare, no_spare]
+  tab.click("Class")
+  expect tab.texts(css("tbody .reason"))[4] == no_spare
+  tab.click(css("button.name", text: "Eve"))
+  expect tab.texts(css("dialog p .reason"))
+    == ["The only writers with a letter to spare are forbidden to write to them."]
+}
