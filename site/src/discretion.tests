@@ -28,3 +28,27 @@ test "only Eve's own dialog says that she's unplaced because of a forbidden pair
   expect tab.texts(css("dialog p .reason"))
     == ["The only writers with a letter to spare are forbidden to write to them."]
 }
+
+fn mentions_forbidding(tab: BrowserTab) -> Bool {
+  tab.texts(css(".reason, .shortfall, .toast")).any(text => text.lower_ascii().contains("forbid"))
+}
+
+test "whoever is kept apart from Eve, no section or dialog but hers says so" {
+  set_time_limit(120s)
+  is_barred_by_all = each(false, true)
+  tab = open_class(only_bob_spare)
+  decide(tab, "Eve", "Forbid Bob")
+  if is_barred_by_all { decide(tab, "Eve", "Forbid Cat") }
+  for button in ["Withdraw Ann", "Withdraw", "Pages", "Class", "Desk", "Share out afresh…"] {
+    tab.click(button)
+    expect not mentions_forbidding(tab)
+  }
+
+  tab.click("Leave it as it is")
+  expect tab.texts(css(".unplaced .reason")) == [no_spare]
+  for name in ["Ann", "Bob", "Cat", "Dan", "Eve", "Fay"] {
+    tab.click(css("button.name", text: name))
+    expect mentions_forbidding(tab) == (name == "Eve")
+    tab.click("Done")
+  }
+}

@@ -86,3 +86,18 @@ test "there's a note of how many names the successor gets just if that isn't all
     }
   }
 }
+
+test "the note says that names are shared out just if each of them gets a writer" (
+  sketches: [Sketch; 6],
+  steps: [Step; 8],
+  leaver: Member,
+) {
+  plan = played(class_of(sketches), steps)
+  for successor in plan.ledger.possible_successors(leaver) {
+    change = Change.withdraw(leaver, successor)
+    after = change.applied_to(plan).ledger
+    note = change.shortfall(plan.ledger) else continue
+    expect note.contains("shared out") == (after.names_of(none) == plan.ledger.names_of(none))
+    expect not note.contains("forbid")
+  }
+}

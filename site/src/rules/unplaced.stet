@@ -12,6 +12,9 @@ pub table Reason  | text: Str {
   only_self       | "They're the only writer with a letter to spare."
 }
 
+// A volunteer may be watching wherever this text is shown.
+claim every shown: Reason { not shown.text.contains("forbid") }
+
 pub fn reason(plan: Plan, classmate: Id) -> Reason {
   require classmate < plan.ledger.size() and plan.ledger.writers[classmate] is none
   claim is_true(result, plan.ledger, classmate)
