@@ -59,8 +59,9 @@ passes on go to them, whatever their ties and however many are long-silent.
   writer comes back. The choice isn't remembered, so a letter that's unmarked later is shared out.
 - **The brief's rules come first.** The chosen writer never gets more letters than they offered,
   their own letter, or a name that they're kept apart from. Their offer isn't raised, and none of
-  their own names gives way. They take as many as they can, the rest are shared out, and the dialog
-  says so. It says how many letters their offer is short, but never mentions a forbidden pair.
+  their own names gives way. They take as many as they can, and the dialog says how many. The rest
+  are shared out where there's room, and it says so only if they all get a writer. It says how many
+  letters their offer is short, but never mentions a forbidden pair.
 - If they have room for only some, they get those that leave the class best off, by the aims under
   "How it chooses". So choosing a writer never leaves more people unplaced, or more of the
   long-silent, than sharing the names out would.
@@ -119,7 +120,9 @@ The brief left these open. A *movable* name is one that's neither pinned nor pos
 
 - Volunteers are classmates, so they get a letter too, never from themselves. If letters run short,
   they're the first to go without.
-- A forbidden pair is forbidden in both directions, and forbidding overrides a pin.
+- A forbidden pair is forbidden in both directions, and forbidding overrides a pin. If it leaves
+  someone unplaced, only their own dialog says so. Elsewhere their reason is "No writer who could
+  take them has a letter to spare."
 - A change moves few names, since pages may already have been handed out. A pin to a full writer
   passes on one of their movable names, as does lowering a full writer's offer. A new or larger
   offer takes in only the unplaced, and so does a letter that a change frees. *Share out afresh…*
@@ -166,7 +169,8 @@ desk* is one of those in the table below, so it doesn't include Undo or a correc
   writer's list, and the list of the unplaced, has just the right names, once each.
 - Nobody is unplaced while a writer who may write to them has a letter to spare.
 - Each unplaced classmate is given the one reason that fits. It blames a forbidden pair, or mentions
-  a spare letter, only if there is one. Its wording isn't proved.
+  a spare letter, only if there is one. Outside the classmate's dialog, its wording never has "forbid"
+  in it. That the wording fits the reason is only tested.
 - Nobody has more letters than they offered, counting those that are posted.
 - No change on the desk takes a posted letter from its writer, or unmarks it, except unmarking that
   very one. A writer who has withdrawn has only posted letters.
@@ -175,8 +179,8 @@ desk* is one of those in the table below, so it doesn't include Undo or a correc
 - A writer's page lists each name that it's given once, with the address and any posted mark, and
   the long-silent first. Giving it the right writer's names and notes is only tested.
 - The rows of the class list have everyone beside their writer, and say "yes" for just the posted.
-- The rows that the download is made from give no reason for the unplaced. **On screen, the class
-  list does give the reason,** as do the desk and its dialogs, and it may mention a forbidden pair.
+- The rows that the download is made from give no reason for the unplaced. On screen, the class
+  list gives the same reason as the desk.
 - Marking pages as handed out records their present names and addresses, and changes no other
   page's record.
 - A handed-out page is up to date if it has the same names and addresses as then. Otherwise it's
@@ -245,7 +249,8 @@ These are **only tested**:
   their order were worked out by hand.
 - Which names a writer takes over if they have room for only some, which is compared in the same
   way, and that choosing them leaves no more unplaced than sharing out. The dialog's note of how many
-  they can take is only tested too, as is that Withdraw does what the preview showed.
+  they can take, and of whether the rest are shared out, is only tested too, as is that Withdraw does
+  what the preview showed.
 - That after a pin, or an offer lowered on the desk, no other choice of name would have done better.
   On generated classes of 6 to 12, and two of 1,000, that's compared with trying each name in turn.
 - That when a roster makes one name give way, it finds a writer if any with no greater need could

@@ -10,6 +10,7 @@ import ./navigation { Section }
 import ./reunion
 import ./rules/changes { Change }
 import ./rules/revision
+import ./rules/unplaced
 import ./views/class_list { ClassList }
 import ./views/classmate { Classmate }
 import ./views/desk { Desk }
@@ -26,6 +27,9 @@ claim before reunion.save_as_step(next) {
 
 claim never uses reunion.save except [reunion.save_as_step, reunion.step_back, reunion.step_forward]
 claim never uses Storage.set except [reunion.save]
+
+// No other view can give a forbidden pair as the reason that someone is unplaced.
+claim never uses unplaced.Reason.in_confidence except [Classmate]
 
 task guard_unsaved_work {
   run while draft.has_unsaved_work or reunion.has_failed_to_save

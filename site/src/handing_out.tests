@@ -81,7 +81,7 @@ test "the download lists everyone, and doesn't say that a pair was forbidden" {
   tab = open_small_class()
   tab.click("Class")
   for writer in ["Ann", "Cat"] { decide(tab, "Ivy", "Forbid {writer}") }
-  expect tab.is_visible("The only writers with a letter to spare are forbidden to write to them.")
+  expect tab.is_visible("No writer who could take them has a letter to spare.")
   tab.click("Download all")
   lines = tab.downloads()[0].text().lines().map(line => "{line}")
   expect lines[8..]

@@ -58,7 +58,11 @@ test "a forbidden pair is parted, can't be pinned, and is only listed in the pri
 test "someone who's forbidden every writer is unplaced until one is allowed" {
   tab = open_small_class()
   for writer in ["Ann", "Bob", "Cat"] { decide(tab, "Ivy", "Forbid {writer}") }
-  expect tab.texts(css(".unplaced .reason")) == ["Every writer is forbidden to write to them."]
+  expect tab.texts(css(".unplaced .reason"))
+    == ["No writer who could take them has a letter to spare."]
+  tab.click(css("button.name", text: "Ivy"))
+  expect tab.texts(css("dialog p .reason")) == ["Every writer is forbidden to write to them."]
+  tab.click("Done")
   tab.click("Private notes")
   tab.click("Allow Cat and Ivy")
   expect cards(tab) == at_first

@@ -131,21 +131,25 @@ fn already_written(ledger: Ledger, writer: Id, classmate: Id) -> Text {
 
 // Says so if a writer who takes over can't have every name. It doesn't mention a forbidden pair,
 // since the two volunteers may well be watching.
-pub fn Change.shortfall(self, ledger: Ledger) -> Text? {
+pub fn Change.shortfall(self, before: Ledger, after: Ledger) -> Text? {
   :withdraw(writer, some(successor)) = self else return none
-  names = ledger.unposted_names(writer)
-  allowed = names.count(id => ledger.may_write(successor, id))
-  spare = ledger.spare(successor)
+  names = before.unposted_names(writer)
+  allowed = names.count(id => before.may_write(successor, id))
+  spare = before.spare(successor)
   taken = min(allowed, spare)
   if taken == names.size { return none }
 
-  name = ledger.name(successor)
   var text: Text = if taken == 0 {
-    "{name} can't take any, so the names are shared out."
+    "{before.name(successor)} can't take any"
   } else {
-    "{name} can take only {taken} of the {names.size} names, so the rest are shared out."
+    "{before.name(successor)} can take only {taken} of the {names.size} names"
   }
 
+  if names.all(id => after.writers[id] is not none) {
+    text.add(", so the {if taken == 0 { "names" } else { "rest" }} are shared out")
+  }
+
+  text.add(".")
   if spare < allowed {
     text.add(" Their offer is {(allowed - spare).with_noun("letter", "letters")} short.")
   }

@@ -5,7 +5,7 @@ import ./ledger { Ledger }
 import ./people { Id }
 import ./ties
 
-// An unplaced classmate's reason is left blank. It may give away a forbidden pair, and these rows
+// An unplaced classmate's reason is left blank. It may hint at a forbidden pair, and these rows
 // go into a file that could be passed around.
 pub data Row { id: Id, name: Text, contact: Text, writer: Text, reason: Text, posted: Text }
 pub Row is fields.Fields

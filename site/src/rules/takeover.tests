@@ -79,8 +79,9 @@ test "there's a note of how many names the successor gets just if that isn't all
     after = change.applied_to(plan).ledger
     names = after.withdrawn[leaver]
     taken = names.count(id => after.writers[id] == successor)
-    opening = if taken == 0 { "can't take any," } else { "can take only {taken} of" }
-    match change.shortfall(plan.ledger) {
+    ending = if names.all(id => after.writers[id] is not none) { "," } else { "." }
+    opening = if taken == 0 { "can't take any{ending}" } else { "can take only {taken} of" }
+    match change.shortfall(plan.ledger, after) {
       none => expect taken == names.size
       some(note) => expect taken < names.size and note.starts_with("P{successor} {opening}")
     }
@@ -96,7 +97,7 @@ test "the note says that names are shared out just if each of them gets a writer
   for successor in plan.ledger.possible_successors(leaver) {
     change = Change.withdraw(leaver, successor)
     after = change.applied_to(plan).ledger
-    note = change.shortfall(plan.ledger) else continue
+    note = change.shortfall(plan.ledger, after) else continue
     expect note.contains("shared out") == (after.names_of(none) == plan.ledger.names_of(none))
     expect not note.contains("forbid")
   }

@@ -3,17 +3,27 @@ import ./ledger { Ledger }
 import ./people { Id }
 import ./plan { Plan, is_overlooked }
 
-// These are for the officer's eyes only, since two of them give away a forbidden pair.
+const none_could_take = "No writer who could take them has a letter to spare."
+
 pub table Reason  | text: Str {
   no_writers      | "There's no volunteer to write to them."
-  all_forbidden   | "Every writer is forbidden to write to them."
+  all_forbidden   | none_could_take
   all_full        | "Every writer has all the letters they offered."
-  spare_forbidden | "The only writers with a letter to spare are forbidden to write to them."
+  spare_forbidden | none_could_take
   only_self       | "They're the only writer with a letter to spare."
 }
 
 // A volunteer may be watching wherever this text is shown.
 claim every shown: Reason { not shown.text.contains("forbid") }
+
+// This is only for the classmate's own dialog, where their forbidden pairs are on show anyway.
+pub fn Reason.in_confidence(self) -> Str {
+  match self {
+    :all_forbidden => "Every writer is forbidden to write to them."
+    :spare_forbidden => "The only writers with a letter to spare are forbidden to write to them."
+    else => @text
+  }
+}
 
 pub fn reason(plan: Plan, classmate: Id) -> Reason {
   require classmate < plan.ledger.size() and plan.ledger.writers[classmate] is none

@@ -6,8 +6,9 @@ import ../navigation
 import ../reunion
 import ../rules/people { Id, Person }
 import ../rules/ties
+import ../rules/unplaced
 import ../rules/wording
-import ./marks { Reason, Seal }
+import ./marks { Seal }
 
 pub view Classmate(id: Id) {
   person = reunion.ledger.people.get(id) else return
@@ -15,7 +16,10 @@ pub view Classmate(id: Id) {
   <dialog.Dialog aria-label={person.name} class="slip" on.close={navigation.close()}>
     <header><Profile person={person}/></header>
     if reunion.ledger.writers[id] is none {
-      <p><strong class="danger">"Unplaced. "</strong><Reason plan={reunion.current} id={id}/></p>
+      <p>
+        <strong class="danger">"Unplaced. "</strong>
+        <span class="reason">{unplaced.reason(reunion.current, id).in_confidence()}</span>
+      </p>
     }
     if reunion.ledger.posted.has(id) and reunion.ledger.writers[id] is some(writer) {
       <p>"{reunion.ledger.name(writer)} has posted this letter."</p>

@@ -4,6 +4,7 @@ import ../navigation
 import ../reunion
 import ../rules/changes { Change }
 import ../rules/figures { Figures }
+import ../rules/ledger { Ledger }
 import ../rules/people { Id }
 import ./marks { Destinations }
 
@@ -15,34 +16,38 @@ pub view Withdrawal(writer: Id) {
   person = reunion.ledger.people.get(writer) else return
 
   <Preview change={@change} title="If {person.name} withdraws" accept="Withdraw">
-    <p class="muted">
-      "Only this writer's unposted names move. Everyone else keeps the names they have."
-    </p>
-    if not @candidates.is_empty() {
-      <label class="successor">
-        "Who takes over"
-        <select value={edit @successor}>
-          <option value="">"Share them out"</option>
-          for id in @candidates { <option value="{id}">{reunion.ledger.name(id)}</option> }
-        </select>
-      </label>
-      <p class="shortfall" role="status">
-        if @change.shortfall(reunion.ledger) is some(note) { {note} }
+    view intro(after) {
+      <p class="muted">
+        "Only this writer's unposted names move. Everyone else keeps the names they have."
       </p>
+      if not @candidates.is_empty() {
+        <label class="successor">
+          "Who takes over"
+          <select value={edit @successor}>
+            <option value="">"Share them out"</option>
+            for id in @candidates { <option value="{id}">{reunion.ledger.name(id)}</option> }
+          </select>
+        </label>
+        <p class="shortfall" role="status">
+          if @change.shortfall(reunion.ledger, after) is some(note) { {note} }
+        </p>
+      }
     }
   </Preview>
 }
 
 pub view FreshSharing() {
   <Preview change={:share_afresh} title="If the class is shared out afresh" accept="Share out">
-    <p class="muted">
-      "Pinned pairs and posted letters stay as they are, and forbidden pairs stay apart. Any other "
-      "name may move."
-    </p>
+    view intro(_) {
+      <p class="muted">
+        "Pinned pairs and posted letters stay as they are, and forbidden pairs stay apart. Any other "
+        "name may move."
+      </p>
+    }
   </Preview>
 }
 
-view Preview(change: Change, title: Str, accept: Str, children: view()) {
+view Preview(change: Change, title: Str, accept: Str, intro: view(Ledger)) {
   live after = change.applied_to(reunion.current)
   live moved = changes.moved(reunion.ledger, @after.ledger)
 
@@ -54,7 +59,7 @@ view Preview(change: Change, title: Str, accept: Str, children: view()) {
   <dialog.Dialog aria-label={title} class="slip" on.close={navigation.close()}>
     <header>
       <h2>{title}</h2>
-      children()
+      intro(@after.ledger)
       <Comparison before={figures.of(reunion.ledger)} after={figures.of(@after.ledger)}/>
     </header>
     <div class="scrolls">
