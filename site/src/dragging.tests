@@ -1,5 +1,6 @@
 // A name that's dragged is pinned only to the writer on whose card it's let go.
 import test_tabs { BrowserTab, css, open_tab, wait }
+import ./helpers { at_first, cards, open_small_class }
 
 with test_tabs
 
@@ -15,8 +16,10 @@ fn pinned_to(tab: BrowserTab, writer: Str) -> List<Text> {
 fn hold_over(tab: BrowserTab, name: Str, target: Str) {
   tab.point_at(row(name), 150.0, 30.0)
   tab.pointer_down()
-  box = tab.bounding_box(target)
-  tab.point_at(target, box.width / 2.0, box.height / 2.0)
+
+  // This goes by the whole page, since a step can't name a button that's disabled.
+  (box, whole) = (tab.bounding_box(target), tab.bounding_box(css("html")))
+  tab.point_at(css("html"), box.x + box.width / 2.0, box.y - whole.y + box.height / 2.0)
   wait(50ms)
 }
 
@@ -40,4 +43,98 @@ test "a name that's let go on a pile or on Undo goes back, and on a card's headi
   hold_over(tab, "Colin Bagshaw", css("{card("Harriet Bell")} h3"))
   let_go(tab)
   expect pinned_to(tab, "Harriet Bell") == ["Colin Bagshaw"] and tab.count(css(".pin")) == 1
+}
+
+// The small class's writers, in the order of their cards.
+const writers: List<Text> = ["Ann", "Bob", "Cat"]
+
+// Whose card is at this point of the window, going by where the cards are drawn.
+fn writer_at(tab: BrowserTab, x: F64, y: F64) -> Text? {
+  at = try tab.bounding_boxes(css(".writer")).find_where(box => {
+    box.x <= x < box.x + box.width and box.y <= y < box.y + box.height
+  })
+
+  writers[at]
+}
+
+test "around any card's edge, a name is pinned to the writer whose card is under it, or nobody" {
+  set_time_limit(300s)
+  (width, is_finger) = each((700, false), (360, true))
+  tab = open_small_class()
+  tab.resize(width, 2400)
+  for writer in writers {
+    // Just outside and just inside the top left corner, and then the bottom right.
+    for (corner, offset) in [(0.0, -4.0), (0.0, 4.0), (1.0, -4.0), (1.0, 4.0)] {
+      if is_finger {
+        tab.finger_down(row("Hal"), 150.0, 30.0)
+        wait(600ms)
+      } else {
+        tab.point_at(row("Hal"), 150.0, 30.0)
+        tab.pointer_down()
+      }
+
+      // The cards shift as the gap moves between them, so it takes two moves to settle.
+      var (x, y) = (0.0, 0.0)
+      for _ in 0..2 {
+        box = tab.bounding_box(css(card(writer)))
+        (x, y) = (box.x + corner * box.width + offset, box.y + corner * box.height + offset)
+        if is_finger { tab.finger_move(css("html"), x, y) } else { tab.point_at(css("html"), x, y) }
+        wait(50ms)
+      }
+
+      under = writer_at(tab, x, y)
+      if is_finger { tab.finger_up() } else { tab.pointer_up() }
+      wait(500ms)
+      if under is some(chosen) and chosen != "Bob" {
+        expect pinned_to(tab, chosen) == ["Hal"]
+        tab.click("Undo")
+      }
+
+      expect cards(tab) == at_first and tab.count(css(".pin")) == 0 and tab.is_disabled("Undo")
+    }
+  }
+}
+
+test "a card that has scrolled behind the toolbar doesn't get a name that's let go there" {
+  set_time_limit(120s)
+  tab = open_tab("/")
+  tab.resize(1280, 900)
+  tab.scroll_by(css("figure"), 0.0, 860.0)
+  hold_over(tab, "Colin Bagshaw", "Undo")
+  expect tab.bounding_box("Undo").overlaps(tab.bounding_box(css(card("Carys Edwards"))))
+  let_go(tab)
+  expect tab.count(css(".pin")) == 0 and tab.is_disabled("Undo")
+}
+
+test "a second finger that touches a card doesn't drop the name there" {
+  set_time_limit(120s)
+  tab = open_small_class()
+  tab.resize(1280, 1200)
+  tab.finger_down(row("Dan"), 150.0, 30.0)
+  wait(600ms)
+  tab.finger_move(row("Ivy"), 150.0, 10.0)
+  tab.finger_down(css("{card("Bob")} h3"), 5.0, 5.0, finger: 2)
+  tab.finger_up(finger: 2)
+  expect tab.is_disabled("Undo")
+  tab.finger_up()
+  wait(500ms)
+  expect pinned_to(tab, "Cat") == ["Dan"] and tab.count(css(".pin")) == 1
+}
+
+test "a name can be moved without dragging, by the keys or by tapping its handle and then a place" {
+  set_time_limit(120s)
+  tab = open_small_class()
+  tab.resize(1280, 1200)
+  handle = css("{card("Ann")} li:nth-child(3) > button")
+  if each(true, false) {
+    tab.press_in(handle, "space")
+    for key in ["right", "right", "space"] { tab.press(key) }
+  } else {
+    tab.tap(handle)
+    tab.tap(row("Ivy"))
+  }
+
+  expect pinned_to(tab, "Cat") == ["Dan"]
+  tab.click("Undo")
+  expect cards(tab) == at_first and tab.is_disabled("Undo")
 }
