@@ -15,7 +15,8 @@ tried in Chromium.
 It opens with an invented class of 96 and a dozen writers.
 
 - **Desk** shows each writer's pile, with the long-silent in red. Choose a name to pin or forbid a
-  pair, or drag it to another writer to pin it there. *Withdraw…* shows who would inherit the
+  pair, or drag it to another writer's card to pin it there. A name that's let go anywhere else goes
+  back, even though a gap has opened in the nearest card. *Withdraw…* shows who would inherit the
   letters before anything changes, and lets one writer take them over. Undo goes back up to 100
   changes, until the page is reloaded.
 - **Pages** has each writer's yearbook page, with a reason beside every name, to print or to copy.
