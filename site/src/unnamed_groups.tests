@@ -55,6 +55,27 @@ test "a letter still names a staircase, and a team beside a “yes” still make
   expect warned == [warning_under("Team")]
 }
 
+test "years alone, a mark or a word for nothing isn't told to a writer as a tie" {
+  set_time_limit(120s)
+  tab = type_roster("""
+    Name,Letters,Sport,Staircase,Subject,Choir
+    Ann,9,1-3; 2; ✔,1-3; ditto,Not known,nil; ✗; 1-2
+    Bob,,1-3
+    Cat,,2
+    Dan,,✔
+    Eve,,,1-3
+    Fay,,,ditto
+    Gus,,,,Not known
+    Hal,,,,,nil; ✗
+    Ivy,,,,,2-3
+    """)
+  warned = warnings(tab)
+  tab.click("Use this roster")
+  expect reasons(tab)
+    == [no_tie, no_tie, no_tie, no_tie, no_tie, no_tie, no_tie, "sang together in second year"]
+  expect warned == [warning_under("Sport and Staircase")]
+}
+
 test "a saved class keeps its “same team” until its roster is next used" {
   pursuits: List<Pursuit> = [Pursuit { kind: :team, name: "" }]
   plan =

@@ -60,3 +60,28 @@ test "only the columns that have such an entry are reported, and a repeated head
   found = roster.read("Name,Club,Society,Sport,Sport,Married\nAnn,Chess,yes,x,x,yes\nBob,--")
   expect found.vague_columns == ["Society", "Sport"]
 }
+
+// Bob's reason if he and Ann have these cells, and whether the summary warns about the heading.
+fn outcome(heading: Str, anns: Str, bobs: Str) -> (Text, Bool) {
+  found = roster.read("Name\t{heading}\nAnn\t{anns}\nBob\t{bobs}")
+  (ties.reason(found.people[0], found.people[1]), found.vague_columns.has(heading))
+}
+
+const no_tie = "same class, no closer tie on record"
+
+test outcome {
+  "Sport", "1-3", "1-3"               => (no_tie, true)
+  "Sport", "2", "2"                   => (no_tie, true)
+  "Sport", "✔", "✔"                   => (no_tie, true)
+  "Staircase", "1-3", "1-3"           => (no_tie, true)
+  "Subject", "Not known", "Not known" => (no_tie, false)
+  "Staircase", "ditto", "ditto"       => (no_tie, false)
+  "Choir", "nil", "nil"               => (no_tie, false)
+  "Choir", "✗", "✗"                   => (no_tie, false)
+  "Choir", "1-2", "2-3"               => ("sang together in second year", false)
+  "Staircase", "2", "2"               => ("same staircase", false)
+  "Staircase", "12", "12"             => ("same staircase", false)
+  "Boat", "2", "2"                    => ("rowed together", false)
+  "Choir", "✔", "✔"                   => ("sang together", false)
+  "Society", "1887", "1887"           => ("1887 together", false)
+}
