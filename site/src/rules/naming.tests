@@ -1,5 +1,6 @@
 // Two people are tied only by a group that both have named, or by the college's boat club or choir.
-import ./people { Kind }
+import unicode
+import ./people { Kind, Pursuit, Year }
 import ./roster
 import ./ties
 
@@ -59,6 +60,74 @@ test "under any heading, there's one tie for each group that both are known to b
 test "only the columns that have such an entry are reported, and a repeated heading only once" {
   found = roster.read("Name,Club,Society,Sport,Sport,Married\nAnn,Chess,yes,x,x,yes\nBob,--")
   expect found.vague_columns == ["Society", "Sport"]
+}
+
+// What's read from Ann's one cell, and the headings that the summary warns about.
+fn reading(kind: Kind, entry: Str) -> (List<Pursuit>, List<Text>) {
+  found = roster.read("Name\t{kind.heading}\nAnn\t{entry}")
+  (found.people[0].pursuits, found.vague_columns)
+}
+
+table Dash | text: Str {
+  hyphen   | "-"
+  long     | "–"
+  spaced   | " - "
+}
+
+data Span { first: Year, last: Year, dash: Dash }
+type Spans = List<Span> where 1 <= it.size <= 3
+
+fn Span.text(self) -> Text {
+  if @last <= @first { "{@first}" } else { "{@first}{@dash.text}{@last}" }
+}
+
+test "years alone mean the same with or without brackets, apart from a digit that's a name" (
+  spans: Spans,
+) {
+  years = spans.map(span => span.text()).join(" & ")
+  for kind in Kind.all {
+    if years.size > 1 or kind is :team | :society | :subject {
+      expect reading(kind, years) == reading(kind, "({years})")
+    } else {
+      name = if years == "1" and kind is :boat | :choir { "" } else { years }
+      expect reading(kind, years) == ([Pursuit { kind, name }], [])
+    }
+  }
+}
+
+// From the arrows to the dingbats, where a spreadsheet's ticks, crosses, stars and boxes are.
+type Symbol = Int where 0x2190 <= it <= 0x2426 or 0x2500 <= it <= 0x2775
+
+test "no run of symbols names a group, but one beside a letter or a number does" (
+  symbols: [Symbol; 2],
+) {
+  (one, other) = ("{Char(symbols[0])}", "{Char(symbols[1])}")
+  for kind in [Kind.staircase, :house, :team, :society, :subject] {
+    for marks in ["{one}{other}", "{one}\u{fe0f}", "*{other} +"] {
+      expect reading(kind, marks) == reading(kind, "yes")
+      expect reading(kind, "{marks} (2)") == reading(kind, "yes (2)")
+    }
+
+    for name in ["{one}B", "{one}Ω", "茶{other}", "{one}9", "Ⅳ{other}"] {
+      expect reading(kind, name) == ([Pursuit { kind, name }], [])
+    }
+  }
+}
+
+test "a word for nothing counts as “no” under any heading, whatever its capitals" (
+  is_capital: [Bool; 9],
+) {
+  for word in ["not known", "nil", "ditto", "no.", "#ref!", "✗", "☐"] {
+    var typed = ""
+    for char in word.chars {
+      typed.push_char(if is_capital[typed.size] { unicode.upper_char(char) } else { char })
+    }
+
+    for kind in Kind.all {
+      expect reading(kind, typed) == reading(kind, "no")
+      expect reading(kind, "{typed} (2); Oak") == reading(kind, "Oak")
+    }
+  }
 }
 
 // Bob's reason if he and Ann have these cells, and whether the summary warns about the heading.
