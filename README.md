@@ -29,13 +29,22 @@ It opens with an invented class of 96 and a dozen writers.
       Bob Roy,,yes,D (2),,1 Mill Lane
 
   *Letters* is a volunteer's offer, and the brackets hold years of study. The other columns that
-  make ties are House, Boat, Team, Society and Subject. Any others are reported and left out. An
-  entry such as "no", "--", "?" or "#N/A" makes no tie.
+  make ties are House, Boat, Team, Society and Subject. Any others are reported and left out.
+
+  Under all seven, these count as "no" and make no tie, whatever their capitals: "no", "no.", "n",
+  "false", "0", "none", "nil", "null", "n/a", "#N/A", "na", "n.a.", "unknown", "not known", "tbc",
+  "ditto", "#REF!", "✗", "☐", and a run of dashes, dots, queries or ditto marks.
 
   Under Staircase, House, Team, Society and Subject, nor does an entry that names no group: "yes",
-  "y", "true", "x", "1", "✓", or years alone. A single letter or digit does name a staircase or a
-  house. The summary says which headings have such entries, and they're left out once the roster is
-  used. Under Boat and Choir they make a tie, since a college has its boat club and its choir.
+  "y", "true", "x", "1", anything else with no letter or digit, such as "✔", or years alone. A single
+  letter or digit does name a staircase or a house. The summary says which headings have such
+  entries, and they're left out once the roster is used. Under Boat and Choir they make a tie, since
+  a college has its boat club and its choir. **The limit is that any other word is taken for a
+  group's name,** so two people with "unsure" under Choir sang together.
+
+  Years alone mean the same with or without brackets, so `1-3` is `(1-3)`. But a single digit under
+  Staircase, House, Boat or Choir isn't a year, and nor is a number such as `12`, `03` or `1887`.
+  Without brackets, list years as `1 & 3`, since a comma would separate two entries.
 
   Under Staircase, House, Boat, Choir, Team and Society, a comma outside brackets separates entries
   just as a semicolon does. Years belong only to the entry that they follow, and a comma inside

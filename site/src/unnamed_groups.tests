@@ -93,6 +93,18 @@ test "a saved class keeps its “same team” until its roster is next used" {
   expect warnings(tab) == []
 }
 
+test "a saved class keeps a tie that's now read as “no”, until its roster is next used" {
+  pursuits: List<Pursuit> = [Pursuit { kind: :choir, name: "nil" }]
+  plan =
+    Plan(Ledger([Person { name: "Ann", offer: 1, pursuits }, Person { name: "Fay", pursuits }]))
+  tab = open_blank_tab()
+  tab.store(:local, "reunion", json.encode(Reunion { title: "Old College", plan }))
+  tab.visit("/")
+  expect cards(tab) == ["Ann: Fay"] and reasons(tab) == ["sang together"]
+  for button in ["Roster", "Use it, and keep the present pairs"] { tab.click(button) }
+  expect cards(tab) == ["Ann: Fay"] and reasons(tab) == [no_tie]
+}
+
 test "the guide beside the roster says that a group needs naming" {
   guide = type_roster("Name\nAnn").texts(css(".editor aside p")).join(" ")
   expect guide.contains("makes a tie only under Boat and Choir")

@@ -8,7 +8,10 @@ const no_words: List<Text> = [
   "", "no", "n", "false", "0", "-", "–", "—", "none", "n/a", "?", "unknown",
 ]
 
-const placeholder_words: List<Text> = ["#n/a", "na", "n.a.", "null", "tbc"]
+const placeholder_words: List<Text> = [
+  "#n/a", "na", "n.a.", "null", "tbc", "not known", "nil", "ditto", "no.", "#ref!", "✗", "☐",
+]
+
 const placeholder_marks = "-–—?.…_/\"“” "
 
 pub fn read_yes_or_no(cell: Str) -> Bool? {
@@ -22,9 +25,14 @@ pub fn read_pursuits(kind: Kind, cell: Str) -> List<Pursuit>? {
   separated = with_semicolons(kind, cell)
   for part in separated.split(';') {
     (written, brackets) = unicode.trim(part).cut('(')
-    var years = List<Year>()
-    if brackets is some(inside) { years = try read_years(try inside.strip_suffix(")")) }
-    if read_name(kind, plainly_typed(written), has_years: brackets is not none) is some(name) {
+    var plain = plainly_typed(written), years = List<Year>()
+    if brackets is some(inside) {
+      years = try read_years(try inside.strip_suffix(")"))
+    } else if read_bare_years(kind, plain) is some(bare) {
+      (plain, years) = ("", bare)
+    }
+
+    if read_name(kind, plain, has_years: not years.is_empty()) is some(name) {
       pursuits.push(Pursuit { kind, name, years })
     }
   }
@@ -46,6 +54,13 @@ fn with_semicolons(kind: Kind, cell: Str) -> Text {
   separated
 }
 
+// Reads an entry that's only years, without their brackets. Staircase 03 and Boat 2 are names.
+fn read_bare_years(kind: Kind, written: Str) -> List<Year>? {
+  if written.has('0') { return none }
+  if written.size == 1 and kind is :staircase | :house | :boat | :choir { return none }
+  read_years(written)
+}
+
 // Two people who both have "no" under Choir didn't sing together, so such a cell gives none.
 fn read_name(kind: Kind, written: Str, has_years: Bool) -> Text? {
   if written.is_empty() and has_years { return "" }
@@ -59,8 +74,18 @@ fn read_name(kind: Kind, written: Str, has_years: Bool) -> Text? {
     some(true) => ""
     some(false) => none
     none if is_placeholder(written) => none
+    none if kind is not :boat | :choir and not has_letter_or_number(written) => ""
     none => written
   }
+}
+
+// This goes by Unicode's categories, so any script counts, and so does a numeral such as Ⅳ.
+fn has_letter_or_number(written: Str) -> Bool {
+  for char in written.chars {
+    if unicode.category(char).label[0] is 'L' | 'N' { return true }
+  }
+
+  false
 }
 
 // What a person or a spreadsheet puts where nothing is known. Other marks may be a tick.

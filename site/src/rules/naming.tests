@@ -152,5 +152,8 @@ test outcome {
   "Staircase", "12", "12"             => ("same staircase", false)
   "Boat", "2", "2"                    => ("rowed together", false)
   "Choir", "✔", "✔"                   => ("sang together", false)
+  "Staircase", "03", "03"             => ("same staircase", false)
+  "Staircase", "1, 3", "3"            => ("same staircase", false)
+  "Team", "2 (1-2)", "2 (2)"          => ("2 together in second year", false)
   "Society", "1887", "1887"           => ("1887 together", false)
 }

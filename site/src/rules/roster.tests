@@ -27,6 +27,7 @@ expect complaint("Name,Letters\nAnn,{each("-1", "2.5", "yes", "1001")}")
   .starts_with("2: Letters should")
 
 expect complaint("Name,Silent\nAnn,1990") == "2: Silent should be yes or no, not “1990”."
+expect complaint("Name,Silent\nAnn,ditto") == "2: Silent should be yes or no, not “ditto”."
 expect complaint("Name,Boat\nAnn,A (1985)").starts_with("2: The brackets in “A (1985)”")
 expect complaint("Name,Boat\nLee, Ann,A").starts_with("2: There are more cells")
 expect complaint("Name\n\"Ann\nBob").starts_with("2: This can't be read")
