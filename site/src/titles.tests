@@ -1,7 +1,12 @@
 // The invented class's title and notice belong only to a roster that's mostly its people.
-import test_tabs { BrowserTab, css, open_tab }
+import json
+import test_tabs { BrowserTab, css, open_blank_tab, open_tab }
 import ./helpers { only_bob_spare, paste_roster }
+import ./reunion { Reunion }
 import ./rules/invented
+import ./rules/ledger { Ledger }
+import ./rules/plan { Plan }
+import ./rules/roster
 
 with test_tabs
 
@@ -54,4 +59,68 @@ test "a class keeps its own title, though the invented rows were in the field me
   paste_roster(tab, "{only_bob_spare}\nGus")
   use_roster(tab)
   expect billing(tab) == ("Our year", false)
+}
+
+// A writer and three classmates, of whom this many have names from the invented class.
+fn class_of_four(borrowed: Size) -> Text {
+  invented_names = ["Harriet Bell,3", "COLIN BAGSHAW", "Patrick O’Dowd", "Fiona Aldous"]
+  real_names = ["Ann,3", "Bob", "Cat", "Dan"]
+  "Name,Letters\n{(invented_names[..borrowed] + real_names[borrowed..]).join("\n")}"
+}
+
+// Opens a class that was saved with the invented title, which nobody typed.
+fn open_as_invented(text: Str) -> BrowserTab {
+  plan = Plan(Ledger(roster.read(text).people))
+  tab = open_blank_tab()
+  tab.store(:local, "reunion", json.encode(Reunion { title: invented.title, plan }))
+  tab.visit("/")
+  tab
+}
+
+type Route = saved | pasted | filled_then_pasted | filled_then_opened
+
+test "however a class arrives, it's billed as invented just if over half its names are" {
+  set_time_limit(300s)
+  (route, borrowed) = (Route.all[each(0..4)], each(2, 3))
+  text = class_of_four(borrowed)
+  tab = open_as_invented(if route == :saved { text } else { class_of_four(4) })
+  tab.click("Roster")
+  if route is :filled_then_pasted | :filled_then_opened { tab.click(fill) }
+  if route is :pasted | :filled_then_pasted { paste_roster(tab, text) }
+  if route == :filled_then_opened {
+    tab.add_file("class.csv", "text/csv", text.bytes)
+    tab.drop_files(css(".fields"), ["class.csv"])
+  }
+
+  expect (tab.value(title_field) == invented.title) == (borrowed == 3)
+  if route != :saved { use_roster(tab) }
+  expect billing(tab)
+    == if borrowed == 3 { (invented.title, true) } else { ("Class reunion", false) }
+}
+
+test "a title that's typed is kept, even the invented one, through a reload and a correction" {
+  set_time_limit(300s)
+  (title, is_typed_first) = (each("Our year", invented.title), each(true, false))
+  tab = open_as_invented(class_of_four(4))
+  tab.click("Roster")
+  if not is_typed_first { tab.click(fill) }
+  tab.type(title_field, title)
+  if is_typed_first { tab.click(fill) }
+  paste_roster(tab, only_bob_spare)
+  use_roster(tab)
+  expect billing(tab) == (title, false)
+  tab.reload()
+  paste_roster(tab, with_harriet)
+  use_roster(tab)
+  expect billing(tab) == (title, false)
+}
+
+test "filling in the invented class offers its title, which can be rubbed out" {
+  set_time_limit(120s)
+  tab = open_as_invented(class_of_four(4))
+  for button in ["Paste in your own roster", fill] { tab.click(button) }
+  expect tab.value(title_field) == invented.title
+  tab.type(title_field, "")
+  use_roster(tab)
+  expect billing(tab) == ("Class reunion", false)
 }
