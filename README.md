@@ -12,7 +12,12 @@ tried in Chromium.
 
 ## Using it
 
-It opens with an invented class of 96 and a dozen writers.
+It opens with an invented class of 96 and a dozen writers. Its title, and the desk's notice that it's
+invented, belong only to a roster in which more than half the people have its names. Any other is
+titled as if there had been no invented class: it keeps the present title if it has someone from the
+present class, and is otherwise "Class reunion". A title that's typed is kept, even if the invented
+class is filled in afterward. A real class that was saved with the invented title opens as "Class
+reunion", unless that title is typed again.
 
 - **Desk** shows each writer's pile, with the long-silent in red. Choose a name to pin or forbid a
   pair, or drag it to another writer's card to pin it there. A name that's let go anywhere else goes
@@ -269,6 +274,7 @@ These are **only tested**:
   withdrawn writers' names, warns of lost pins, invents no decision, and leaves out whoever needs a
   letter least. That's tried on generated corrections, after generated sessions at the desk.
 - That writers who withdraw and come back, in any order, end up with their own names.
+- Which title a roster gets, and when the desk calls a class invented.
 - Finding, scoring and wording ties, the desk's totals, "Please begin with", and the rest of reading
   and writing a roster.
 - That a writer's page and the download never mention a pin or a forbidden pair.

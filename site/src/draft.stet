@@ -4,8 +4,10 @@ import ./navigation
 import ./reunion { Reunion }
 import ./rules/invented
 import ./rules/ledger { Ledger }
+import ./rules/people { Person }
 import ./rules/revision
 import ./rules/roster { Problem, Roster }
+import ./rules/titles { Title }
 
 pub type Reading = good(Roster) | bad(Problem)
 
@@ -15,6 +17,9 @@ var edited_title: Text? = none
 
 // Rows that are just as a file or the invented class gave them can be had again.
 var is_typed = false
+
+// Filling in the invented class offers its title, unless one has been typed.
+var offers_invented_title = false
 
 pub live is_edited = @edited_text is not none or @edited_title is not none
 
@@ -35,9 +40,17 @@ pub live staying = if @reading is :good(found) {
   0
 }
 
-// A wholly different class doesn't inherit the last one's title.
-pub live title: Text =
-  @edited_title else (if @reading is :good(_) and @staying == 0 { "" } else { reunion.title })
+live typed_title = @edited_title.map(text => Title { text, is_typed: true })
+
+pub live title =
+  if @reading is :good(found) { title_for(found.people) } else { @typed_title else reunion.titling }
+
+fn title_for(people: [Person]) -> Title {
+  if @offers_invented_title and invented.is_most_of(people) { return Title { text: invented.title } }
+
+  // A wholly different class doesn't inherit the last one's title.
+  @typed_title else (if @staying == 0 { Title {} } else { reunion.titling.fitted_to(people) })
+}
 
 fn read(source: Str, present: Ledger) -> Reading {
   found = roster.read(source) catch problem { return :bad(problem) }
@@ -46,19 +59,19 @@ fn read(source: Str, present: Ledger) -> Reading {
 
 pub fn set_text(typed: Str) { (@edited_text, @is_typed) = (typed, true) }
 
-pub fn set_title(typed: Str) { @edited_title = typed }
+pub fn set_title(typed: Str) { (@edited_title, @offers_invented_title) = (typed, false) }
 
 pub fn start_blank() {
   if not @is_edited { (@edited_text, @edited_title) = ("", "") }
   navigation.go_to(:roster)
 }
 
-pub fn fill_from_file(rows: Text) { ask_and_replace(rows, @edited_title) }
+pub fn fill_from_file(rows: Text) { ask_and_replace(rows, is_invented: false) }
 
-pub fn fill_with_invented() { ask_and_replace(invented.roster_text, invented.title) }
+pub fn fill_with_invented() { ask_and_replace(invented.roster_text, is_invented: true) }
 
 // Undo doesn't reach the draft, so typed rows aren't dropped without asking.
-action ask_and_replace(rows: Text, heading: Text?) {
+action ask_and_replace(rows: Text, is_invented: Bool) {
   queue if running
 
   if @is_typed and not @text.is_blank() {
@@ -71,19 +84,20 @@ action ask_and_replace(rows: Text, heading: Text?) {
     if not is_sure { return }
   }
 
-  (@edited_text, @edited_title, @is_typed) = (rows, heading, false)
+  (@edited_text, @is_typed) = (rows, false)
+  if is_invented { @offers_invented_title = (@edited_title else "").is_blank() }
 }
 
 pub fn discard() {
-  (@edited_text, @edited_title, @is_typed) = (none, none, false)
+  (@edited_text, @edited_title, @is_typed, @offers_invented_title) = (none, none, false, false)
 }
 
 pub fn adopt(keeps_pairs: Bool) {
   :good(found) = @reading else return
   plan = revision.plan_for(reunion.ledger, found.people, keeps_pairs)
   handouts = revision.handouts_for(reunion.ledger, found.people, reunion.handed_out)
-  chosen = if @title.is_blank() { "Class reunion" } else { @title.trim() }
-  if not reunion.replace_with(Reunion { title: chosen, plan, handouts }) { return }
+  next = Reunion { title: @title.heading(), is_title_typed: @title.is_typed, plan, handouts }
+  if not reunion.replace_with(next) { return }
 
   discard()
   navigation.go_to(:desk)

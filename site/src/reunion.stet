@@ -9,8 +9,9 @@ import ./rules/handouts { Handouts }
 import ./rules/invented
 import ./rules/people { Id }
 import ./rules/plan { Plan }
+import ./rules/titles { Title }
 
-pub data Reunion { title: Text, plan: Plan, handouts: Handouts = Handouts() }
+pub data Reunion { title: Text, is_title_typed: Bool = false, plan: Plan, handouts: Handouts = Handouts() }
 pub Reunion is Json
 
 live store = storage.slot("reunion", first_reunion(), on.outside_change: forget_the_past())
@@ -20,7 +21,11 @@ var history = History<Reunion>.new(max_steps: 100)
 // The names that the latest change moved, which the desk highlights.
 pub var just_moved = List<Id>()
 
-pub live title = @store.value.title
+// A real class that was saved under earlier rules may have the invented title.
+pub live titling =
+  Title { text: @store.value.title, is_typed: @store.value.is_title_typed }.fitted_to(@ledger.people)
+
+pub live title = @titling.heading()
 pub live current = @store.value.plan
 pub live ledger = @current.ledger
 pub live handed_out = @store.value.handouts
@@ -29,7 +34,7 @@ pub live standings =
   Map.of(@ledger.active_writers(), writer => (writer, @handed_out.standing(@ledger, writer)))
 
 pub live changed_pages = @standings.keys().filter(writer => @standings[writer] == :changed)
-pub live is_invented = @title == invented.title
+pub live is_invented = @title == invented.title and invented.is_most_of(@ledger.people)
 pub live is_unreadable = @store.is_unreadable
 pub live has_failed_to_save = @store.has_failed
 pub live can_undo = @history.can_undo()
