@@ -169,7 +169,8 @@ The brief left these open. A *movable* name is one that's neither pinned nor pos
   missing, in the present order, and counts the rest. A respelled name is missing under its old
   spelling. The roster can still be used.
 - Names of people or of groups are the same if they differ only in capitals, or in how a space, an
-  apostrophe or an accent was typed.
+  apostrophe or an accent was typed. The limits are that only ' and ’ count as apostrophes, and that
+  the Turkish ı and İ don't match I and i.
 - A saved class opens with its pairs and ties as they were. Its cells are read by today's rules when
   its roster is next used, which needs no edit.
 
@@ -184,8 +185,8 @@ desk* is one of those in the table below, so it doesn't include Undo or a correc
   writer's list, and the list of the unplaced, has just the right names, once each.
 - Nobody is unplaced while a writer who may write to them has a letter to spare.
 - Each unplaced classmate is given the one reason that fits. It blames a forbidden pair, or mentions
-  a spare letter, only if there is one. Outside the classmate's dialog, its wording never has "forbid"
-  in it. That the wording fits the reason is only tested.
+  a spare letter, only if there is one. Its usual wording never has "forbid" in it, and no view but
+  the classmate's dialog can use the wording that does. That the words fit the reason is only tested.
 - Nobody has more letters than they offered, counting those that are posted.
 - No change on the desk takes a posted letter from its writer, or unmarks it, except unmarking that
   very one. A writer who has withdrawn has only posted letters.
@@ -274,7 +275,8 @@ These are **only tested**:
   withdrawn writers' names, warns of lost pins, invents no decision, and leaves out whoever needs a
   letter least. That's tried on generated corrections, after generated sessions at the desk.
 - That writers who withdraw and come back, in any order, end up with their own names.
-- Which title a roster gets, and when the desk calls a class invented.
+- Which title a roster gets, and when the desk calls a class invented. The one step that drops the
+  invented title from a real class is proved to drop no other, and none that was typed.
 - Finding, scoring and wording ties, the desk's totals, "Please begin with", and the rest of reading
   and writing a roster.
 - That a writer's page and the download never mention a pin or a forbidden pair.
