@@ -42,11 +42,16 @@ pub live staying = if @reading is :good(found) {
 
 live typed_title = @edited_title.map(text => Title { text, is_typed: true })
 
-pub live title =
-  if @reading is :good(found) { title_for(found.people) } else { @typed_title else reunion.titling }
+pub live title = if @reading is :good(found) {
+  title_for(found.people)
+} else {
+  @typed_title else reunion.titling
+}
 
 fn title_for(people: [Person]) -> Title {
-  if @offers_invented_title and invented.is_most_of(people) { return Title { text: invented.title } }
+  if @offers_invented_title and invented.is_most_of(people) {
+    return Title { text: invented.title }
+  }
 
   // A wholly different class doesn't inherit the last one's title.
   @typed_title else (if @staying == 0 { Title {} } else { reunion.titling.fitted_to(people) })

@@ -11,7 +11,13 @@ import ./rules/people { Id }
 import ./rules/plan { Plan }
 import ./rules/titles { Title }
 
-pub data Reunion { title: Text, is_title_typed: Bool = false, plan: Plan, handouts: Handouts = Handouts() }
+pub data Reunion {
+  title: Text,
+  is_title_typed: Bool = false,
+  plan: Plan,
+  handouts: Handouts = Handouts(),
+}
+
 pub Reunion is Json
 
 live store = storage.slot("reunion", first_reunion(), on.outside_change: forget_the_past())
@@ -22,8 +28,10 @@ var history = History<Reunion>.new(max_steps: 100)
 pub var just_moved = List<Id>()
 
 // A real class that was saved under earlier rules may have the invented title.
-pub live titling =
-  Title { text: @store.value.title, is_typed: @store.value.is_title_typed }.fitted_to(@ledger.people)
+pub live titling = Title {
+  text: @store.value.title,
+  is_typed: @store.value.is_title_typed,
+}.fitted_to(@ledger.people)
 
 pub live title = @titling.heading()
 pub live current = @store.value.plan

@@ -5,7 +5,9 @@ import ./people { Person }
 // The text is blank if the class has no title.
 pub data Title { text: Text = "", is_typed: Bool = false }
 
-pub fn Title.heading(self) -> Text { if @text.is_blank() { "Class reunion" } else { @text.trim() } }
+pub fn Title.heading(self) -> Text {
+  if @text.is_blank() { "Class reunion" } else { @text.trim() }
+}
 
 // The title that's left for these people, since the invented one doesn't pass to a real class.
 pub fn Title.fitted_to(self, people: [Person]) -> Title {

@@ -35,7 +35,11 @@ pub view Editor() {
     <uploads.DropZone class="fields" on.files={for file in value { open_file(file) }}>
       <label>
         "Title on the writers' pages"
-        <input value={draft.title.text} placeholder="Class reunion" on.input={draft.set_title(value)}/>
+        <input
+          value={draft.title.text}
+          placeholder="Class reunion"
+          on.input={draft.set_title(value)}
+        />
       </label>
       <RosterField/>
       <div class="row">
