@@ -1,6 +1,7 @@
 // Pages that are marked as handed out, and what they say once they've changed.
 import test_tabs { BrowserTab, css, open_blank_tab }
-import ./helpers { decide, open_class, paste_roster, six, withdraw }
+import ./classes { two_staircases }
+import ./helpers { decide, open_class, paste_roster, withdraw }
 
 with test_tabs
 
@@ -38,13 +39,13 @@ fn read_pages(tab: BrowserTab) -> (List<Text>, Text) {
 }
 
 fn open_handed_out() -> BrowserTab {
-  tab = open_class(six)
+  tab = open_class(two_staircases)
   hand_out(tab, "Every page")
   tab
 }
 
 test "only marking hands a page out, only those on show, and it can be undone" {
-  tab = open_class(six)
+  tab = open_class(two_staircases)
   show(tab, "Bob")
   for button in ["Print", "Copy"] { tab.click(button) }
   expect standings(tab) == ["not handed out", "not handed out"]
@@ -78,7 +79,10 @@ test "a page is changed just while its names differ, and never says why" {
 
 test "the record lasts through a corrected roster and a reload, and the notes are copied" {
   tab = open_handed_out()
-  paste_roster(tab, six.replace("\nFay,,,B,", "").replace("1 Mill Lane", "2 High Street"))
+  paste_roster(
+    tab,
+    two_staircases.replace("\nFay,,,B,", "").replace("1 Mill Lane", "2 High Street"),
+  )
   tab.click("Use it, and keep the present pairs")
   tab.reload()
   (notes, copied) = read_pages(tab)
@@ -109,7 +113,7 @@ test "the record lasts through a corrected roster and a reload, and the notes ar
 }
 
 test "the changed pages are copied and marked together, which leaves none" {
-  tab = open_class(six)
+  tab = open_class(two_staircases)
   hand_out(tab, "Ann")
   decide(tab, "Dan", "Pin Bob")
   tab.click("1 page has changed since being handed out")
@@ -124,7 +128,7 @@ test "the changed pages are copied and marked together, which leaves none" {
 }
 
 test "a tab that missed another's change doesn't mark pages that it hasn't shown" {
-  tab = open_class(six)
+  tab = open_class(two_staircases)
   saved = tab.stored(:local, "reunion")
   decide(tab, "Dan", "Pin Bob")
   tab.store(:local, "reunion", saved, is_heard: false)

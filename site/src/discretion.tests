@@ -1,6 +1,7 @@
 // What the page says of someone who's unplaced, while volunteers may be watching.
 import test_tabs { BrowserTab, css }
-import ./helpers { decide, only_bob_spare, open_class }
+import ./classes { six_friends }
+import ./helpers { decide, open_class }
 
 with test_tabs
 
@@ -13,7 +14,7 @@ fn previewed_reasons(tab: BrowserTab) -> List<Text> {
 
 test "only Eve's own dialog says that she's unplaced because of a forbidden pair" {
   set_time_limit(120s)
-  tab = open_class(only_bob_spare)
+  tab = open_class(six_friends)
   decide(tab, "Eve", "Forbid Bob")
   tab.click("Withdraw Ann")
   expect previewed_reasons(tab) == [no_spare]
@@ -36,7 +37,7 @@ fn mentions_forbidding(tab: BrowserTab) -> Bool {
 test "whoever is kept apart from Eve, no section or dialog but hers says so" {
   set_time_limit(120s)
   is_barred_by_all = each(false, true)
-  tab = open_class(only_bob_spare)
+  tab = open_class(six_friends)
   decide(tab, "Eve", "Forbid Bob")
   if is_barred_by_all { decide(tab, "Eve", "Forbid Cat") }
   for button in ["Withdraw Ann", "Withdraw", "Pages", "Class", "Desk", "Share out afresh…"] {

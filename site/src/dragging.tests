@@ -1,6 +1,7 @@
 // A name that's dragged is pinned only to the writer on whose card it's let go.
 import test_tabs { BrowserTab, css, open_tab, wait }
-import ./helpers { at_first, cards, open_small_class }
+import ./classes { small_cards }
+import ./helpers { cards, open_small_class }
 
 with test_tabs
 
@@ -90,7 +91,7 @@ test "around any card's edge, a name is pinned to the writer whose card is under
         tab.click("Undo")
       }
 
-      expect cards(tab) == at_first and tab.count(css(".pin")) == 0 and tab.is_disabled("Undo")
+      expect cards(tab) == small_cards and tab.count(css(".pin")) == 0 and tab.is_disabled("Undo")
     }
   }
 }
@@ -136,5 +137,5 @@ test "a name can be moved without dragging, by the keys or by tapping its handle
 
   expect pinned_to(tab, "Cat") == ["Dan"]
   tab.click("Undo")
-  expect cards(tab) == at_first and tab.is_disabled("Undo")
+  expect cards(tab) == small_cards and tab.is_disabled("Undo")
 }

@@ -1,5 +1,6 @@
 import test_tabs { BrowserTab, css, open_tab }
-import ./helpers { cards, decide, five, open_class, paste_roster, withdraw }
+import ./classes { five }
+import ./helpers { cards, decide, open_class, paste_roster, withdraw }
 
 with test_tabs
 

@@ -1,7 +1,6 @@
 import test_tabs { BrowserTab, css, open_tab }
-import ./helpers {
-  at_first, cards, decide, five, open_class, only_bob_spare, open_small_class, small_roster,
-}
+import ./classes { five, six_friends, small_cards, small_roster }
+import ./helpers { cards, decide, open_class, open_small_class }
 
 with test_tabs
 
@@ -22,7 +21,7 @@ test "a pasted roster replaces the invented class, and that can be undone" {
   expect tab.is_visible("Columns that won't be used: Phone.")
   tab.type("Title on the writers' pages", "Small College")
   tab.click("Use this roster")
-  expect cards(tab) == at_first and tab.is_visible("Small College")
+  expect cards(tab) == small_cards and tab.is_visible("Small College")
   tab.click("Undo")
   expect cards(tab).size == 12
 }
@@ -42,7 +41,7 @@ test "a mistake is pointed out, and the half-finished roster waits in its sectio
   expect tab.has_text(css(".verdict"), "Line 2: Silent should be yes or no, not “maybe”.")
   expect tab.count(css(".verdict button")) == 0
   tab.click("Desk")
-  expect cards(tab) == at_first
+  expect cards(tab) == small_cards
   tab.click("Roster")
   expect tab.value(field) == "Name,Silent\nAnn,maybe"
   tab.click("Discard edits")
@@ -50,7 +49,7 @@ test "a mistake is pointed out, and the half-finished roster waits in its sectio
 }
 
 test "latecomers' rows from a spreadsheet are refused until they come with its headings" {
-  sheet = only_bob_spare.replace(",", "\t")
+  sheet = six_friends.replace(",", "\t")
   latecomers = "Gus\t\tyes\tB\tChapel\tLaw\nHal\t4\t\tC\t\tArt"
   tab = open_class("Name\nZoë")
   tab.click("Roster")

@@ -1,5 +1,6 @@
 import test_tabs { css, open_tab, wait }
-import ./helpers { at_first, cards, decide, open_small_class }
+import ./classes { small_cards }
+import ./helpers { cards, decide, open_small_class }
 
 with test_tabs
 
@@ -39,7 +40,7 @@ test "a pin beyond a writer's offer is refused" {
   tab = open_small_class()
   for name in ["Ann", "Eve", "Hal", "Ivy"] { decide(tab, name, "Pin Bob") }
   expect tab.is_visible("All of Bob's letters are pinned. Unpin one, or raise the offer.")
-  expect cards(tab) == at_first
+  expect cards(tab) == small_cards
 }
 
 test "a forbidden pair is parted, can't be pinned, and is only listed in the private notes" {
@@ -65,7 +66,7 @@ test "someone who's forbidden every writer is unplaced until one is allowed" {
   tab.click("Done")
   tab.click("Private notes")
   tab.click("Allow Cat and Ivy")
-  expect cards(tab) == at_first
+  expect cards(tab) == small_cards
 }
 
 fn row(name: Str) -> Text { css(".writer .entry", showing: name) }
@@ -89,7 +90,7 @@ test "a drag to a forbidden writer, to oneself or within a card changes nothing"
   expect tab.is_visible("Nobody writes their own letter.")
   wait(1s)
   tab.drag(row("Bob"), row("Gus"))
-  expect cards(tab) == at_first and tab.count(css(".pin")) == 0
+  expect cards(tab) == small_cards and tab.count(css(".pin")) == 0
 }
 
 test "a name can be dragged to a card in a lower row, and Escape calls a drag off" {
@@ -102,7 +103,7 @@ test "a name can be dragged to a card in a lower row, and Escape calls a drag of
   tab.press("escape")
   tab.pointer_up()
   wait(1s)
-  expect cards(tab) == at_first
+  expect cards(tab) == small_cards
   tab.drag(row("Dan"), row("Ivy"))
   expect cards(tab)[2] == "Cat: Dan Fay Ivy"
 }

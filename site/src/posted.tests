@@ -1,13 +1,12 @@
-// Letters that are marked as posted, in the class of six.
+// Letters that are marked as posted, in the class with two staircases.
 import test_tabs { BrowserTab, css }
-import ./helpers { cards, decide, open_class, paste_roster, six, withdraw }
+import ./classes { two_staircases, two_staircases_cards }
+import ./helpers { cards, decide, open_class, paste_roster, withdraw }
 
 with test_tabs
 
-const at_first: List<Text> = ["Ann: Bob Cat Dan", "Bob: Ann Eve Fay"]
-
 fn open_with_cat_posted() -> BrowserTab {
-  tab = open_class(six)
+  tab = open_class(two_staircases)
   tab.click("Posted to Cat")
   tab
 }
@@ -22,7 +21,7 @@ test "a mark moves nobody, is counted, and lasts through a reload" {
   tab = open_with_cat_posted()
   expect tab.count(css(".toast")) == 0
   tab.reload()
-  expect cards(tab) == at_first and posted(tab) == ["Cat"]
+  expect cards(tab) == two_staircases_cards and posted(tab) == ["Cat"]
   expect tab.is_visible("1 of 6, and 1 of the 2 long-silent, have been posted a letter.")
   expect tab.texts(css(".sent")) == ["1 of 3 posted", "0 of 3 posted"]
 }
@@ -48,7 +47,7 @@ test "a writer's page marks a posted name where it was, and doesn't ask them to 
 }
 
 test "of two long-silent names, a page asks for the one that isn't posted" {
-  tab = open_class(six.replace("Dan,,", "Dan,,yes").replace("Fay,,", "Fay,,yes"))
+  tab = open_class(two_staircases.replace("Dan,,", "Dan,,yes").replace("Fay,,", "Fay,,yes"))
   tab.click("Posted to Cat")
   tab.click("Ann's page")
   expect tab.texts(css(".leaf h3")) == ["Cat", "Dan", "Bob"]
@@ -75,7 +74,7 @@ test "marks leave pins alone, and Undo takes back one press at a time" {
   tab.click("Posted to Fay")
   expect posted(tab) == ["Cat", "Ann", "Eve"] and tab.texts(css(".line:has(.pin) .name")) == ["Fay"]
   for _ in 0..2 { tab.click("Undo") }
-  expect posted(tab) == ["Cat"] and cards(tab) == at_first
+  expect posted(tab) == ["Cat"] and cards(tab) == two_staircases_cards
 }
 
 test "a posted letter can't be pinned to another writer, or forbidden" {
@@ -85,7 +84,7 @@ test "a posted letter can't be pinned to another writer, or forbidden" {
   tab.click(each("Pin Bob", "Forbid Ann"))
   expect tab.is_visible("Ann has already written to Cat.")
   tab.click("Done")
-  expect cards(tab) == at_first and tab.count(css(".pin, .apart")) == 0
+  expect cards(tab) == two_staircases_cards and tab.count(css(".pin, .apart")) == 0
 }
 
 test "a posted letter can't be dragged to another writer" {
@@ -93,7 +92,7 @@ test "a posted letter can't be dragged to another writer" {
   tab = open_with_cat_posted()
   tab.resize(1280, 1200)
   tab.drag(css("button.name", text: "Cat"), css(".writer .entry", showing: "Eve"))
-  expect tab.is_visible("Ann has already written to Cat.") and cards(tab) == at_first
+  expect tab.is_visible("Ann has already written to Cat.") and cards(tab) == two_staircases_cards
 }
 
 test "a withdrawal passes on only the unposted, and a return leaves what another has posted" {
@@ -121,11 +120,11 @@ test "a withdrawn writer's letter that's unmarked is passed on, and returns with
   tab.click("One more letter for Bob")
   expect cards(tab) == ["Bob: Ann Cat Dan Eve Fay"]
   tab.click("Bring back Ann")
-  expect cards(tab) == at_first
+  expect cards(tab) == two_staircases_cards
 }
 
 test "a posted letter doesn't give way to a pin, where an unposted one would" {
-  tab = open_class(six)
+  tab = open_class(two_staircases)
   decide(tab, "Eve", "Pin Ann")
   expect cards(tab) == ["Ann: Bob Dan Eve", "Bob: Ann Cat Fay"]
   tab.click("Undo")
@@ -157,14 +156,14 @@ fn open_with_two_posted_and_a_pin() -> BrowserTab {
 
 test "a roster can't give a writer fewer letters than they've posted" {
   tab = open_with_two_posted_and_a_pin()
-  paste_roster(tab, six.replace("Ann,3", each("Ann,1", "Ann,")))
+  paste_roster(tab, two_staircases.replace("Ann,3", each("Ann,1", "Ann,")))
   expect tab.texts(css(".verdict p")) == ["Line 2: Ann has already posted 2 letters."]
   expect tab.count(css(".verdict button")) == 0
 }
 
 test "a roster that respells a posted name warns of it, and can be used" {
   tab = open_with_two_posted_and_a_pin()
-  paste_roster(tab, six.replace("Cat", "Kat"))
+  paste_roster(tab, two_staircases.replace("Cat", "Kat"))
   expect tab.texts(css(".verdict .danger"))
     == ["Missing from this roster: Cat.", "Posted letters that would be forgotten: Cat."]
   tab.click("Use it, and keep the present pairs")
@@ -173,9 +172,9 @@ test "a roster that respells a posted name warns of it, and can be used" {
 
 test "a roster keeps posted letters ahead of a pin" {
   tab = open_with_two_posted_and_a_pin()
-  paste_roster(tab, six.replace("Cat", "Kat"))
+  paste_roster(tab, two_staircases.replace("Cat", "Kat"))
   tab.click("Discard edits")
-  paste_roster(tab, six.replace("Ann,3", "Ann,2"))
+  paste_roster(tab, two_staircases.replace("Ann,3", "Ann,2"))
   expect tab.texts(css(".verdict .danger"))
     == ["Ann's offer would go from 3 to 2.", "Bob's pin would be lost."]
   tab.click(each("Use it, and keep the present pairs", "Use it, and share out afresh"))
@@ -184,7 +183,7 @@ test "a roster keeps posted letters ahead of a pin" {
 }
 
 test "a mark in a tab that missed another's change is neither saved nor shown" {
-  tab = open_class(six)
+  tab = open_class(two_staircases)
   saved = tab.stored(:local, "reunion")
   tab.click("Posted to Cat")
   tab.store(:local, "reunion", saved, is_heard: false)

@@ -1,20 +1,10 @@
 // One writer takes over from another, by the choice in the withdrawal's dialog.
 import test_tabs { BrowserTab, css, open_tab }
-import ./helpers { cards, decide, only_bob_spare, open_class, withdraw }
+import ./classes { six_friends, six_friends_cards, six_friends_with_room }
+import ./helpers { cards, decide, open_class, withdraw }
 
 with test_tabs
 
-const friends = """
-  Name,Letters,Silent,Staircase,Choir,Subject
-  Ann,3,,A (1-3),,Law
-  Bob,6,,B,Chapel,Law
-  Cat,6,,C,Chapel,Art
-  Dan,,yes,A (1-3),,Law
-  Eve,,,A (1-3),,Art
-  Fay,,,A (1-3),,Art
-  """
-
-const at_first: List<Text> = ["Ann: Dan Eve Fay", "Bob: Ann Cat", "Cat: Bob"]
 const choice = "Who takes over"
 
 fn choices(tab: BrowserTab) -> List<Text> { tab.texts(css("dialog option")) }
@@ -30,7 +20,7 @@ fn hand_over(tab: BrowserTab, writer: Str, successor: Str) {
 }
 
 test "the preview follows the choice, which changes nothing and isn't remembered" {
-  tab = open_class(friends)
+  tab = open_class(six_friends_with_room)
   tab.click("Withdraw Ann")
   expect choices(tab) == ["Share them out", "Bob", "Cat"]
   expect tab.texts(css("dialog .name")) == ["Dan", "Eve", "Fay"]
@@ -47,13 +37,13 @@ test "the preview follows the choice, which changes nothing and isn't remembered
   expect heirs(tab) == ["Cat", "Cat", "Cat"] and tab.texts(css(".comparison dd"))[1] == "6 → 5"
 
   tab.click("Leave it as it is")
-  expect cards(tab) == at_first and tab.is_disabled("Undo")
+  expect cards(tab) == six_friends_cards and tab.is_disabled("Undo")
   tab.click("Withdraw Ann")
   expect tab.value(choice) == "" and heirs(tab) == ["Bob", "Cat", "Cat"]
 }
 
 test "only the successor's page changes, and the names return with the writer" {
-  tab = open_class(friends)
+  tab = open_class(six_friends_with_room)
   for button in ["Pages", "Every page", "Mark as handed out", "Desk"] { tab.click(button) }
   hand_over(tab, "Ann", "Bob")
   tab.reload()
@@ -65,24 +55,25 @@ test "only the successor's page changes, and the names return with the writer" {
   expect tab.texts(css(".leaf .notes p")) == ["New: Dan, Eve and Fay."]
 
   for button in ["Desk", "Bring back Ann"] { tab.click(button) }
-  expect cards(tab) == at_first and tab.texts(css(".standing")) == List.filled(3, "up to date")
+  expect cards(tab) == six_friends_cards
+    and tab.texts(css(".standing")) == List.filled(3, "up to date")
 }
 
 test "a takeover releases a pin, and one Undo takes it all back" {
   set_time_limit(120s)
-  tab = open_class(friends)
+  tab = open_class(six_friends_with_room)
   decide(tab, "Eve", "Pin Ann")
   hand_over(tab, "Ann", "Cat")
   taken_over: List<Text> = ["Bob: Ann Cat", "Cat: Bob Dan Eve Fay"]
   expect cards(tab) == taken_over and pinned(tab).is_empty()
   tab.click("Undo")
-  expect cards(tab) == at_first and pinned(tab) == ["Eve"]
+  expect cards(tab) == six_friends_cards and pinned(tab) == ["Eve"]
   tab.click("Redo")
   expect cards(tab) == taken_over and pinned(tab).is_empty()
 }
 
 test "names that were taken over may move when the class is shared afresh" {
-  tab = open_class(friends)
+  tab = open_class(six_friends_with_room)
   hand_over(tab, "Ann", "Bob")
   for button in ["Share out afresh…", "Share out"] { tab.click(button) }
   expect cards(tab) == ["Bob: Ann Cat Dan", "Cat: Bob Eve Fay"]
@@ -90,7 +81,7 @@ test "names that were taken over may move when the class is shared afresh" {
 
 test "a posted letter isn't taken over, even once it's unmarked" {
   set_time_limit(120s)
-  tab = open_class(friends)
+  tab = open_class(six_friends_with_room)
   tab.click("Posted to Eve")
   hand_over(tab, "Ann", "Bob")
   expect cards(tab) == ["Bob: Ann Cat Dan Fay", "Cat: Bob"]
@@ -100,7 +91,7 @@ test "a posted letter isn't taken over, even once it's unmarked" {
 }
 
 test "there's no choice without a name to pass on, or another writer" {
-  tab = open_class(friends)
+  tab = open_class(six_friends_with_room)
   for button in ["Mark all posted for Cat", "Withdraw Cat"] { tab.click(button) }
   expect not tab.is_visible(choice)
   for button in ["Withdraw", "Withdraw Ann"] { tab.click(button) }
@@ -127,7 +118,7 @@ test "with the choice untouched, the invented class is shared out as it always w
 fn shortfall(tab: BrowserTab) -> Text { tab.texts(css(".shortfall")).join("") }
 
 test "a successor's offer isn't stretched, and the dialog says how much more room is needed" {
-  tab = open_class(friends)
+  tab = open_class(six_friends_with_room)
   for _ in 0..3 { tab.click("One letter fewer for Bob") }
   tab.click("Withdraw Ann")
   expect shortfall(tab) == ""
@@ -143,7 +134,7 @@ test "a successor's offer isn't stretched, and the dialog says how much more roo
 
 test "a forbidden name is shared out instead, and the dialog doesn't say why" {
   set_time_limit(120s)
-  tab = open_class(friends)
+  tab = open_class(six_friends_with_room)
   decide(tab, "Eve", "Forbid Bob")
   tab.click("Withdraw Ann")
   tab.type(choice, "Bob")
@@ -154,7 +145,7 @@ test "a forbidden name is shared out instead, and the dialog doesn't say why" {
 }
 
 test "a successor's own letter is shared out instead" {
-  tab = open_class(friends)
+  tab = open_class(six_friends_with_room)
   for button in ["One more letter for Ann", "Withdraw Bob"] { tab.click(button) }
   tab.type(choice, "Cat")
   expect tab.texts(css("dialog .name")) == ["Ann", "Cat"] and heirs(tab) == ["Cat", "Ann"]
@@ -164,7 +155,7 @@ test "a successor's own letter is shared out instead" {
 
 test "the dialog doesn't say that the rest are shared out if one would be unplaced" {
   set_time_limit(120s)
-  tab = open_class(only_bob_spare)
+  tab = open_class(six_friends)
   tab.click("Withdraw Bob")
   tab.type(choice, "Cat")
   expect heirs(tab) == ["Unplaced", "Unplaced"]
@@ -187,7 +178,7 @@ test "the dialog doesn't say that the rest are shared out if one would be unplac
 }
 
 test "Undo's keys can't withdraw the chosen writer behind the dialog" {
-  tab = open_class(friends)
+  tab = open_class(six_friends_with_room)
   withdraw(tab, "Bob")
   for button in ["Bring back Bob", "Withdraw Ann"] { tab.click(button) }
   tab.type(choice, "Bob")
@@ -197,7 +188,7 @@ test "Undo's keys can't withdraw the chosen writer behind the dialog" {
 
 test "the choice works by keyboard" {
   set_time_limit(120s)
-  tab = open_class(friends)
+  tab = open_class(six_friends_with_room)
   tab.press_in("Withdraw Ann", "enter")
   tab.press("shift+tab")
   expect tab.is_focused(choice)
@@ -210,7 +201,7 @@ test "the choice works by keyboard" {
 test "the dialog fits a phone, with a long name chosen" {
   set_time_limit(120s)
   long_name = "Bartholomew Featherstonehaugh-Cholmondeley the Younger"
-  tab = open_class(friends.replace("Bob,6", "{long_name},2"))
+  tab = open_class(six_friends_with_room.replace("Bob,6", "{long_name},2"))
   tab.resize(360, 640)
   tab.click("Withdraw Ann")
   tab.type(choice, long_name)
@@ -226,7 +217,7 @@ test "the dialog fits a phone, with a long name chosen" {
 
 test "on a phone held sideways, the names can be scrolled to and the buttons stay in view" {
   set_time_limit(120s)
-  tab = open_class(friends)
+  tab = open_class(six_friends_with_room)
   tab.resize(740, 360)
   tab.click("Withdraw Ann")
   buttons = tab.bounding_box(css("dialog footer"))

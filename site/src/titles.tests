@@ -1,7 +1,8 @@
 // The invented class's title and notice belong only to a roster that's mostly its people.
 import json
 import test_tabs { BrowserTab, css, open_blank_tab, open_tab }
-import ./helpers { only_bob_spare, paste_roster }
+import ./classes { six_friends }
+import ./helpers { paste_roster }
 import ./reunion { Reunion }
 import ./rules/invented
 import ./rules/ledger { Ledger }
@@ -12,7 +13,7 @@ with test_tabs
 
 const title_field = "Title on the writers' pages"
 const fill = "Fill with the invented class"
-const with_harriet = "{only_bob_spare}\nHarriet Bell,,,B,,Law"
+const with_harriet = "{six_friends}\nHarriet Bell,,,B,,Law"
 
 fn use_roster(tab: BrowserTab) { tab.click(css(".verdict .primary")) }
 
@@ -28,7 +29,7 @@ test "a class that's pasted over the invented rows isn't called invented" {
   set_time_limit(120s)
   tab = open_tab("/")
   for button in ["Roster", fill] { tab.click(button) }
-  paste_roster(tab, only_bob_spare)
+  paste_roster(tab, six_friends)
   use_roster(tab)
   expect billing(tab) == ("Class reunion", false)
 }
@@ -52,11 +53,11 @@ test "the invented class keeps its title and its notice when someone is added" {
 test "a class keeps its own title, though the invented rows were in the field meanwhile" {
   set_time_limit(120s)
   tab = open_tab("/")
-  paste_roster(tab, only_bob_spare)
+  paste_roster(tab, six_friends)
   tab.type(title_field, "Our year")
   use_roster(tab)
   for button in ["Roster", fill] { tab.click(button) }
-  paste_roster(tab, "{only_bob_spare}\nGus")
+  paste_roster(tab, "{six_friends}\nGus")
   use_roster(tab)
   expect billing(tab) == ("Our year", false)
 }
@@ -106,7 +107,7 @@ test "a title that's typed is kept, even the invented one, through a reload and 
   if not is_typed_first { tab.click(fill) }
   tab.type(title_field, title)
   if is_typed_first { tab.click(fill) }
-  paste_roster(tab, only_bob_spare)
+  paste_roster(tab, six_friends)
   use_roster(tab)
   expect billing(tab) == (title, false)
   tab.reload()

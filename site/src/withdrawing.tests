@@ -1,5 +1,6 @@
 import test_tabs { css, open_tab }
-import ./helpers { at_first, cards, open_small_class, withdraw }
+import ./classes { small_cards }
+import ./helpers { cards, open_small_class, withdraw }
 
 with test_tabs
 
@@ -24,7 +25,7 @@ test "closing the preview changes nothing" {
   tab = open_small_class()
   tab.click("Withdraw Cat")
   tab.press("escape")
-  expect cards(tab) == at_first and tab.is_disabled("Undo")
+  expect cards(tab) == small_cards and tab.is_disabled("Undo")
 }
 
 test "a writer who comes back after a reload gets their names back" {
@@ -33,7 +34,7 @@ test "a writer who comes back after a reload gets their names back" {
   tab.reload()
   expect cards(tab) == without_cat
   tab.click("Bring back Cat")
-  expect cards(tab) == at_first and tab.count(css(".tray")) == 0
+  expect cards(tab) == small_cards and tab.count(css(".tray")) == 0
 }
 
 test "if every writer withdraws, the whole class is unplaced" {
@@ -50,11 +51,11 @@ test "a change can be undone and redone, by the buttons or the keys" {
   tab = open_small_class()
   withdraw(tab, "Cat")
   tab.click("Undo")
-  expect cards(tab) == at_first
+  expect cards(tab) == small_cards
   tab.click("Redo")
   expect cards(tab) == without_cat
   tab.press("ctrl+z")
-  expect cards(tab) == at_first
+  expect cards(tab) == small_cards
 }
 
 test "another tab's change closes the dialog, and can't be undone from here" {
@@ -62,7 +63,7 @@ test "another tab's change closes the dialog, and can't be undone from here" {
   withdraw(tab, "Cat")
   tab.click("Withdraw Bob")
   open_tab("/").click("Bring back Cat")
-  expect cards(tab) == at_first and tab.is_disabled("Undo") and tab.count(css("dialog")) == 0
+  expect cards(tab) == small_cards and tab.is_disabled("Undo") and tab.count(css("dialog")) == 0
 }
 
 test "a tab that missed another's change doesn't save over it" {
@@ -72,7 +73,7 @@ test "a tab that missed another's change doesn't save over it" {
   tab.store(:local, "reunion", saved, is_heard: false)
   withdraw(tab, "Bob")
   expect tab.is_visible("This was changed in another tab. Have a look, and try again.")
-  expect cards(tab) == at_first and tab.is_disabled("Undo")
+  expect cards(tab) == small_cards and tab.is_disabled("Undo")
 }
 
 test "a writer who comes back doesn't take a name from the one they inherited it from" {
@@ -80,5 +81,5 @@ test "a writer who comes back doesn't take a name from the one they inherited it
   for name in ["Cat", "Ann"] { withdraw(tab, name) }
   tab.reload()
   for name in each(["Cat", "Ann"], ["Ann", "Cat"]) { tab.click("Bring back {name}") }
-  expect cards(tab) == at_first
+  expect cards(tab) == small_cards
 }
