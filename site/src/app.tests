@@ -1,5 +1,8 @@
 import test_tabs { BrowserTab, css, open_tab }
-import ./helpers { cards, open_class, open_small_class, withdraw }
+import ./helpers {
+  cards, hand_out_every_page, open_class, open_small_class, reasons, successor_field, unplaced,
+  withdraw,
+}
 
 with test_tabs
 
@@ -22,7 +25,7 @@ test "the desk shows each writer's names, with reasons and totals" {
   ]
   expect tab.texts(css(".writer .line:has(.seal) .name")) == ["Gus", "Hal", "Fay"]
   expect tab.texts(css(".writer .entry:has(.stranger) .name")) == ["Ivy"]
-  expect tab.texts(css(".writer .reason")) == [
+  expect reasons(tab) == [
     "sang together in first year",
     "read Law together",
     "same staircase in first and second years",
@@ -79,9 +82,9 @@ test "in the largest class, a writer takes over every name but their own" {
   rows = List.filled_by(1000, i => "P{i},{if i < 2 { 1000 } else { 0 }},{i % 4 == 0},S{i % 2}")
   tab = open_class("Name,Letters,Silent,Staircase\n{rows.join("\n")}")
   tab.click("Withdraw P0")
-  tab.type("Who takes over", "P1")
+  tab.type(successor_field, "P1")
   tab.click("Withdraw")
-  expect tab.count(css(".writer .name")) == 999 and tab.texts(css(".unplaced .name")) == ["P1"]
+  expect tab.count(css(".writer .name")) == 999 and unplaced(tab) == ["P1"]
 }
 
 test "the largest class keeps its marks through a withdrawal" {
@@ -89,7 +92,7 @@ test "the largest class keeps its marks through a withdrawal" {
   tab = open_largest_class()
   tab.click("Mark all posted for P3")
   posted = tab.count(css(".writer:nth-child(4) .name"))
-  for button in ["Pages", "Every page", "Mark as handed out", "Desk"] { tab.click(button) }
+  hand_out_every_page(tab)
   withdraw(tab, "P3")
   expect tab.count(css(".kept .name")) == posted and tab.count(css(".unplaced, .resend")) == 0
   expect tab.texts(css(".standing")) == List.filled(11, "up to date")

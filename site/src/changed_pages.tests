@@ -1,7 +1,7 @@
 // Pages that are marked as handed out, and what they say once they've changed.
-import test_tabs { BrowserTab, css, open_blank_tab }
+import test_tabs { BrowserTab, css }
 import ./classes { two_staircases }
-import ./helpers { decide, open_class, paste_roster, withdraw }
+import ./helpers { correct_roster, decide, hand_out_every_page, open_class, open_save, withdraw }
 
 with test_tabs
 
@@ -38,12 +38,6 @@ fn read_pages(tab: BrowserTab) -> (List<Text>, Text) {
   (notes, tab.copied() else "")
 }
 
-fn open_handed_out() -> BrowserTab {
-  tab = open_class(two_staircases)
-  hand_out(tab, "Every page")
-  tab
-}
-
 test "only marking hands a page out, only those on show, and it can be undone" {
   tab = open_class(two_staircases)
   show(tab, "Bob")
@@ -59,16 +53,17 @@ test "only marking hands a page out, only those on show, and it can be undone" {
 
 test "a page is changed just while its names differ, and never says why" {
   set_time_limit(120s)
-  tab = open_handed_out()
+  tab = open_class(two_staircases)
+  hand_out_every_page(tab)
   tab.click("Posted to Fay")
   expect standings(tab) == ["up to date", "up to date"]
   decide(tab, "Dan", "Pin Bob")
-  pinned = read_pages(tab)
-  expect pinned.0 == ["Ann: No longer needed: Dan.", "Bob: New: Dan."]
+  after_pin = read_pages(tab)
+  expect after_pin.0 == ["Ann: No longer needed: Dan.", "Bob: New: Dan."]
   tab.click("Undo")
   expect standings(tab) == ["up to date", "up to date"]
   decide(tab, "Dan", "Forbid Ann")
-  expect read_pages(tab) == pinned
+  expect read_pages(tab) == after_pin
 
   hand_out(tab, "Bob")
   expect standings(tab) == ["changed", "up to date"]
@@ -78,12 +73,12 @@ test "a page is changed just while its names differ, and never says why" {
 }
 
 test "the record lasts through a corrected roster and a reload, and the notes are copied" {
-  tab = open_handed_out()
-  paste_roster(
+  tab = open_class(two_staircases)
+  hand_out_every_page(tab)
+  correct_roster(
     tab,
     two_staircases.replace("\nFay,,,B,", "").replace("1 Mill Lane", "2 High Street"),
   )
-  tab.click("Use it, and keep the present pairs")
   tab.reload()
   (notes, copied) = read_pages(tab)
   expect notes == ["Ann: New address: Cat.", "Bob: No longer needed: Fay."]
@@ -132,7 +127,7 @@ test "a tab that missed another's change doesn't mark pages that it hasn't shown
   saved = tab.stored(:local, "reunion")
   decide(tab, "Dan", "Pin Bob")
   tab.store(:local, "reunion", saved, is_heard: false)
-  hand_out(tab, "Every page")
+  hand_out_every_page(tab)
   expect standings(tab) == ["not handed out", "not handed out"]
 }
 
@@ -141,13 +136,11 @@ const unmarked_save: Str = embed "unmarked_save.json"
 
 test "an older save has no marks, and a withdrawal changes four pages until the writer returns" {
   set_time_limit(120s)
-  tab = open_blank_tab()
-  tab.store(:local, "reunion", unmarked_save)
-  tab.visit("/")
+  tab = open_save(unmarked_save)
   expect tab.count(css(".alert")) == 0
   expect tab.is_visible("0 of 96, and 0 of the 29 long-silent, have been posted a letter.")
   expect standings(tab) == List.filled(12, "not handed out")
-  hand_out(tab, "Every page")
+  hand_out_every_page(tab)
   withdraw(tab, "Raymond Chan")
   show(tab, "Changed pages")
   tab.set_printing(true)

@@ -1,12 +1,11 @@
 // What the page says of someone who's unplaced, while volunteers may be watching.
 import test_tabs { BrowserTab, css }
 import ./classes { six_friends }
-import ./helpers { decide, open_class }
+import ./helpers { decide, open_class, successor_field }
 
 with test_tabs
 
 const no_spare = "No writer who could take them has a letter to spare."
-const choice = "Who takes over"
 
 fn previewed_reasons(tab: BrowserTab) -> List<Text> {
   tab.texts(css("dialog .entry:has(.danger) .reason"))
@@ -18,7 +17,7 @@ test "only Eve's own dialog says that she's unplaced because of a forbidden pair
   decide(tab, "Eve", "Forbid Bob")
   tab.click("Withdraw Ann")
   expect previewed_reasons(tab) == [no_spare]
-  tab.type(choice, "Bob")
+  tab.type(successor_field, "Bob")
   expect previewed_reasons(tab) == [no_spare]
   tab.click("Withdraw")
   expect tab.texts(css(".unplaced .reason, .withdrawn .entry:has(.danger) .reason"))

@@ -1,13 +1,11 @@
 // A name that's dragged is pinned only to the writer on whose card it's let go.
 import test_tabs { BrowserTab, css, open_tab, wait }
 import ./classes { small_cards }
-import ./helpers { cards, open_small_class }
+import ./helpers { cards, open_small_class, row }
 
 with test_tabs
 
 fn card(writer: Str) -> Text { ".writer[aria-label=\"{writer}'s names\"]" }
-
-fn row(name: Str) -> Text { css(".writer .entry", showing: name) }
 
 fn pinned_to(tab: BrowserTab, writer: Str) -> List<Text> {
   tab.texts(css("{card(writer)} .line:has(.pin) .name"))

@@ -1,6 +1,6 @@
-import test_tabs { BrowserTab, css, open_tab }
+import test_tabs { css, open_tab }
 import ./classes { five }
-import ./helpers { cards, decide, open_class, paste_roster, withdraw }
+import ./helpers { cards, correct_roster, decide, open_class, reasons, unplaced, withdraw }
 
 with test_tabs
 
@@ -12,13 +12,6 @@ const four = """
   Cat,,,A (1)
   Dan,,yes,A (1)
   """
-
-fn unplaced(tab: BrowserTab) -> List<Text> { tab.texts(css(".unplaced .name")).sorted() }
-
-fn correct_roster(tab: BrowserTab, text: Str) {
-  paste_roster(tab, text)
-  tab.click("Use it, and keep the present pairs")
-}
 
 test "pinning a long-silent classmate costs a volunteer their letter, and moves nobody else" {
   set_time_limit(120s)
@@ -102,7 +95,7 @@ test "a pin passes on a name who can take the letter that it frees" {
   expect cards(tab) == ["Ann: Bob Cat Dan", "Bob: Ann Eve"]
   decide(tab, "Eve", "Pin Ann")
   expect cards(tab) == ["Ann: Bob Dan Eve", "Bob: Ann Cat"] and unplaced(tab) == []
-  expect tab.texts(css(".writer .reason")).last() == "read Art together"
+  expect reasons(tab).last() == "read Art together"
 }
 
 test "a lowered offer gives up a close tie to spare someone a stranger" {

@@ -1,36 +1,30 @@
-import test_tabs { BrowserTab, css, open_blank_tab, open_tab }
-import ./helpers { cards }
+import test_tabs { css, open_tab }
+import ./helpers { cards, keep_pairs, open_save, reasons, start_with }
+import ./rules/samples { no_tie }
 
 with test_tabs
 
-const no_tie = "same class, no closer tie on record"
-
-// Pastes a spreadsheet with these cells under one heading. Ann is the only writer.
-fn paste_column(heading: Str, cells: [Str]) -> BrowserTab {
+// A spreadsheet with these cells under one heading. Ann is the only writer.
+fn column(heading: Str, cells: [Str]) -> Text {
   starts = ["Ann\t3", "Bob\t", "Cat\t", "Dan\t"]
   rows = List.filled_by(cells.size, i => "{starts[i]}\t{cells[i]}")
-  tab = open_tab("/")
-  tab.click("Paste in your own roster")
-  tab.paste("Rows of the roster", "Name\tLetters\t{heading}\n{rows.join("\n")}")
-  tab.click("Use this roster")
-  tab
+  "Name\tLetters\t{heading}\n{rows.join("\n")}"
 }
 
-fn reasons(tab: BrowserTab) -> List<Text> { tab.texts(css(".writer .reason")) }
-
 test "each entry of a list with commas makes a tie, and a comma at the end makes none" {
-  tab = paste_column("Team", ["Hockey, Cricket,", "Cricket", "Tennis,"])
+  tab = start_with(column("Team", ["Hockey, Cricket,", "Cricket", "Tennis,"]))
   expect reasons(tab) == ["Cricket together", no_tie]
 }
 
 test "years belong to the entry that they follow, and a comma in brackets lists years" {
-  tab = paste_column("Clubs", ["Chess,Drama (2, 4)", "Chess (1)", "Drama (1)", "Film, Drama (4)"])
+  clubs = column("Clubs", ["Chess,Drama (2, 4)", "Chess (1)", "Drama (1)", "Film, Drama (4)"])
+  tab = start_with(clubs)
   expect reasons(tab) == ["Chess together in first year", no_tie, "Drama together in fourth year"]
 }
 
 test "a subject with a comma is one subject" {
   subject = "Politics, Philosophy and Economics"
-  tab = paste_column("Subject", [subject, subject, "Politics"])
+  tab = start_with(column("Subject", [subject, subject, "Politics"]))
   expect reasons(tab) == ["read {subject} together", no_tie]
 }
 
@@ -46,16 +40,14 @@ test "the guide beside the roster gives the rule and its limit" {
 const unsplit_save: Str = embed "unsplit_save.json"
 
 test "a saved class opens as it was, and its lists are split when its roster is next used" {
-  tab = open_blank_tab()
-  tab.store(:local, "reunion", unsplit_save)
-  tab.visit("/")
+  tab = open_save(unsplit_save)
   expect cards(tab) == ["Ann: Cat", "Bob: Dan"] and reasons(tab) == [no_tie, no_tie]
 
   tab.click("Roster")
-  tab.click("Use it, and keep the present pairs")
+  tab.click(keep_pairs)
   expect cards(tab) == ["Ann: Cat", "Bob: Dan"] and reasons(tab) == [no_tie, "Tennis together"]
   tab.click("Roster")
-  expect tab.is_disabled("Use it, and keep the present pairs")
+  expect tab.is_disabled(keep_pairs)
 
   tab.click("Undo")
   tab.click("Use it, and share out afresh")
@@ -64,6 +56,6 @@ test "a saved class opens as it was, and its lists are split when its roster is 
 }
 
 test "two people with nothing on record didn't share a staircase" {
-  tab = paste_column("Staircase", ["--; #N/A", "--", "#N/A"])
+  tab = start_with(column("Staircase", ["--; #N/A", "--", "#N/A"]))
   expect reasons(tab) == [no_tie, no_tie]
 }

@@ -1,25 +1,20 @@
-import test_tabs { BrowserTab, css, open_tab }
+import test_tabs { css, open_tab }
 import ./classes { five, six_friends, small_cards, small_roster }
-import ./helpers { cards, decide, open_class, open_small_class }
+import ./helpers {
+  cards, decide, keep_pairs, open_class, open_file, open_small_class, paste_roster, rows_field,
+  title_field, unplaced,
+}
 
 with test_tabs
-
-const field = "Rows of the roster"
-const keep = "Use it, and keep the present pairs"
-
-fn paste_over(tab: BrowserTab, text: Str) {
-  tab.type(field, "")
-  tab.paste(field, text)
-}
 
 test "a pasted roster replaces the invented class, and that can be undone" {
   tab = open_tab("/")
   tab.click("Paste in your own roster")
-  expect tab.value(field) == ""
-  tab.paste(field, small_roster.replace(",", "\t").replace("Address", "Phone"))
+  expect tab.value(rows_field) == ""
+  tab.paste(rows_field, small_roster.replace(",", "\t").replace("Address", "Phone"))
   expect tab.is_visible("9 classmates, 3 long-silent, and 3 volunteers offering 11 letters.")
   expect tab.is_visible("Columns that won't be used: Phone.")
-  tab.type("Title on the writers' pages", "Small College")
+  tab.type(title_field, "Small College")
   tab.click("Use this roster")
   expect cards(tab) == small_cards and tab.is_visible("Small College")
   tab.click("Undo")
@@ -29,48 +24,47 @@ test "a pasted roster replaces the invented class, and that can be undone" {
 test "a different class doesn't inherit the invented title" {
   tab = open_tab("/")
   tab.click("Roster")
-  tab.type(field, "Name\nAnn")
+  tab.type(rows_field, "Name\nAnn")
   tab.click("Use this roster")
-  expect tab.is_visible("Class reunion") and tab.texts(css(".unplaced .name")) == ["Ann"]
+  expect tab.is_visible("Class reunion") and unplaced(tab) == ["Ann"]
 }
 
 test "a mistake is pointed out, and the half-finished roster waits in its section" {
   tab = open_small_class()
   tab.click("Roster")
-  tab.type(field, "Name,Silent\nAnn,maybe")
+  tab.type(rows_field, "Name,Silent\nAnn,maybe")
   expect tab.has_text(css(".verdict"), "Line 2: Silent should be yes or no, not “maybe”.")
   expect tab.count(css(".verdict button")) == 0
   tab.click("Desk")
   expect cards(tab) == small_cards
   tab.click("Roster")
-  expect tab.value(field) == "Name,Silent\nAnn,maybe"
+  expect tab.value(rows_field) == "Name,Silent\nAnn,maybe"
   tab.click("Discard edits")
-  expect tab.value(field).contains("1 Mill Lane") and tab.is_disabled(keep)
+  expect tab.value(rows_field).contains("1 Mill Lane") and tab.is_disabled(keep_pairs)
 }
 
 test "latecomers' rows from a spreadsheet are refused until they come with its headings" {
   sheet = six_friends.replace(",", "\t")
   latecomers = "Gus\t\tyes\tB\tChapel\tLaw\nHal\t4\t\tC\t\tArt"
   tab = open_class("Name\nZoë")
-  tab.click("Roster")
-  paste_over(tab, sheet)
+  paste_roster(tab, sheet)
   tab.click("Use this roster")
   tab.click("Roster")
-  paste_over(tab, "{tab.value(field)}{latecomers}")
+  paste_roster(tab, "{tab.value(rows_field)}{latecomers}")
   expect tab.texts(css(".verdict p")) == [
     "Line 8: This row has tabs, but the headings don't. Paste the whole spreadsheet again, with its headings.",
   ]
   expect tab.count(css(".verdict button")) == 0
-  paste_over(tab, "{sheet}\n{latecomers}")
+  paste_roster(tab, "{sheet}\n{latecomers}")
   expect tab.is_visible("8 classmates, 2 long-silent, and 4 volunteers offering 14 letters.")
 }
 
 test "a corrected roster keeps a forbidden pair apart, whether or not it's shared afresh" {
-  (button, ivys_writer) = each((keep, "Cat"), ("Use it, and share out afresh", "Ann"))
+  (button, ivys_writer) = each((keep_pairs, "Cat"), ("Use it, and share out afresh", "Ann"))
   tab = open_small_class()
   decide(tab, "Dan", "Forbid Ann")
   tab.click("Roster")
-  paste_over(tab, tab.value(field).replace("Ivy,,,A (3)", "Ivy,,,A (1)"))
+  paste_roster(tab, tab.value(rows_field).replace("Ivy,,,A (3)", "Ivy,,,A (1)"))
   tab.click(button)
   expect cards(tab)[2].starts_with("Cat: Dan")
   expect cards(tab).any(card => card.starts_with(ivys_writer) and card.ends_with("Ivy"))
@@ -78,8 +72,7 @@ test "a corrected roster keeps a forbidden pair apart, whether or not it's share
 
 test "a roster warns if it would undo what was decided on the desk" {
   tab = open_small_class()
-  tab.click("Roster")
-  paste_over(tab, small_roster.replace("Dan", "Daniel"))
+  paste_roster(tab, small_roster.replace("Dan", "Daniel"))
   tab.click("Desk")
   decide(tab, "Dan", "Forbid Ann")
   tab.click("One letter fewer for Ann")
@@ -93,10 +86,9 @@ test "a roster warns if it would undo what was decided on the desk" {
 
 test "a corrected roster names those whom it drops or respells, and can still be used" {
   tab = open_class(five)
-  tab.click("Roster")
-  paste_over(tab, five.replace("Cat", "Kat").replace("Dan", "DAN").replace("Eve,,B,", "Fay,,,"))
+  paste_roster(tab, five.replace("Cat", "Kat").replace("Dan", "DAN").replace("Eve,,B,", "Fay,,,"))
   expect tab.texts(css(".verdict .danger")) == ["Missing from this roster: Cat and Eve."]
-  tab.click(keep)
+  tab.click(keep_pairs)
   expect tab.texts(css(".writer .name")).sorted() == ["Ann", "Bob", "DAN", "Fay", "Kat"]
 }
 
@@ -104,19 +96,18 @@ test "of twelve who are missing, it names ten and counts the rest" {
   set_time_limit(120s)
   tab = open_tab("/")
   tab.click("Roster")
-  paste_over(tab, tab.value(field).lines()[..85].join("\n"))
+  paste_roster(tab, tab.value(rows_field).lines()[..85].join("\n"))
   expect tab.texts(css(".verdict .danger")) == [
     "Missing from this roster: Bronwen Walters, Felix Weiss, Camilla Whitlock, Desmond Wilde, Janet Winslow, Michael Wong, Olivia Wren, Crispin Wyatt, Theresa Yardley, Emre Yilmaz and 2 more.",
   ]
-  tab.click(keep)
+  tab.click(keep_pairs)
   expect tab.texts(css(".totals dd"))[0] == "84 of 84"
 }
 
 test "a roster can come from a file, or be the invented one again" {
   tab = open_small_class()
   tab.click("Roster")
-  tab.add_file("class.csv", "text/csv", "Name,Letters\nZoë,1".bytes)
-  tab.drop_files(css(".fields"), ["class.csv"])
+  open_file(tab, "Name,Letters\nZoë,1".bytes)
   expect tab.is_visible("1 classmate, 0 long-silent, and 1 volunteer offering 1 letter.")
   tab.click("Fill with the invented class")
   tab.click("Use this roster")

@@ -1,6 +1,6 @@
 import test_tabs { css, open_tab, wait }
 import ./classes { small_cards }
-import ./helpers { cards, decide, open_small_class }
+import ./helpers { cards, decide, open_small_class, pinned, row }
 
 with test_tabs
 
@@ -20,7 +20,7 @@ test "pinning to a full writer says who made room" {
   decide(tab, "Ivy", "Pin Bob")
   expect cards(tab) == ["Ann: Bob Cat Dan Gus", "Bob: Eve Hal Ivy", "Cat: Ann Fay"]
   expect tab.is_visible("Ivy is pinned to Bob. Ann goes to Cat.")
-  expect tab.texts(css(".line:has(.pin) .name")) == ["Ivy"]
+  expect pinned(tab) == ["Ivy"]
   decide(tab, "Ivy", "Unpin Bob")
   expect tab.count(css(".pin")) == 0 and cards(tab)[1] == "Bob: Eve Hal Ivy"
 }
@@ -69,14 +69,12 @@ test "someone who's forbidden every writer is unplaced until one is allowed" {
   expect cards(tab) == small_cards
 }
 
-fn row(name: Str) -> Text { css(".writer .entry", showing: name) }
-
 test "dragging a name to another writer pins it there" {
   tab = open_small_class()
   tab.resize(1280, 1200)
   tab.drag(row("Dan"), row("Ivy"))
   expect cards(tab) == ["Ann: Bob Cat Gus", "Bob: Ann Eve Hal", "Cat: Dan Fay Ivy"]
-  expect tab.texts(css(".line:has(.pin) .name")) == ["Dan"] and tab.count(css("dialog")) == 0
+  expect pinned(tab) == ["Dan"] and tab.count(css("dialog")) == 0
 }
 
 test "a drag to a forbidden writer, to oneself or within a card changes nothing" {

@@ -1,7 +1,9 @@
 // Letters that are marked as posted, in the class with two staircases.
 import test_tabs { BrowserTab, css }
 import ./classes { two_staircases, two_staircases_cards }
-import ./helpers { cards, decide, open_class, paste_roster, withdraw }
+import ./helpers {
+  cards, decide, keep_pairs, open_class, paste_roster, pinned, row, unplaced, withdraw,
+}
 
 with test_tabs
 
@@ -14,8 +16,6 @@ fn open_with_cat_posted() -> BrowserTab {
 fn posted(tab: BrowserTab) -> List<Text> {
   tab.texts(css(".writer .name, .kept .name")).filter(name => tab.is_checked("Posted to {name}"))
 }
-
-fn unplaced(tab: BrowserTab) -> List<Text> { tab.texts(css(".unplaced .name")) }
 
 test "a mark moves nobody, is counted, and lasts through a reload" {
   tab = open_with_cat_posted()
@@ -72,7 +72,7 @@ test "marks leave pins alone, and Undo takes back one press at a time" {
   expect posted(tab) == ["Cat", "Ann", "Eve", "Fay"] and tab.is_disabled("Mark all posted for Bob")
   expect tab.is_visible("4 of 6, and 2 of the 2 long-silent, have been posted a letter.")
   tab.click("Posted to Fay")
-  expect posted(tab) == ["Cat", "Ann", "Eve"] and tab.texts(css(".line:has(.pin) .name")) == ["Fay"]
+  expect posted(tab) == ["Cat", "Ann", "Eve"] and pinned(tab) == ["Fay"]
   for _ in 0..2 { tab.click("Undo") }
   expect posted(tab) == ["Cat"] and cards(tab) == two_staircases_cards
 }
@@ -91,7 +91,7 @@ test "a posted letter can't be dragged to another writer" {
   set_time_limit(120s)
   tab = open_with_cat_posted()
   tab.resize(1280, 1200)
-  tab.drag(css("button.name", text: "Cat"), css(".writer .entry", showing: "Eve"))
+  tab.drag(css("button.name", text: "Cat"), row("Eve"))
   expect tab.is_visible("Ann has already written to Cat.") and cards(tab) == two_staircases_cards
 }
 
@@ -166,7 +166,7 @@ test "a roster that respells a posted name warns of it, and can be used" {
   paste_roster(tab, two_staircases.replace("Cat", "Kat"))
   expect tab.texts(css(".verdict .danger"))
     == ["Missing from this roster: Cat.", "Posted letters that would be forgotten: Cat."]
-  tab.click("Use it, and keep the present pairs")
+  tab.click(keep_pairs)
   expect posted(tab) == ["Dan"]
 }
 
@@ -177,7 +177,7 @@ test "a roster keeps posted letters ahead of a pin" {
   paste_roster(tab, two_staircases.replace("Ann,3", "Ann,2"))
   expect tab.texts(css(".verdict .danger"))
     == ["Ann's offer would go from 3 to 2.", "Bob's pin would be lost."]
-  tab.click(each("Use it, and keep the present pairs", "Use it, and share out afresh"))
+  tab.click(each(keep_pairs, "Use it, and share out afresh"))
   expect cards(tab) == ["Ann: Cat Dan", "Bob: Ann Eve Fay"]
   expect posted(tab) == ["Cat", "Dan"] and unplaced(tab) == ["Bob"]
 }

@@ -1,21 +1,20 @@
 // One writer takes over from another, by the choice in the withdrawal's dialog.
 import test_tabs { BrowserTab, css, open_tab }
 import ./classes { six_friends, six_friends_cards, six_friends_with_room }
-import ./helpers { cards, decide, open_class, withdraw }
+import ./helpers {
+  cards, decide, hand_out_every_page, open_class, pinned, reasons, successor_field, withdraw,
+}
+import ./rules/samples { no_tie }
 
 with test_tabs
-
-const choice = "Who takes over"
 
 fn choices(tab: BrowserTab) -> List<Text> { tab.texts(css("dialog option")) }
 
 fn heirs(tab: BrowserTab) -> List<Text> { tab.texts(css("dialog .heir")) }
 
-fn pinned(tab: BrowserTab) -> List<Text> { tab.texts(css(".line:has(.pin) .name")) }
-
 fn hand_over(tab: BrowserTab, writer: Str, successor: Str) {
   tab.click("Withdraw {writer}")
-  tab.type(choice, successor)
+  tab.type(successor_field, successor)
   tab.click("Withdraw")
 }
 
@@ -26,29 +25,28 @@ test "the preview follows the choice, which changes nothing and isn't remembered
   expect tab.texts(css("dialog .name")) == ["Dan", "Eve", "Fay"]
   expect heirs(tab) == ["Bob", "Cat", "Cat"]
 
-  tab.type(choice, "Bob")
+  tab.type(successor_field, "Bob")
   expect heirs(tab) == ["Bob", "Bob", "Bob"]
   expect tab.texts(css(".comparison dd")) == ["6 → 6", "6 → 4", "0–1 → 0–1"]
-  stranger = "same class, no closer tie on record"
-  expect tab.texts(css("dialog .reason")) == ["read Law together", stranger, stranger]
-  tab.type(choice, "Share them out")
+  expect tab.texts(css("dialog .reason")) == ["read Law together", no_tie, no_tie]
+  tab.type(successor_field, "Share them out")
   expect heirs(tab) == ["Bob", "Cat", "Cat"]
-  tab.type(choice, "Cat")
+  tab.type(successor_field, "Cat")
   expect heirs(tab) == ["Cat", "Cat", "Cat"] and tab.texts(css(".comparison dd"))[1] == "6 → 5"
 
   tab.click("Leave it as it is")
   expect cards(tab) == six_friends_cards and tab.is_disabled("Undo")
   tab.click("Withdraw Ann")
-  expect tab.value(choice) == "" and heirs(tab) == ["Bob", "Cat", "Cat"]
+  expect tab.value(successor_field) == "" and heirs(tab) == ["Bob", "Cat", "Cat"]
 }
 
 test "only the successor's page changes, and the names return with the writer" {
   tab = open_class(six_friends_with_room)
-  for button in ["Pages", "Every page", "Mark as handed out", "Desk"] { tab.click(button) }
+  hand_out_every_page(tab)
   hand_over(tab, "Ann", "Bob")
   tab.reload()
   expect cards(tab) == ["Bob: Ann Cat Dan Eve Fay", "Cat: Bob"] and pinned(tab).is_empty()
-  expect tab.texts(css(".writer .reason"))[2] == "read Law together"
+  expect reasons(tab)[2] == "read Law together"
   expect tab.texts(css(".withdrawn .heir")) == ["Bob", "Bob", "Bob"]
   expect tab.texts(css(".standing")) == ["changed", "up to date"]
   tab.click("Bob's page")
@@ -93,11 +91,11 @@ test "a posted letter isn't taken over, even once it's unmarked" {
 test "there's no choice without a name to pass on, or another writer" {
   tab = open_class(six_friends_with_room)
   for button in ["Mark all posted for Cat", "Withdraw Cat"] { tab.click(button) }
-  expect not tab.is_visible(choice)
+  expect not tab.is_visible(successor_field)
   for button in ["Withdraw", "Withdraw Ann"] { tab.click(button) }
-  expect tab.is_visible(choice) and choices(tab) == ["Share them out", "Bob"]
+  expect tab.is_visible(successor_field) and choices(tab) == ["Share them out", "Bob"]
   for button in ["Withdraw", "Withdraw Bob"] { tab.click(button) }
-  expect not tab.is_visible(choice) and heirs(tab) == List.filled(5, "Unplaced")
+  expect not tab.is_visible(successor_field) and heirs(tab) == List.filled(5, "Unplaced")
 }
 
 test "with the choice untouched, the invented class is shared out as it always was" {
@@ -122,9 +120,9 @@ test "a successor's offer isn't stretched, and the dialog says how much more roo
   for _ in 0..3 { tab.click("One letter fewer for Bob") }
   tab.click("Withdraw Ann")
   expect shortfall(tab) == ""
-  tab.type(choice, "Cat")
+  tab.type(successor_field, "Cat")
   expect shortfall(tab) == ""
-  tab.type(choice, "Bob")
+  tab.type(successor_field, "Bob")
   expect heirs(tab) == ["Bob", "Cat", "Cat"]
   expect shortfall(tab)
     == "Bob can take only 1 of the 3 names, so the rest are shared out. Their offer is 2 letters short."
@@ -137,7 +135,7 @@ test "a forbidden name is shared out instead, and the dialog doesn't say why" {
   tab = open_class(six_friends_with_room)
   decide(tab, "Eve", "Forbid Bob")
   tab.click("Withdraw Ann")
-  tab.type(choice, "Bob")
+  tab.type(successor_field, "Bob")
   expect heirs(tab) == ["Bob", "Cat", "Bob"]
   expect shortfall(tab) == "Bob can take only 2 of the 3 names, so the rest are shared out."
   tab.click("Withdraw")
@@ -147,7 +145,7 @@ test "a forbidden name is shared out instead, and the dialog doesn't say why" {
 test "a successor's own letter is shared out instead" {
   tab = open_class(six_friends_with_room)
   for button in ["One more letter for Ann", "Withdraw Bob"] { tab.click(button) }
-  tab.type(choice, "Cat")
+  tab.type(successor_field, "Cat")
   expect tab.texts(css("dialog .name")) == ["Ann", "Cat"] and heirs(tab) == ["Cat", "Ann"]
   expect shortfall(tab)
     == "Cat can take only 1 of the 2 names, so the rest are shared out. Nobody writes their own letter."
@@ -157,7 +155,7 @@ test "the dialog doesn't say that the rest are shared out if one would be unplac
   set_time_limit(120s)
   tab = open_class(six_friends)
   tab.click("Withdraw Bob")
-  tab.type(choice, "Cat")
+  tab.type(successor_field, "Cat")
   expect heirs(tab) == ["Unplaced", "Unplaced"]
   expect shortfall(tab)
     == "Cat can't take any. Their offer is 1 letter short. Nobody writes their own letter."
@@ -165,14 +163,14 @@ test "the dialog doesn't say that the rest are shared out if one would be unplac
   tab.click("Leave it as it is")
   decide(tab, "Eve", "Forbid Bob")
   tab.click("Withdraw Ann")
-  tab.type(choice, "Bob")
+  tab.type(successor_field, "Bob")
   expect heirs(tab) == ["Bob", "Unplaced", "Bob"]
   expect shortfall(tab) == "Bob can take only 2 of the 3 names."
 
   tab.click("Leave it as it is")
   for _ in 0..5 { tab.click("One more letter for Cat") }
   tab.click("Withdraw Ann")
-  tab.type(choice, "Bob")
+  tab.type(successor_field, "Bob")
   expect heirs(tab) == ["Bob", "Cat", "Bob"]
   expect shortfall(tab) == "Bob can take only 2 of the 3 names, so the rest are shared out."
 }
@@ -181,7 +179,7 @@ test "Undo's keys can't withdraw the chosen writer behind the dialog" {
   tab = open_class(six_friends_with_room)
   withdraw(tab, "Bob")
   for button in ["Bring back Bob", "Withdraw Ann"] { tab.click(button) }
-  tab.type(choice, "Bob")
+  tab.type(successor_field, "Bob")
   tab.press_in("Withdraw", "ctrl+z")
   expect choices(tab) == ["Share them out", "Bob", "Cat"] and heirs(tab) == ["Bob", "Bob", "Bob"]
 }
@@ -191,9 +189,9 @@ test "the choice works by keyboard" {
   tab = open_class(six_friends_with_room)
   tab.press_in("Withdraw Ann", "enter")
   tab.press("shift+tab")
-  expect tab.is_focused(choice)
+  expect tab.is_focused(successor_field)
   tab.press("down")
-  expect heirs(tab) == ["Bob", "Bob", "Bob"] and tab.is_focused(choice)
+  expect heirs(tab) == ["Bob", "Bob", "Bob"] and tab.is_focused(successor_field)
   for key in ["tab", "tab", "enter"] { tab.press(key) }
   expect cards(tab) == ["Bob: Ann Cat Dan Eve Fay", "Cat: Bob"]
 }
@@ -204,9 +202,9 @@ test "the dialog fits a phone, with a long name chosen" {
   tab = open_class(six_friends_with_room.replace("Bob,6", "{long_name},2"))
   tab.resize(360, 640)
   tab.click("Withdraw Ann")
-  tab.type(choice, long_name)
+  tab.type(successor_field, long_name)
   expect not tab.overflows_horizontally(css("dialog"))
-  for target in [choice, css(".shortfall"), css("dialog li:first-child"), "Withdraw"] {
+  for target in [successor_field, css(".shortfall"), css("dialog li:first-child"), "Withdraw"] {
     box = tab.bounding_box(target)
     expect box.x >= 0.0
       and box.x + box.width <= 360.0
@@ -221,7 +219,7 @@ test "on a phone held sideways, the names can be scrolled to and the buttons sta
   tab.resize(740, 360)
   tab.click("Withdraw Ann")
   buttons = tab.bounding_box(css("dialog footer"))
-  field = tab.bounding_box(choice)
+  field = tab.bounding_box(successor_field)
   expect field.y >= 0.0
     and field.y + field.height <= buttons.y
     and buttons.y + buttons.height <= 360.0

@@ -1,17 +1,11 @@
 // The invented class's title and notice belong only to a roster that's mostly its people.
-import json
-import test_tabs { BrowserTab, css, open_blank_tab, open_tab }
+import test_tabs { BrowserTab, css, open_tab }
 import ./classes { six_friends }
-import ./helpers { paste_roster }
-import ./reunion { Reunion }
+import ./helpers { open_class, open_file, paste_roster, title_field }
 import ./rules/invented
-import ./rules/ledger { Ledger }
-import ./rules/plan { Plan }
-import ./rules/roster
 
 with test_tabs
 
-const title_field = "Title on the writers' pages"
 const fill = "Fill with the invented class"
 const with_harriet = "{six_friends}\nHarriet Bell,,,B,,Law"
 
@@ -69,29 +63,17 @@ fn class_of_four(borrowed: Size) -> Text {
   "Name,Letters\n{(invented_names[..borrowed] + real_names[borrowed..]).join("\n")}"
 }
 
-// Opens a class that was saved with the invented title, which nobody typed.
-fn open_as_invented(text: Str) -> BrowserTab {
-  plan = Plan(Ledger(roster.read(text).people))
-  tab = open_blank_tab()
-  tab.store(:local, "reunion", json.encode(Reunion { title: invented.title, plan }))
-  tab.visit("/")
-  tab
-}
-
 type Route = saved | pasted | filled_then_pasted | filled_then_opened
 
 test "however a class arrives, it's billed as invented just if over half its names are" {
   set_time_limit(300s)
   (route, borrowed) = (Route.all[each(0..4)], each(2, 3))
   text = class_of_four(borrowed)
-  tab = open_as_invented(if route == :saved { text } else { class_of_four(4) })
+  tab = open_class(if route == :saved { text } else { class_of_four(4) }, invented.title)
   tab.click("Roster")
   if route is :filled_then_pasted | :filled_then_opened { tab.click(fill) }
   if route is :pasted | :filled_then_pasted { paste_roster(tab, text) }
-  if route == :filled_then_opened {
-    tab.add_file("class.csv", "text/csv", text.bytes)
-    tab.drop_files(css(".fields"), ["class.csv"])
-  }
+  if route == :filled_then_opened { open_file(tab, text.bytes) }
 
   expect (tab.value(title_field) == invented.title) == (borrowed == 3)
   if route != :saved { use_roster(tab) }
@@ -102,7 +84,7 @@ test "however a class arrives, it's billed as invented just if over half its nam
 test "a title that's typed is kept, even the invented one, through a reload and a correction" {
   set_time_limit(300s)
   (title, is_typed_first) = (each("Our year", invented.title), each(true, false))
-  tab = open_as_invented(class_of_four(4))
+  tab = open_class(class_of_four(4), invented.title)
   tab.click("Roster")
   if not is_typed_first { tab.click(fill) }
   tab.type(title_field, title)
@@ -118,7 +100,7 @@ test "a title that's typed is kept, even the invented one, through a reload and 
 
 test "filling in the invented class offers its title, which can be rubbed out" {
   set_time_limit(120s)
-  tab = open_as_invented(class_of_four(4))
+  tab = open_class(class_of_four(4), invented.title)
   for button in ["Paste in your own roster", fill] { tab.click(button) }
   expect tab.value(title_field) == invented.title
   tab.type(title_field, "")

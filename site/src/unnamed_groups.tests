@@ -1,24 +1,9 @@
-import json
-import test_tabs { BrowserTab, css, open_blank_tab }
-import ./helpers { cards, open_class }
-import ./reunion { Reunion }
-import ./rules/ledger { Ledger }
+import test_tabs { BrowserTab, css }
+import ./helpers { cards, keep_pairs, open_class, open_people, paste_roster, reasons }
 import ./rules/people { Person, Pursuit }
-import ./rules/plan { Plan }
+import ./rules/samples { no_tie }
 
 with test_tabs
-
-const no_tie = "same class, no closer tie on record"
-
-fn type_roster(text: Str) -> BrowserTab {
-  tab = open_class("Name\nZoë")
-  tab.click("Roster")
-  tab.type("Rows of the roster", "")
-  tab.paste("Rows of the roster", text)
-  tab
-}
-
-fn reasons(tab: BrowserTab) -> List<Text> { tab.texts(css(".writer .reason")) }
 
 fn warnings(tab: BrowserTab) -> List<Text> { tab.texts(css(".verdict .warning")) }
 
@@ -27,7 +12,8 @@ fn warning_under(headings: Str) -> Text {
 }
 
 test "“yes” makes a tie only under Boat and Choir, and the summary names the other headings" {
-  tab = type_roster("""
+  tab = open_class("Name\nZoë")
+  paste_roster(tab, """
     Name,Letters,Staircase,Hall,Boat,Choir,Sport,Clubs,Subject
     Ann,7,yes,yes,yes,yes,yes,yes,yes
     Bob,,yes
@@ -46,8 +32,10 @@ test "“yes” makes a tie only under Boat and Choir, and the summary names the
 }
 
 test "a letter still names a staircase, and a team beside a “yes” still makes a tie" {
-  tab = type_roster(
-    "Name,Letters,Staircase,Team\nAnn,3,Y,yes (2); Hockey\nBob,,Y,\nCat,,,(2)\nDan,,,x; Hockey"
+  tab = open_class("Name\nZoë")
+  paste_roster(
+    tab,
+    "Name,Letters,Staircase,Team\nAnn,3,Y,yes (2); Hockey\nBob,,Y,\nCat,,,(2)\nDan,,,x; Hockey",
   )
   warned = warnings(tab)
   tab.click("Use this roster")
@@ -57,7 +45,8 @@ test "a letter still names a staircase, and a team beside a “yes” still make
 
 test "years alone, a mark or a word for nothing isn't told to a writer as a tie" {
   set_time_limit(120s)
-  tab = type_roster("""
+  tab = open_class("Name\nZoë")
+  paste_roster(tab, """
     Name,Letters,Sport,Staircase,Subject,Choir
     Ann,9,1-3; 2; ✔,1-3; ditto,Not known,nil; ✗; 1-2
     Bob,,1-3
@@ -78,16 +67,12 @@ test "years alone, a mark or a word for nothing isn't told to a writer as a tie"
 
 test "a saved class keeps its “same team” until its roster is next used" {
   pursuits: List<Pursuit> = [Pursuit { kind: :team, name: "" }]
-  plan =
-    Plan(Ledger([Person { name: "Ann", offer: 1, pursuits }, Person { name: "Fay", pursuits }]))
-  tab = open_blank_tab()
-  tab.store(:local, "reunion", json.encode(Reunion { title: "Old College", plan }))
-  tab.visit("/")
+  tab = open_people([Person { name: "Ann", offer: 1, pursuits }, Person { name: "Fay", pursuits }])
   expect cards(tab) == ["Ann: Fay"] and reasons(tab) == ["same team"]
 
   tab.click("Roster")
   expect warnings(tab) == [warning_under("Team")]
-  tab.click("Use it, and keep the present pairs")
+  tab.click(keep_pairs)
   expect cards(tab) == ["Ann: Fay"] and reasons(tab) == [no_tie]
   tab.click("Roster")
   expect warnings(tab) == []
@@ -95,18 +80,16 @@ test "a saved class keeps its “same team” until its roster is next used" {
 
 test "a saved class keeps a tie that's now read as “no”, until its roster is next used" {
   pursuits: List<Pursuit> = [Pursuit { kind: :choir, name: "nil" }]
-  plan =
-    Plan(Ledger([Person { name: "Ann", offer: 1, pursuits }, Person { name: "Fay", pursuits }]))
-  tab = open_blank_tab()
-  tab.store(:local, "reunion", json.encode(Reunion { title: "Old College", plan }))
-  tab.visit("/")
+  tab = open_people([Person { name: "Ann", offer: 1, pursuits }, Person { name: "Fay", pursuits }])
   expect cards(tab) == ["Ann: Fay"] and reasons(tab) == ["sang together"]
-  for button in ["Roster", "Use it, and keep the present pairs"] { tab.click(button) }
+  for button in ["Roster", keep_pairs] { tab.click(button) }
   expect cards(tab) == ["Ann: Fay"] and reasons(tab) == [no_tie]
 }
 
 test "the guide beside the roster says that a group needs naming" {
-  guide = type_roster("Name\nAnn").texts(css(".editor aside p")).join(" ")
+  tab = open_class("Name\nZoë")
+  paste_roster(tab, "Name\nAnn")
+  guide = tab.texts(css(".editor aside p")).join(" ")
   expect guide.contains("makes a tie only under Boat and Choir")
   expect guide.contains("A single letter or digit does name a staircase or a house.")
 }

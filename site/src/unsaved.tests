@@ -1,16 +1,16 @@
 // Work that isn't saved yet is never dropped without a question.
 import test_tabs { BrowserTab, css }
-import ./helpers { decide, open_small_class }
+import ./helpers { decide, open_file, open_small_class, rows_field, title_field }
 
 with test_tabs
 
-const field = "Rows of the roster"
 const typed = "Name,Letters\nZoë,4"
+const from_file = "Name\nYves"
 
 fn open_edited() -> BrowserTab {
   tab = open_small_class()
   tab.click("Roster")
-  tab.type(field, typed)
+  tab.type(rows_field, typed)
   tab
 }
 
@@ -23,15 +23,10 @@ test "the browser asks before a reload loses a half-typed roster" {
 test "one press of the invented class's button doesn't erase what was typed" {
   tab = open_edited()
   tab.click("Fill with the invented class")
-  expect tab.value(field) == typed
+  expect tab.value(rows_field) == typed
 }
 
 type Work = rows | title | file | decision
-
-fn open_file(tab: BrowserTab) {
-  tab.add_file("class.csv", "text/csv", "Name\nYves".bytes)
-  tab.drop_files(css(".fields"), ["class.csv"])
-}
 
 test "the browser asks before leaving just when some work isn't saved" {
   set_time_limit(300s)
@@ -41,9 +36,9 @@ test "the browser asks before leaving just when some work isn't saved" {
   tab.set_storage_full(is_storage_full)
   if work != :decision { tab.click("Roster") }
   match work {
-    :rows => tab.type(field, typed)
-    :title => tab.type("Title on the writers' pages", "New")
-    :file => open_file(tab)
+    :rows => tab.type(rows_field, typed)
+    :title => tab.type(title_field, "New")
+    :file => open_file(tab, from_file.bytes)
     :decision => decide(tab, "Dan", "Forbid Ann")
   }
 
@@ -57,8 +52,13 @@ test "the browser asks before leaving just when some work isn't saved" {
 test "whatever would replace typed rows asks first, and does as it's told" {
   set_time_limit(120s)
   tab = open_edited()
-  if each(true, false) { tab.click("Fill with the invented class") } else { open_file(tab) }
+  if each(true, false) {
+    tab.click("Fill with the invented class")
+  } else {
+    open_file(tab, from_file.bytes)
+  }
+
   answer = each("Keep them", "Drop them")
   tab.click(answer)
-  expect (tab.value(field) == typed) == (answer == "Keep them")
+  expect (tab.value(rows_field) == typed) == (answer == "Keep them")
 }

@@ -1,6 +1,6 @@
 import test_tabs { css, open_tab }
 import ./classes { small_cards }
-import ./helpers { cards, open_small_class, withdraw }
+import ./helpers { cards, open_small_class, unplaced, withdraw }
 
 with test_tabs
 
@@ -16,7 +16,7 @@ test "a withdrawal is previewed, and then does what the preview said" {
   expect tab.is_visible("Cat has withdrawn. Fay goes to Ann. Ivy is now unplaced.")
   expect tab.texts(css(".writer .moved .name")) == ["Fay"]
   expect tab.texts(css(".withdrawn .heir")) == ["Ann", "Unplaced"]
-  expect tab.texts(css(".unplaced .name")) == ["Ivy"]
+  expect unplaced(tab) == ["Ivy"]
   expect tab.texts(css(".unplaced .reason")) == ["Every writer has all the letters they offered."]
   expect tab.texts(css(".totals dd")) == ["8 of 9", "7", "1–2", "0"]
 }

@@ -2,6 +2,7 @@
 import unicode
 import ./people { Kind, Pursuit, Year }
 import ./roster
+import ./samples { no_tie }
 import ./ties
 
 const headings: List<(Kind, List<Text>)> = [
@@ -135,8 +136,6 @@ fn outcome(heading: Str, anns: Str, bobs: Str) -> (Text, Bool) {
   found = roster.read("Name\t{heading}\nAnn\t{anns}\nBob\t{bobs}")
   (ties.reason(found.people[0], found.people[1]), found.vague_columns.has(heading))
 }
-
-const no_tie = "same class, no closer tie on record"
 
 test outcome {
   "Sport", "1-3", "1-3"               => (no_tie, true)

@@ -1,4 +1,4 @@
-// People for the rules' tests.
+// People for the rules' tests, and the reason for two who shared nothing.
 import ./people { Offer, Person, Pursuit }
 
 // Each letter of `stairs` is a staircase that the person lived on.
@@ -23,6 +23,8 @@ pub fn class_of(sketches: [Sketch]) -> List<Person> {
 pub fn need(reader: Person) -> (Bool, Bool) {
   (reader.is_silent, reader.is_silent or reader.offer == 0)
 }
+
+pub const no_tie = "same class, no closer tie on record"
 
 pub const ann = 0
 pub const bob = 1
