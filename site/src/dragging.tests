@@ -1,7 +1,7 @@
 // A name that's dragged is pinned only to the writer on whose card it's let go.
 import test_tabs { BrowserTab, css, open_tab, wait }
-import ./classes { small_cards }
-import ./helpers { cards, open_small_class, row }
+import ./classes { small_cards, two_staircases, two_staircases_cards }
+import ./helpers { cards, decide, open_class, open_small_class, pinned, row }
 
 with test_tabs
 
@@ -25,6 +25,52 @@ fn hold_over(tab: BrowserTab, name: Str, target: Str) {
 fn let_go(tab: BrowserTab) {
   tab.pointer_up()
   wait(500ms)
+}
+
+test "dragging a name to another writer pins it there" {
+  tab = open_small_class()
+  tab.resize(1280, 1200)
+  tab.drag(row("Dan"), row("Ivy"))
+  expect cards(tab) == ["Ann: Bob Cat Gus", "Bob: Ann Eve Hal", "Cat: Dan Fay Ivy"]
+  expect pinned(tab) == ["Dan"] and tab.count(css("dialog")) == 0
+}
+
+test "a drag to a forbidden writer, to oneself or within a card changes nothing" {
+  tab = open_small_class()
+  tab.resize(1280, 1200)
+  decide(tab, "Dan", "Forbid Cat")
+  tab.drag(css("button.name", text: "Dan"), row("Ivy"))
+  expect tab.is_visible("Cat isn't to write to Dan.")
+  wait(1s)
+  tab.drag(row("Cat"), row("Ivy"))
+  expect tab.is_visible("Nobody writes their own letter.")
+  wait(1s)
+  tab.drag(row("Bob"), row("Gus"))
+  expect cards(tab) == small_cards and tab.count(css(".pin")) == 0
+}
+
+test "a name can be dragged to a card in a lower row, and Escape calls a drag off" {
+  tab = open_small_class()
+  tab.resize(700, 1800)
+  tab.point_at(row("Dan"), 150.0, 10.0)
+  tab.pointer_down()
+  tab.point_at(row("Ivy"), 150.0, 10.0)
+  wait(100ms)
+  tab.press("escape")
+  tab.pointer_up()
+  wait(1s)
+  expect cards(tab) == small_cards
+  tab.drag(row("Dan"), row("Ivy"))
+  expect cards(tab)[2] == "Cat: Dan Fay Ivy"
+}
+
+test "a posted letter can't be dragged to another writer" {
+  set_time_limit(120s)
+  tab = open_class(two_staircases)
+  tab.click("Posted to Cat")
+  tab.resize(1280, 1200)
+  tab.drag(css("button.name", text: "Cat"), row("Eve"))
+  expect tab.is_visible("Ann has already written to Cat.") and cards(tab) == two_staircases_cards
 }
 
 test "a name that's let go on a pile or on Undo goes back, and on a card's heading it's pinned" {

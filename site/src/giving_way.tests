@@ -1,3 +1,4 @@
+// Which name a full writer gives up, on the desk or in a corrected roster.
 import test_tabs { css, open_tab }
 import ./classes { five }
 import ./helpers { cards, correct_roster, decide, open_class, reasons, unplaced, withdraw }

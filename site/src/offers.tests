@@ -1,3 +1,4 @@
+// Changing an offer on the desk, enlisting a writer and sharing out afresh.
 import test_tabs { css }
 import ./helpers { cards, decide, open_small_class, withdraw }
 

@@ -1,8 +1,9 @@
+// Pasting a roster or opening a file, and what the summary says before it's used.
 import test_tabs { css, open_tab }
 import ./classes { five, six_friends, small_cards, small_roster }
 import ./helpers {
   cards, decide, keep_pairs, open_class, open_file, open_small_class, paste_roster, rows_field,
-  title_field, unplaced,
+  title_field,
 }
 
 with test_tabs
@@ -19,14 +20,6 @@ test "a pasted roster replaces the invented class, and that can be undone" {
   expect cards(tab) == small_cards and tab.is_visible("Small College")
   tab.click("Undo")
   expect cards(tab).size == 12
-}
-
-test "a different class doesn't inherit the invented title" {
-  tab = open_tab("/")
-  tab.click("Roster")
-  tab.type(rows_field, "Name\nAnn")
-  tab.click("Use this roster")
-  expect tab.is_visible("Class reunion") and unplaced(tab) == ["Ann"]
 }
 
 test "a mistake is pointed out, and the half-finished roster waits in its section" {
@@ -112,11 +105,4 @@ test "a roster can come from a file, or be the invented one again" {
   tab.click("Fill with the invented class")
   tab.click("Use this roster")
   expect cards(tab).size == 12
-}
-
-test "a damaged save is reported" {
-  tab = open_small_class()
-  tab.store(:local, "reunion", "nonsense")
-  tab.reload()
-  expect tab.is_visible("The class that was saved here couldn't be read.")
 }

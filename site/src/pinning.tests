@@ -1,6 +1,7 @@
+// Pinning and forbidding a pair, in a classmate's dialog.
 import test_tabs { css, open_tab, wait }
 import ./classes { small_cards }
-import ./helpers { cards, decide, open_small_class, pinned, row }
+import ./helpers { cards, decide, open_small_class, pinned }
 
 with test_tabs
 
@@ -67,41 +68,4 @@ test "someone who's forbidden every writer is unplaced until one is allowed" {
   tab.click("Private notes")
   tab.click("Allow Cat and Ivy")
   expect cards(tab) == small_cards
-}
-
-test "dragging a name to another writer pins it there" {
-  tab = open_small_class()
-  tab.resize(1280, 1200)
-  tab.drag(row("Dan"), row("Ivy"))
-  expect cards(tab) == ["Ann: Bob Cat Gus", "Bob: Ann Eve Hal", "Cat: Dan Fay Ivy"]
-  expect pinned(tab) == ["Dan"] and tab.count(css("dialog")) == 0
-}
-
-test "a drag to a forbidden writer, to oneself or within a card changes nothing" {
-  tab = open_small_class()
-  tab.resize(1280, 1200)
-  decide(tab, "Dan", "Forbid Cat")
-  tab.drag(css("button.name", text: "Dan"), row("Ivy"))
-  expect tab.is_visible("Cat isn't to write to Dan.")
-  wait(1s)
-  tab.drag(row("Cat"), row("Ivy"))
-  expect tab.is_visible("Nobody writes their own letter.")
-  wait(1s)
-  tab.drag(row("Bob"), row("Gus"))
-  expect cards(tab) == small_cards and tab.count(css(".pin")) == 0
-}
-
-test "a name can be dragged to a card in a lower row, and Escape calls a drag off" {
-  tab = open_small_class()
-  tab.resize(700, 1800)
-  tab.point_at(row("Dan"), 150.0, 10.0)
-  tab.pointer_down()
-  tab.point_at(row("Ivy"), 150.0, 10.0)
-  wait(100ms)
-  tab.press("escape")
-  tab.pointer_up()
-  wait(1s)
-  expect cards(tab) == small_cards
-  tab.drag(row("Dan"), row("Ivy"))
-  expect cards(tab)[2] == "Cat: Dan Fay Ivy"
 }

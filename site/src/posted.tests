@@ -1,9 +1,7 @@
 // Letters that are marked as posted, in the class with two staircases.
 import test_tabs { BrowserTab, css }
 import ./classes { two_staircases, two_staircases_cards }
-import ./helpers {
-  cards, decide, keep_pairs, open_class, paste_roster, pinned, row, unplaced, withdraw,
-}
+import ./helpers { cards, decide, keep_pairs, open_class, paste_roster, pinned, unplaced, withdraw }
 
 with test_tabs
 
@@ -85,14 +83,6 @@ test "a posted letter can't be pinned to another writer, or forbidden" {
   expect tab.is_visible("Ann has already written to Cat.")
   tab.click("Done")
   expect cards(tab) == two_staircases_cards and tab.count(css(".pin, .apart")) == 0
-}
-
-test "a posted letter can't be dragged to another writer" {
-  set_time_limit(120s)
-  tab = open_with_cat_posted()
-  tab.resize(1280, 1200)
-  tab.drag(css("button.name", text: "Cat"), row("Eve"))
-  expect tab.is_visible("Ann has already written to Cat.") and cards(tab) == two_staircases_cards
 }
 
 test "a withdrawal passes on only the unposted, and a return leaves what another has posted" {

@@ -1,7 +1,7 @@
 // The invented class's title and notice belong only to a roster that's mostly its people.
 import test_tabs { BrowserTab, css, open_tab }
 import ./classes { six_friends }
-import ./helpers { open_class, open_file, paste_roster, title_field }
+import ./helpers { open_class, open_file, paste_roster, rows_field, title_field, unplaced }
 import ./rules/invented
 
 with test_tabs
@@ -17,6 +17,14 @@ fn billing(tab: BrowserTab) -> (Text, Bool) {
   has_notice = tab.count(css(".welcome")) > 0
   tab.click("Pages")
   (tab.texts(css(".leaf .eyebrow"))[0], has_notice)
+}
+
+test "a different class doesn't inherit the invented title" {
+  tab = open_tab("/")
+  tab.click("Roster")
+  tab.type(rows_field, "Name\nAnn")
+  tab.click("Use this roster")
+  expect tab.is_visible("Class reunion") and unplaced(tab) == ["Ann"]
 }
 
 test "a class that's pasted over the invented rows isn't called invented" {

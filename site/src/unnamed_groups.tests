@@ -1,5 +1,6 @@
+// Entries that name no group, such as “yes”, years alone or a word for nothing.
 import test_tabs { BrowserTab, css }
-import ./helpers { cards, keep_pairs, open_class, open_people, paste_roster, reasons }
+import ./helpers { cards, keep_pairs, open_class, open_people, paste_roster, reasons, start_with }
 import ./rules/people { Person, Pursuit }
 import ./rules/samples { no_tie }
 
@@ -63,6 +64,11 @@ test "years alone, a mark or a word for nothing isn't told to a writer as a tie"
   expect reasons(tab)
     == [no_tie, no_tie, no_tie, no_tie, no_tie, no_tie, no_tie, "sang together in second year"]
   expect warned == [warning_under("Sport and Staircase")]
+}
+
+test "two people with nothing on record didn't share a staircase" {
+  tab = start_with("Name\tLetters\tStaircase\nAnn\t3\t--; #N/A\nBob\t\t--\nCat\t\t#N/A")
+  expect reasons(tab) == [no_tie, no_tie]
 }
 
 test "a saved class keeps its “same team” until its roster is next used" {

@@ -1,3 +1,4 @@
+// Withdrawing a writer and bringing them back, with Undo and a second tab.
 import test_tabs { css, open_tab }
 import ./classes { small_cards }
 import ./helpers { cards, open_small_class, unplaced, withdraw }

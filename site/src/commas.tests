@@ -1,3 +1,4 @@
+// A comma in a cell separates entries, except in brackets or under Subject.
 import test_tabs { css, open_tab }
 import ./helpers { cards, keep_pairs, open_save, reasons, start_with }
 import ./rules/samples { no_tie }
@@ -53,9 +54,4 @@ test "a saved class opens as it was, and its lists are split when its roster is 
   tab.click("Use it, and share out afresh")
   expect cards(tab) == ["Ann: Dan", "Bob: Cat"]
   expect reasons(tab) == ["Cricket together in second year", "Fives together"]
-}
-
-test "two people with nothing on record didn't share a staircase" {
-  tab = start_with(column("Staircase", ["--; #N/A", "--", "#N/A"]))
-  expect reasons(tab) == [no_tie, no_tie]
 }

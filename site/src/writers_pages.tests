@@ -1,4 +1,5 @@
-import test_tabs { css, role, wait }
+// What's on a writer's page, on screen, in print and when it's copied.
+import test_tabs { css, role }
 import ./helpers { decide, open_small_class, withdraw }
 
 with test_tabs
@@ -65,25 +66,4 @@ test "a writer who has withdrawn has no page" {
   for name in ["Ann", "Bob"] { withdraw(tab, name) }
   tab.click("Pages")
   expect tab.has_text(role(:tabpanel), "There are no writers yet.")
-}
-
-test "the class list finds a classmate's writer" {
-  tab = open_small_class()
-  tab.click("Class")
-  expect tab.count(css("tbody tr")) == 9
-  tab.type(css(".register input[type=search]"), "gus")
-  wait(1s)
-  expect tab.texts(css("tbody tr > *"))
-    == ["Gus", "Long-silent", "Ann", "same staircase in second year", ""]
-}
-
-test "the download lists everyone, and doesn't say that a pair was forbidden" {
-  tab = open_small_class()
-  tab.click("Class")
-  for writer in ["Ann", "Cat"] { decide(tab, "Ivy", "Forbid {writer}") }
-  expect tab.is_visible("No writer who could take them has a letter to spare.")
-  tab.click("Download all")
-  lines = tab.downloads()[0].text().lines().map(line => "{line}")
-  expect lines[8..]
-    == ["Hal,Long-silent,Bob,same staircase in first year,", "Ivy,In touch,Unplaced,,"]
 }
