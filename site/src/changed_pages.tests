@@ -1,7 +1,9 @@
 // Pages that are marked as handed out, and what they say once they've changed.
 import test_tabs { BrowserTab, css }
-import ./classes { two_staircases }
-import ./helpers { correct_roster, decide, hand_out_every_page, open_class, open_save, withdraw }
+import ./classes { six_friends, two_staircases }
+import ./helpers {
+  correct_roster, decide, hand_out_every_page, open_class, open_save, start_with, withdraw,
+}
 
 with test_tabs
 
@@ -154,4 +156,15 @@ test "an older save has no marks, and a withdrawal changes four pages until the 
   tab.click("Desk")
   tab.click("Bring back Raymond Chan")
   expect standings(tab) == List.filled(12, "up to date")
+}
+
+test "marking several letters or pages has a message, and the desk counts the changed pages" {
+  set_time_limit(120s)
+  tab = start_with(six_friends)
+  tab.click("Mark all posted for Cat")
+  expect tab.is_visible("All of Cat's letters are marked as posted.")
+  hand_out_every_page(tab)
+  expect tab.is_visible("3 pages are marked as handed out.")
+  decide(tab, "Eve", "Pin Bob")
+  expect tab.texts(css(".resend")) == ["2 pages have changed since being handed out"]
 }

@@ -1,6 +1,7 @@
 // Changing an offer on the desk, enlisting a writer and sharing out afresh.
 import test_tabs { css }
-import ./helpers { cards, decide, open_small_class, withdraw }
+import ./classes { six_friends }
+import ./helpers { cards, decide, open_small_class, start_with, successor_field, withdraw }
 
 with test_tabs
 
@@ -41,4 +42,21 @@ test "Undo goes back a hundred changes, and no further" {
   for _ in 0..101 { tab.click("One more letter for Ann") }
   for _ in 0..100 { tab.click("Undo") }
   expect tab.is_visible("Offers 6") and tab.is_disabled("Undo")
+}
+
+test "a new writer who gets no names is told so, and withdraws with none to pass on" {
+  set_time_limit(120s)
+  tab = start_with(six_friends)
+  decide(tab, "Eve", "Enlist as a writer")
+  expect tab.is_visible("Eve offers 1 letter.")
+  expect tab.texts(css(".writer:last-child .reason"))
+    == ["No names yet. Drag one here, or share out afresh."]
+  tab.click("Eve's page")
+  expect tab.texts(css(".greeting"))
+    == ["Thank you for offering to write. There are no names for you yet."]
+
+  for button in ["Desk", "Withdraw Eve"] { tab.click(button) }
+  expect tab.is_visible("No names would move.") and not tab.is_visible(successor_field)
+  tab.click("Withdraw")
+  expect tab.texts(css(".withdrawn p")) == ["They had no names to pass on."]
 }

@@ -3,7 +3,7 @@ import test_tabs { css, open_tab }
 import ./classes { five, six_friends, small_cards, small_roster }
 import ./helpers {
   cards, decide, keep_pairs, open_class, open_file, open_small_class, paste_roster, rows_field,
-  title_field,
+  start_with, title_field,
 }
 
 with test_tabs
@@ -105,4 +105,14 @@ test "a roster can come from a file, or be the invented one again" {
   tab.click("Fill with the invented class")
   tab.click("Use this roster")
   expect cards(tab).size == 12
+}
+
+test "a file in Latin-1 is refused, and leaves the rows as they were" {
+  set_time_limit(120s)
+  tab = start_with(six_friends)
+  tab.click("Roster")
+  rows = tab.value(rows_field)
+  open_file(tab, concat(["Name\nZo", [0xeb]]))
+  expect tab.is_visible("That file isn't UTF-8 text. Copy its rows and paste them here.")
+  expect tab.value(rows_field) == rows and rows.contains("Fay")
 }

@@ -1,7 +1,7 @@
 // Pinning and forbidding a pair, in a classmate's dialog.
 import test_tabs { css, open_tab, wait }
-import ./classes { small_cards }
-import ./helpers { cards, decide, open_small_class, pinned }
+import ./classes { six_friends, small_cards }
+import ./helpers { cards, decide, open_small_class, pinned, start_with, unplaced }
 
 with test_tabs
 
@@ -68,4 +68,29 @@ test "someone who's forbidden every writer is unplaced until one is allowed" {
   tab.click("Private notes")
   tab.click("Allow Cat and Ivy")
   expect cards(tab) == small_cards
+}
+
+test "a pin can leave a writer unplaced, with the only letter to spare" {
+  set_time_limit(120s)
+  tab = start_with("Name,Letters\nAnn,2\nBob,1\nCat,")
+  decide(tab, "Cat", "Pin Bob")
+  expect cards(tab) == ["Ann: Bob", "Bob: Cat"] and unplaced(tab) == ["Ann"]
+  expect tab.texts(css(".totals > :last-child > *")) == ["letter to spare", "1"]
+  only_self = "They're the only writer with a letter to spare."
+  expect tab.texts(css(".unplaced .reason")) == [only_self]
+  tab.click(css("button.name", text: "Ann"))
+  expect tab.texts(css("dialog p .reason")) == [only_self]
+}
+
+test "forbidding, allowing, sharing afresh and unpinning each have their message" {
+  set_time_limit(120s)
+  tab = start_with(six_friends)
+  decide(tab, "Eve", "Forbid Ann")
+  expect tab.is_visible("Quietly noted. Eve goes to Bob.")
+  decide(tab, "Eve", "Allow Ann")
+  expect tab.is_visible("That pair is allowed again.") and cards(tab)[1] == "Bob: Ann Cat Eve"
+  for button in ["Share out afresh…", "Share out"] { tab.click(button) }
+  expect tab.is_visible("Shared out afresh. Eve goes to Ann.")
+  for button in ["Pin Ann", "Unpin Ann"] { decide(tab, "Eve", button) }
+  expect tab.is_visible("Eve is no longer pinned.")
 }

@@ -2,7 +2,8 @@
 import test_tabs { BrowserTab, css, open_tab }
 import ./classes { six_friends, six_friends_cards, six_friends_with_room }
 import ./helpers {
-  cards, decide, hand_out_every_page, open_class, pinned, reasons, successor_field, withdraw,
+  cards, decide, hand_out_every_page, open_class, pinned, reasons, start_with, successor_field,
+  withdraw,
 }
 import ./rules/samples { no_tie }
 
@@ -128,6 +129,25 @@ test "a successor's offer isn't stretched, and the dialog says how much more roo
     == "Bob can take only 1 of the 3 names, so the rest are shared out. Their offer is 2 letters short."
   tab.click("Withdraw")
   expect cards(tab) == ["Bob: Ann Cat Dan", "Cat: Bob Eve Fay"] and tab.is_visible("Offers 3")
+}
+
+test "a full successor takes none, and the keys undo and redo the withdrawal" {
+  set_time_limit(120s)
+  tab = start_with(six_friends_with_room)
+  for _ in 0..4 { tab.click("One letter fewer for Bob") }
+  tab.click("Withdraw Ann")
+  tab.type(successor_field, "Bob")
+  expect shortfall(tab)
+    == "Bob can't take any, so the names are shared out. Their offer is 3 letters short."
+  tab.click("Withdraw")
+  shared_out: List<Text> = ["Bob: Ann Cat", "Cat: Bob Dan Eve Fay"]
+  expect cards(tab) == shared_out
+  tab.press("ctrl+z")
+  expect cards(tab) == six_friends_cards
+  tab.press("ctrl+shift+z")
+  expect cards(tab) == shared_out
+  tab.click("Bring back Ann")
+  expect tab.is_visible("Ann is writing again. 3 names have a new writer.")
 }
 
 test "a forbidden name is shared out instead, and the dialog doesn't say why" {

@@ -1,7 +1,10 @@
 // The invented class's title and notice belong only to a roster that's mostly its people.
 import test_tabs { BrowserTab, css, open_tab }
-import ./classes { six_friends }
-import ./helpers { open_class, open_file, paste_roster, rows_field, title_field, unplaced }
+import ./classes { six_friends, six_friends_cards }
+import ./helpers {
+  cards, correct_roster, keep_pairs, open_class, open_file, paste_roster, rows_field, title_field,
+  unplaced,
+}
 import ./rules/invented
 
 with test_tabs
@@ -114,4 +117,22 @@ test "filling in the invented class offers its title, which can be rubbed out" {
   tab.type(title_field, "")
   use_roster(tab)
   expect billing(tab) == ("Class reunion", false)
+}
+
+test "a change of title alone moves nobody, and Undo brings back the old one for good" {
+  set_time_limit(120s)
+  tab = open_tab("/")
+  paste_roster(tab, six_friends)
+  tab.type(title_field, "Our year")
+  use_roster(tab)
+  tab.click("Roster")
+  tab.type(title_field, "Forty years on")
+  tab.click(keep_pairs)
+  expect cards(tab) == six_friends_cards and billing(tab) == ("Forty years on", false)
+  tab.click("Undo")
+  expect billing(tab) == ("Our year", false)
+  tab.reload()
+  expect billing(tab) == ("Our year", false)
+  correct_roster(tab, "{six_friends}\nGus")
+  expect billing(tab) == ("Our year", false)
 }
