@@ -55,7 +55,7 @@ view Page() {
 
   <div class="app light" on.keydown={press(event)}>
     <header id="top" class="masthead">
-      <p class="eyebrow">{reunion.title}</p>
+      <p class="eyebrow">{reunion.title.heading()}</p>
       <h1>"Who Writes " <em>"to"</em> " Whom"</h1>
       <p class="muted">"A letter for everyone in the class, from someone who knew them."</p>
     </header>

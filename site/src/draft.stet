@@ -1,30 +1,26 @@
 // The roster that's being edited. It's kept while the officer looks at the other sections.
 import widgets/dialog
 import ./navigation
-import ./reunion { Reunion }
+import ./reunion
 import ./rules/invented
 import ./rules/ledger { Ledger }
-import ./rules/people { Person }
 import ./rules/revision
 import ./rules/roster { Problem, Roster }
 import ./rules/titles { Title }
 
 pub type Reading = good(Roster) | bad(Problem)
 
-// These are none until they're edited, and meanwhile the fields follow the class that's in use.
+// Until they're edited, the rows and the title follow the class that's in use.
 var edited_text: Text? = none
-var edited_title: Text? = none
+var title_edits = titles.Edits {}
 
 // Rows that are just as a file or the invented class gave them can be had again.
-var is_typed = false
+var are_rows_typed = false
 
-// Filling in the invented class offers its title, unless one has been typed.
-var offers_invented_title = false
-
-pub live is_edited = @edited_text is not none or @edited_title is not none
+pub live is_edited = @edited_text is not none or @title_edits.typed is not none
 
 pub live has_unsaved_work =
-  not (@edited_text else "").is_blank() or not (@edited_title else "").is_blank()
+  not (@edited_text else "").is_blank() or not (@title_edits.typed?.text else "").is_blank()
 
 pub live text = @edited_text else roster.write(reunion.ledger.people)
 pub live reading = read(@text, reunion.ledger)
@@ -40,21 +36,10 @@ pub live staying = if @reading is :good(found) {
   0
 }
 
-live typed_title = @edited_title.map(text => Title { text, is_typed: true })
-
 pub live title = if @reading is :good(found) {
-  title_for(found.people)
+  titles.for_roster(found.people, @staying, reunion.title, @title_edits)
 } else {
-  @typed_title else reunion.titling
-}
-
-fn title_for(people: [Person]) -> Title {
-  if @offers_invented_title and invented.is_most_of(people) {
-    return Title { text: invented.title }
-  }
-
-  // A wholly different class doesn't inherit the last one's title.
-  @typed_title else (if @staying == 0 { Title {} } else { reunion.titling.fitted_to(people) })
+  @title_edits.typed else reunion.title
 }
 
 fn read(source: Str, present: Ledger) -> Reading {
@@ -62,12 +47,18 @@ fn read(source: Str, present: Ledger) -> Reading {
   if revision.refusal(present, found) is some(problem) { :bad(problem) } else { :good(found) }
 }
 
-pub fn set_text(typed: Str) { (@edited_text, @is_typed) = (typed, true) }
+pub fn set_text(typed: Str) { (@edited_text, @are_rows_typed) = (typed, true) }
 
-pub fn set_title(typed: Str) { (@edited_title, @offers_invented_title) = (typed, false) }
+pub fn set_title(typed: Str) {
+  @title_edits = titles.Edits { typed: Title { text: typed, is_typed: true } }
+}
 
 pub fn start_blank() {
-  if not @is_edited { (@edited_text, @edited_title) = ("", "") }
+  if not @is_edited {
+    @edited_text = ""
+    set_title("")
+  }
+
   navigation.go_to(:roster)
 }
 
@@ -79,7 +70,7 @@ pub fn fill_with_invented() { ask_and_replace(invented.roster_text, is_invented:
 action ask_and_replace(rows: Text, is_invented: Bool) {
   queue if running
 
-  if @is_typed and not @text.is_blank() {
+  if @are_rows_typed and not @text.is_blank() {
     is_sure = await dialog.confirm(
       "Drop your edits to the roster?",
       accept: "Drop them",
@@ -89,20 +80,19 @@ action ask_and_replace(rows: Text, is_invented: Bool) {
     if not is_sure { return }
   }
 
-  (@edited_text, @is_typed) = (rows, false)
-  if is_invented { @offers_invented_title = (@edited_title else "").is_blank() }
+  (@edited_text, @are_rows_typed) = (rows, false)
+  if is_invented { @title_edits.has_filled_in_invented = true }
 }
 
 pub fn discard() {
-  (@edited_text, @edited_title, @is_typed, @offers_invented_title) = (none, none, false, false)
+  (@edited_text, @are_rows_typed, @title_edits) = (none, false, titles.Edits {})
 }
 
 pub fn adopt(keeps_pairs: Bool) {
   :good(found) = @reading else return
   plan = revision.plan_for(reunion.ledger, found.people, keeps_pairs)
   handouts = revision.handouts_for(reunion.ledger, found.people, reunion.handed_out)
-  next = Reunion { title: @title.heading(), is_title_typed: @title.is_typed, plan, handouts }
-  if not reunion.replace_with(next) { return }
+  if not reunion.replace_with(@title, plan, handouts) { return }
 
   discard()
   navigation.go_to(:desk)

@@ -11,6 +11,8 @@ import ./rules/people { Id }
 import ./rules/plan { Plan }
 import ./rules/titles { Title }
 
+// This is the saved form, in which a Title takes two fields. The rest of the page has only the
+// Title, which `title` reads from them and `replace_with` writes.
 pub data Reunion {
   title: Text,
   is_title_typed: Bool = false,
@@ -28,12 +30,11 @@ var history = History<Reunion>.new(max_steps: 100)
 pub var just_moved = List<Id>()
 
 // A real class that was saved under earlier rules may have the invented title.
-pub live titling = Title {
+pub live title = Title {
   text: @store.value.title,
   is_typed: @store.value.is_title_typed,
-}.fitted_to(@ledger.people)
+}.unless_borrowed(@ledger.people)
 
-pub live title = @titling.heading()
 pub live current = @store.value.plan
 pub live ledger = @current.ledger
 pub live handed_out = @store.value.handouts
@@ -42,7 +43,7 @@ pub live standings =
   Map.of(@ledger.active_writers(), writer => (writer, @handed_out.standing(@ledger, writer)))
 
 pub live changed_pages = @standings.keys().filter(writer => @standings[writer] == :changed)
-pub live is_invented = @title == invented.title and invented.is_most_of(@ledger.people)
+pub live is_invented = @title.heading() == invented.title and invented.is_most_of(@ledger.people)
 pub live is_unreadable = @store.is_unreadable
 pub live has_failed_to_save = @store.has_failed
 pub live can_undo = @history.can_undo()
@@ -106,9 +107,15 @@ fn with_pages_handed_out(take marked: Reunion, writers: [Id]) -> Reunion {
 }
 
 // Returns false if another tab's change got in the way.
-pub fn replace_with(next: Reunion) -> Bool {
+pub fn replace_with(new_title: Title, plan: Plan, handouts: Handouts) -> Bool {
   if not is_up_to_date() { return false }
-  save_as_step(next)
+  save_as_step(Reunion {
+    title: new_title.heading(),
+    is_title_typed: new_title.is_typed,
+    plan,
+    handouts,
+  })
+
   true
 }
 

@@ -1,16 +1,39 @@
-// What heads the writers' pages.
+// What heads the writers' pages, and which title a roster gets.
 import ./invented
 import ./people { Person }
 
-// The text is blank if the class has no title.
+pub const untitled = "Class reunion"
+
+// The text is as its field shows it, and is blank if the class has no title.
 pub data Title { text: Text = "", is_typed: Bool = false }
 
 pub fn Title.heading(self) -> Text {
-  if @text.is_blank() { "Class reunion" } else { @text.trim() }
+  if @text.is_blank() { untitled } else { @text.trim() }
 }
 
-// The title that's left for these people, since the invented one doesn't pass to a real class.
-pub fn Title.fitted_to(self, people: [Person]) -> Title {
+// What the officer has done in Roster that bears on the title.
+pub data Edits {
+  typed: Title? = none,
+  // Whether the invented class has been filled in since the title was last typed.
+  has_filled_in_invented: Bool = false,
+}
+
+// The title for a roster of these people, of whom `staying` are in the present class.
+pub fn for_roster(people: [Person], staying: Int, present: Title, edits: Edits) -> Title {
+  // Filling in the invented class brings its title, unless that would replace one that was typed.
+  is_blank = (edits.typed?.text else "").is_blank()
+  if edits.has_filled_in_invented and is_blank and invented.is_most_of(people) {
+    return Title { text: invented.title }
+  }
+
+  if edits.typed is some(typed) { return typed }
+
+  // A wholly different class doesn't inherit the last one's title, nor a real one the invented.
+  if staying == 0 { Title {} } else { present.unless_borrowed(people) }
+}
+
+// Drops the invented title from a real class, unless it was typed.
+pub fn Title.unless_borrowed(self, people: [Person]) -> Title {
   claim if result.text == invented.title { @is_typed or invented.is_most_of(people) }
   claim if @is_typed or @text != invented.title or invented.is_most_of(people) { result == self }
 

@@ -7,6 +7,7 @@ import ../reunion
 import ../rules/people { Kind }
 import ../rules/revision
 import ../rules/roster { Problem, Roster }
+import ../rules/titles
 import ../rules/wording
 
 const example = """
@@ -37,7 +38,7 @@ pub view Editor() {
         "Title on the writers' pages"
         <input
           value={draft.title.text}
-          placeholder="Class reunion"
+          placeholder={titles.untitled}
           on.input={draft.set_title(value)}
         />
       </label>

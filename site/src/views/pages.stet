@@ -97,7 +97,7 @@ pub view WriterPages() {
 view YearbookPage(page: Sheet) {
   <article class="leaf paper">
     <header>
-      <p class="eyebrow">{reunion.title}</p>
+      <p class="eyebrow">{reunion.title.heading()}</p>
       <p class="from">"Letters from"</p>
       <h2>{page.writer}</h2>
       <div class="flourish"><Icon name={icons.feather}/></div>
