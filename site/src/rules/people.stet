@@ -47,9 +47,17 @@ pub Person is Json
 // With single, ordinary spaces and straight apostrophes.
 pub fn plainly_typed(name: Str) -> Text { unicode.words(name).join(" ").replace("’", "'") }
 
+// The same for any capitals, and however an accent was typed.
+pub fn folded(text: Str) -> Text { unicode.name_key(text) }
+
 // Names are the same if they differ only in capitals, or in how a space, an apostrophe or an accent
 // was typed.
-pub fn name_key(name: Str) -> Text { unicode.name_key(plainly_typed(name)) }
+pub fn name_key(name: Str) -> Text { folded(plainly_typed(name)) }
+
+// A person's name is kept with its own apostrophes, but a group's was made plainly typed when its
+// cell was read. So it only needs folding, which is quicker, and the matching compares a great
+// many. In an older save it may not be plain, and then its ties stay as they were.
+pub fn Pursuit.group_key(self) -> Text { folded(@name) }
 
 pub spec fn have_same_name(one: Person, other: Person) -> Bool {
   name_key(one.name) == name_key(other.name)

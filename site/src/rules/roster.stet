@@ -2,6 +2,7 @@
 import csv
 import unicode
 import ./cells
+import ./entries
 import ./people {
   Kind, Offer, Person, has_no_namesakes, last_year, max_class_size, name_key, names_each_group,
 }
@@ -211,11 +212,11 @@ fn read_cell(edit person: Person, column: Column, cell: Str) -> Text? {
   match column {
     :name => person.name = cell.words().list().join(" ")
     :address => person.address = cell
-    :letters if cells.read_yes_or_no(cell) == false => {}
+    :letters if entries.read_yes_or_no(cell) == false => {}
     :letters => person.offer = read_offer(cell)
       else return "Letters should be a number up to {max_class_size.with_commas()}, not “{cell}”."
     :silent => person.is_silent =
-      cells.read_yes_or_no(cell) else return "Silent should be yes or no, not “{cell}”."
+      entries.read_yes_or_no(cell) else return "Silent should be yes or no, not “{cell}”."
     :pursuit(kind) => {
       pursuits = cells.read_pursuits(kind, cell)
         else return "The brackets in “{cell}” should hold years of study from 1 to {last_year}, as in (2) or (1-3)."

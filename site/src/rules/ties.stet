@@ -1,5 +1,4 @@
 // What two people shared, how much it counts for, and how to say it.
-import unicode
 import ./people { Person, Pursuit, Year }
 import ./wording
 
@@ -20,7 +19,7 @@ spec fn covers(years: [Year], year: Year) -> Bool { years.is_empty() or years.ha
 fn overlap(ours: Pursuit, theirs: Pursuit) -> Pursuit? {
   if ours.kind != theirs.kind { return none }
   years = try common_years(ours.years, theirs.years)
-  if unicode.name_key(ours.name) != unicode.name_key(theirs.name) { return none }
+  if ours.group_key() != theirs.group_key() { return none }
   Pursuit { ..ours, years }
 }
 
