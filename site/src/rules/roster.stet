@@ -77,35 +77,40 @@ fn read_rows(text: Str) -> List<Row> fails Problem {
     }
 
     if not has_row { return rows }
-    if reader.row.any(cell => has_run_together(cell, separator)) {
-      fail Problem {
-        line: reader.line,
-        message: "A quote mark runs several cells together. Remove it, or if it's a ditto mark, write out what it stands for.",
-      }
+    if reader.row.any(cell => is_between_ditto_marks(cell, separator)) {
+      fail Problem { line: reader.line, message: stray_quote_complaint }
     }
 
     if rows.is_empty() { headings_have_tabs = reader.row.any(cell => cell.has('\t')) }
-    trimmed = reader.row.map(cell => "{unicode.trim(cell)}")
-    if trimmed.any(cell => cell.has('\t')) {
-      fail Problem { line: reader.line, message: tab_complaint(headings_have_tabs) }
+    if reader.row.any(cell => has_tab_inside(cell, separator)) {
+      fail Problem { line: reader.line, message: tab_complaint(separator, headings_have_tabs) }
     }
 
+    trimmed = reader.row.map(cell => "{unicode.trim(cell)}")
     if trimmed.any(cell => not cell.is_empty()) {
       rows.push(Row { line: reader.line, cells: trimmed })
     }
   }
 }
 
-table tab_complaint(headings_have_tabs: Bool) -> Str {
-  false => "This row has tabs, but the headings don't. Paste the whole spreadsheet again, with its headings."
-  true  => "A cell has a tab inside it. Remove the tab, or paste the whole spreadsheet again."
+const stray_quote_complaint = "A quote mark runs several cells together. Remove it, or if it's a ditto mark, write out what it stands for."
+
+// Tabs around a cell's text are only padding, unless tabs are what separates the columns.
+fn has_tab_inside(cell: Str, separator: csv.Separator) -> Bool {
+  if separator == '\t' { cell.has('\t') } else { unicode.trim(cell).has('\t') }
 }
 
-// Two stray quotes make one cell of all that's between them, which may be whole classmates. A tab
-// in a pasted cell gives that away. But an address in a CSV file may have commas and line breaks,
-// so there the sign is that each quote had a cell to itself, as a ditto mark does.
-fn has_run_together(cell: Str, separator: csv.Separator) -> Bool {
-  if separator == '\t' { return cell.has('\t') }
+// Where tabs separate the columns, only quotes can have put one in a cell. Two stray quotes make
+// one cell of all that's between them, which may be whole classmates.
+table tab_complaint(separator: csv.Separator, headings_have_tabs: Bool) -> Str {
+  '\t' | _     => stray_quote_complaint
+  _    | false => "This row has tabs, but the headings don't. Paste the whole spreadsheet again, with its headings."
+  _    | true  => "A cell has a tab inside it. Remove the tab, or paste the whole spreadsheet again."
+}
+
+// In a CSV file, an address may have commas and line breaks. So there the sign of stray quotes is
+// that each had a cell to itself, as a ditto mark does.
+fn is_between_ditto_marks(cell: Str, separator: csv.Separator) -> Bool {
   if not cell.has('\n') { return false }
   ends = [cell[0], cell[cell.size - 1]]
   ends.has(separator) and ends.all(end => end == separator or end is '\r' | '\n')
