@@ -1,4 +1,5 @@
-// Chooses the name that a full writer gives up, by how the class would end up.
+// Who gives way on the desk, when a full writer gets a pin or offers one letter fewer. The name is
+// chosen by how the class would end up. A corrected roster has another rule, in cutting_back.stet.
 //
 // Running the matching once for each name would be too slow, and there's no need. Only two people
 // can move: that name, and one of the unplaced, to the letter that a pin has freed.
@@ -106,12 +107,12 @@ fn choose(ledger: Ledger, writer: Id, pinned: Id?) -> Choice? {
     }
   }
 
-  heirs = ledger.writers_with_room()
+  with_room = ledger.writers_with_room()
   prices = Prices(ledger)
-  waiting = first_in_line(ledger, prices, heirs, pinned)
+  waiting = first_in_line(ledger, prices, with_room, pinned)
   wants_silent = pinned is some(id) and ledger.people[id].is_silent
   names = ledger.movable_names(writer)
-  choices = names.map(name => foresee(ledger, prices, heirs, waiting, name))
+  choices = names.map(name => foresee(ledger, prices, with_room, waiting, name))
   prove every choice in choices {
     choice.follows_from(ledger, waiting) and names.has(choice.name)
   }
@@ -147,8 +148,8 @@ fn best_of(ledger: Ledger, choices: [Choice], writer: Id, wants_silent: Bool) ->
 }
 
 // Of the unplaced, the one whom a repair would give a freed letter to.
-fn first_in_line(ledger: Ledger, prices: Prices, heirs: [Id], pinned: Id?) -> Pair? {
-  proved require are_those_with_room(ledger, heirs)
+fn first_in_line(ledger: Ledger, prices: Prices, with_room: [Id], pinned: Id?) -> Pair? {
+  proved require are_those_with_room(ledger, with_room)
   proved require has_one_letter_for_the_unplaced(ledger, pinned)
   claim all_wait_for(ledger, pinned, result?.writer)
   claim if result is some(Pair { writer, classmate }) {
@@ -156,7 +157,7 @@ fn first_in_line(ledger: Ledger, prices: Prices, heirs: [Id], pinned: Id?) -> Pa
   }
 
   unplaced = ledger.names_of(none).filter(id => id != pinned)
-  writer = try heirs.first_where(heir => unplaced.any(id => ledger.may_write(heir, id)))
+  writer = try with_room.first_where(heir => unplaced.any(id => ledger.may_write(heir, id)))
   classmate = try unplaced
     .filter(id => ledger.may_write(writer, id))
     .min_by(id => place_in_line(ledger, prices, writer, id))
@@ -169,11 +170,11 @@ fn place_in_line(ledger: Ledger, prices: Prices, writer: Id, classmate: Id) -> (
 
 // A repair places as many as it can, so the name only competes with whoever is waiting if it has
 // nowhere else to go.
-fn foresee(ledger: Ledger, prices: Prices, heirs: [Id], waiting: Pair?, name: Id) -> Choice {
-  proved require are_those_with_room(ledger, heirs)
+fn foresee(ledger: Ledger, prices: Prices, with_room: [Id], waiting: Pair?, name: Id) -> Choice {
+  proved require are_those_with_room(ledger, with_room)
   claim result.name == name and result.follows_from(ledger, waiting)
 
-  heir = heirs
+  heir = with_room
     .filter(id => ledger.may_write(id, name) and id != waiting?.writer)
     .min_by(id => prices.of(ledger, id, name))
   if heir is not none {
@@ -208,8 +209,8 @@ fn Choice.loss_of_ties(self, ledger: Ledger, writer: Id) -> (Int, Int) {
   (strangers, points)
 }
 
-spec fn are_those_with_room(ledger: Ledger, heirs: [Id]) -> Bool {
-  every id: Id { heirs.has(id) == (ledger.spare(id) > 0) }
+spec fn are_those_with_room(ledger: Ledger, with_room: [Id]) -> Bool {
+  every id: Id { with_room.has(id) == (ledger.spare(id) > 0) }
 }
 
 spec fn is_waiting(ledger: Ledger, pinned: Id?, id: Id) -> Bool {

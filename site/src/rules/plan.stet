@@ -1,12 +1,15 @@
 // The changes that the officer can make. Each one frees as few names as it can, and then finds
 // writers for them, so that pages which have been handed out stay nearly right.
+//
+// Which name a full writer gives up has two rules: passing_on.stet for a change on the desk, and
+// cutting_back.stet for a corrected roster.
 import json { Json }
+import ./cutting_back
 import ./ledger { Ledger }
 import ./matching
-import ./outcomes { has_same_terms, is_last_in_need, respects_need }
+import ./outcomes { has_same_terms, respects_need }
 import ./passing_on { pass_on }
 import ./people { Id, Offer, Person }
-import ./ties
 
 pub type Plan { pub readonly ledger: Ledger }
   claim is_settled(@ledger)
@@ -80,22 +83,13 @@ pub fn Plan.new(take ledger: Ledger) -> Plan {
   Plan { ledger }
 }
 
-// Where a corrected roster has cost someone their letter, their earlier writer takes them back in
-// place of a name who needs one less.
+// Follows a corrected roster that keeps the present pairs. `earlier` has each classmate's writer
+// before it.
 pub fn Plan.put_need_first(edit self, earlier: [Id?]) {
   claim has_same_terms(old @ledger, @ledger)
   claim outcomes.keeps_posted(old @ledger, @ledger)
 
-  heirs = @ledger.writers_with_room()
-  var has_swapped = false
-  for classmate in @ledger.names_of(none) {
-    invariant outcomes.keeps_posted(old @ledger, @ledger)
-
-    writer = earlier[classmate] else continue
-    if take_back(edit @ledger, writer, classmate, heirs) { has_swapped = true }
-  }
-
-  if has_swapped { settle(edit @ledger, :repair) }
+  if cutting_back.swap_by_need(edit @ledger, earlier) { settle(edit @ledger, :repair) }
 }
 
 // Matches the whole class again, apart from the pinned pairs and the posted letters.
@@ -153,12 +147,12 @@ pub fn Plan.reinstate(edit self, writer: Id) {
   claim outcomes.is_return(old @ledger, @ledger, writer)
   claim outcomes.returns_by_need(old @ledger, @ledger, writer)
 
-  heirs = @ledger.withdrawn_after(writer)
+  withdrew_later = @ledger.withdrawn_after(writer)
   names = @ledger.reinstate(writer)
   hand_back(edit @ledger, writer, names)
 
   // Whoever withdrew later had only inherited these, and mustn't take them away again.
-  @ledger.strike_off(heirs, names.filter(id => @ledger.writers[id] == writer))
+  @ledger.strike_off(withdrew_later, names.filter(id => @ledger.writers[id] == writer))
   settle(edit @ledger, :repair)
 }
 
@@ -337,47 +331,4 @@ pub fn Plan.lower_offer(edit self, writer: Id) {
   offer = @ledger.people[writer].offer
   if @ledger.load(writer) == offer { pass_on(edit @ledger, writer, none) }
   @ledger.set_offer(writer, offer - 1)
-}
-
-// Returns a classmate to their former writer, in place of the movable name who needs a letter
-// least. That name has to need one less than the classmate, or as much and be free to go to one of
-// the heirs. Otherwise this does nothing, and returns false.
-fn take_back(edit ledger: Ledger, writer: Id, classmate: Id, heirs: [Id]) -> Bool {
-  claim has_same_terms(old ledger, ledger)
-  claim outcomes.loses_at_most_one(old ledger, ledger, writer)
-  claim every id: Id { id == writer or ledger.load(id) == (old ledger).load(id) }
-  claim if not result {
-    identical(ledger, old ledger) and is_last_in_need(ledger, writer, classmate)
-  }
-
-  claim if result
-      and (old ledger).writers[classmate] is none
-      and ledger.may_write(writer, classmate) {
-    ledger.writers[classmate] == writer and ledger.load(writer) == (old ledger).load(writer)
-  }
-
-  claim every id, entry in old ledger.writers {
-    if id != classmate and ledger.writers[id] != entry {
-      entry == writer and not ledger.is_fixed(id) and is_last_in_need(ledger, writer, id)
-    }
-  }
-
-  people = ledger.people
-  least = ledger.movable_names(writer).min_by(
-    id => (
-      -matching.rank(people[id]),
-      not has_heir(ledger, heirs, id),
-      ties.strength(people[writer], people[id]),
-    )
-  ) else return false
-  gap = matching.rank(people[least]) - matching.rank(people[classmate])
-  if gap < 0 or (gap == 0 and not has_heir(ledger, heirs, least)) { return false }
-
-  ledger.release(least)
-  ledger.try_place(writer, classmate)
-  true
-}
-
-fn has_heir(ledger: Ledger, heirs: [Id], classmate: Id) -> Bool {
-  heirs.any(heir => ledger.may_write(heir, classmate))
 }

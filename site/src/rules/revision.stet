@@ -1,4 +1,5 @@
 // Carries the officer's decisions over to a corrected roster. People are recognized by name.
+import ./cutting_back
 import ./handouts { Handouts }
 import ./ledger { Ledger }
 import ./outcomes
@@ -61,6 +62,7 @@ fn kept_sender(before: Ledger, ids: [Id?], id: Id) -> Id? {
 }
 
 // The plan for a corrected roster, which either keeps the present pairs or shares out afresh.
+// cutting_back.stet says who gives way if the pairs don't all fit.
 pub fn plan_for(before: Ledger, people: [Person], keeps_pairs: Bool) -> Plan {
   claim result.ledger.people == people
   claim if has_no_namesakes(people) { stay_apart(before, result.ledger) }
@@ -204,15 +206,14 @@ fn carry_withdrawals(before: Ledger, ids: [Id?], edit after: Ledger) {
   }
 }
 
-// If an offer has shrunk, the pinned and then the long-silent are the ones who stay.
+// If an offer has shrunk, those who come last find their writer full.
 fn carry_pairs(before: Ledger, ids: [Id?], edit after: Ledger) {
   claim identical(after.people, old after.people)
     and identical(after.forbidden, old after.forbidden)
   claim identical(after.withdrawn, old after.withdrawn)
     and identical(after.posted, old after.posted)
 
-  for id in before.ids()
-      .sorted_by(id => (not before.pinned.has(id), not before.people[id].is_silent)) {
+  for id in cutting_back.keeping_order(before) {
     classmate = ids[id] else continue
     writer = ids[before.writers[id] else continue] else continue
     after.try_place(writer, classmate)
