@@ -65,12 +65,12 @@ fn swap_in(edit ledger: Ledger, writer: Id, classmate: Id, with_room: [Id]) -> B
   people = ledger.people
   least = ledger.movable_names(writer).min_by(
     id => (
-      -matching.rank(people[id]),
+      matching.need(people[id]),
       not has_another_writer(ledger, with_room, id),
       ties.strength(people[writer], people[id]),
     )
   ) else return false
-  gap = matching.rank(people[least]) - matching.rank(people[classmate])
+  gap = matching.need(people[classmate]) - matching.need(people[least])
   if gap < 0 or (gap == 0 and not has_another_writer(ledger, with_room, least)) { return false }
 
   ledger.release(least)

@@ -92,7 +92,8 @@ fn classmate_edges(
 ) -> List<Edge> {
   person = ledger.people[classmate]
   node = classmate_node(classmate)
-  var edges: List<Edge> = [Edge { from: source, to: node, cost: rank(person) * priority_step }]
+  priority_cost = (greatest_need - need(person)) * priority_step
+  var edges: List<Edge> = [Edge { from: source, to: node, cost: priority_cost }]
   for writer in writers {
     if not ledger.may_write(writer, classmate) { continue }
     edges.push(Edge {
@@ -153,9 +154,11 @@ pub fn Prices.of(self, ledger: Ledger, writer: Id, classmate: Id) -> Int {
     + crowding(@loads[writer] + 1, volunteer.offer)
 }
 
-// Volunteers need a letter least, since they already know about the reunion.
-pub fn rank(person: Person) -> Int {
-  if person.is_silent { 0 } else if person.offer == 0 { 1 } else { 2 }
+const greatest_need = 2
+
+// How much someone needs a letter. Volunteers need one least, since they know about the reunion.
+pub fn need(person: Person) -> Int {
+  if person.is_silent { greatest_need } else if person.offer == 0 { 1 } else { 0 }
 }
 
 // What one pair adds to the class's count of strangers, and to its points of ties.

@@ -4,7 +4,7 @@
 // Running the matching once for each name would be too slow, and there's no need. Only two people
 // can move: that name, and one of the unplaced, to the letter that a pin has freed.
 import ./ledger { Ledger }
-import ./matching { Pair, Prices, rank }
+import ./matching { Pair, Prices, need }
 import ./outcomes { has_same_terms, respects_need }
 import ./people { Id }
 
@@ -134,7 +134,7 @@ fn best_of(ledger: Ledger, choices: [Choice], writer: Id, wants_silent: Bool) ->
       choice.left_out is some(other)
         and other < ledger.size()
         and id < ledger.size()
-        and rank(ledger.people[other]) <= rank(ledger.people[id])
+        and need(ledger.people[other]) >= need(ledger.people[id])
     }
   }
 
@@ -165,7 +165,7 @@ fn first_in_line(ledger: Ledger, prices: Prices, with_room: [Id], pinned: Id?) -
 }
 
 fn place_in_line(ledger: Ledger, prices: Prices, writer: Id, classmate: Id) -> (Int, Int, Id) {
-  (rank(ledger.people[classmate]), prices.of(ledger, writer, classmate), classmate)
+  (-need(ledger.people[classmate]), prices.of(ledger, writer, classmate), classmate)
 }
 
 // A repair places as many as it can, so the name only competes with whoever is waiting if it has
@@ -192,7 +192,7 @@ fn foresee(ledger: Ledger, prices: Prices, with_room: [Id], waiting: Pair?, name
 }
 
 fn Choice.unmet_need(self, ledger: Ledger) -> (Bool, Int) {
-  if @left_out is some(id) { (true, -rank(ledger.people[id])) } else { (false, 0) }
+  if @left_out is some(id) { (true, need(ledger.people[id])) } else { (false, 0) }
 }
 
 // How many more strangers the class would have, and how many fewer points.
@@ -263,7 +263,7 @@ spec fn Choice.follows_from(self, ledger: Ledger, waiting: Pair?) -> Bool {
           and ledger.may_write(writer, @name)
           and id < ledger.size()
           and @name < ledger.size()
-          and rank(ledger.people[@name]) <= rank(ledger.people[id])
+          and need(ledger.people[@name]) >= need(ledger.people[id])
       } else {
         @newcomer == waiting and id == @name
       }

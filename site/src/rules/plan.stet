@@ -161,7 +161,7 @@ fn hand_back(edit ledger: Ledger, writer: Id, names: [Id]) {
   claim is_handed_back(old ledger, ledger, writer, names)
   claim fills_by_need(old ledger, ledger, writer, names)
 
-  by_need = names.sorted_by(id => matching.rank(ledger.people[id]))
+  by_need = names.sorted_by(id => -matching.need(ledger.people[id]))
   for at, classmate in by_need {
     invariant has_same_terms(old ledger, ledger)
     invariant ledger.load(writer) <= (old ledger).load(writer) + at
@@ -192,7 +192,7 @@ spec fn fills_by_need(before: Ledger, after: Ledger, writer: Id, names: [Id]) ->
     if is_due and after.writers[id] != writer {
       after.spare(writer) == 0 and every other, entry in before.writers {
         after.writers[other] == entry
-          or matching.rank(before.people[other]) <= matching.rank(person)
+          or matching.need(before.people[other]) >= matching.need(person)
       }
     }
   }
