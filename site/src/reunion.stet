@@ -7,6 +7,7 @@ import ./navigation
 import ./rules/changes { Change }
 import ./rules/handouts { Handouts }
 import ./rules/invented
+import ./rules/messages
 import ./rules/people { Id }
 import ./rules/plan { Plan }
 import ./rules/titles { Title }
@@ -84,12 +85,15 @@ fn save_as_step(next: Reunion) {
 
 pub fn make(change: Change) {
   if not is_up_to_date() { return }
-  if change.refusal(@current) is some(why) { return toasts.show(why, kind: :warning) }
+  if change.refusal(@current) is some(why) {
+    return toasts.show(messages.refusal(why, @ledger), kind: :warning)
+  }
+
   plan = change.applied_to(@current)
 
   // A tick speaks for itself, and a message might cover the next box.
   is_only_a_tick = change is :post(_) | :unpost(_) and plan.ledger.writers == @ledger.writers
-  if not is_only_a_tick { toasts.show(change.report(@ledger, plan.ledger)) }
+  if not is_only_a_tick { toasts.show(messages.report(change, @ledger, plan.ledger)) }
   save_as_step(Reunion { ..@store.value, plan })
 }
 

@@ -1,4 +1,5 @@
-// A change as a value, so that it can be previewed, made and reported by the same code.
+// A change as a value, so that it can be previewed and made by the same code. Its claims are what
+// holds of every change on the desk. The wording is in messages.stet.
 import ./ledger { Ledger }
 import ./outcomes
 import ./people { Id }
@@ -93,8 +94,15 @@ spec fn Change.is_carried_out(self, before: Ledger, after: Ledger) -> Bool {
   }
 }
 
+pub type Refusal =
+  | already_written(writer: Id, classmate: Id)
+  | own_letter
+  | not_allowed(writer: Id, classmate: Id)
+  | all_pinned_or_posted(writer: Id)
+  | all_pinned(writer: Id)
+
 // Why this change can't be made, if it can't.
-pub fn Change.refusal(self, plan: Plan) -> Text? {
+pub fn Change.refusal(self, plan: Plan) -> Refusal? {
   claim (result is none) == match self {
     :pin(writer, classmate) => outcomes.may_pin(plan.ledger, writer, classmate)
     :forbid(one, other) => outcomes.may_forbid(plan.ledger, one, other)
@@ -104,29 +112,24 @@ pub fn Change.refusal(self, plan: Plan) -> Text? {
   ledger = plan.ledger
   match self {
     :pin(writer, id) if not plan.can_pin(writer, id) => why_not_pinned(ledger, writer, id)
-    :forbid(one, other) if ledger.has_written(one, other) => already_written(ledger, one, other)
-    :forbid(one, other) if ledger.has_written(other, one) => already_written(ledger, other, one)
+    :forbid(one, other) if ledger.has_written(one, other) => :already_written(one, other)
+    :forbid(one, other) if ledger.has_written(other, one) => :already_written(other, one)
     else => none
   }
 }
 
-fn why_not_pinned(ledger: Ledger, writer: Id, classmate: Id) -> Text {
-  name = ledger.name(writer)
+fn why_not_pinned(ledger: Ledger, writer: Id, classmate: Id) -> Refusal {
   if ledger.posted.has(classmate) and ledger.writers[classmate] is some(sender) {
-    already_written(ledger, sender, classmate)
+    :already_written(sender, classmate)
   } else if writer == classmate {
-    "Nobody writes their own letter."
+    :own_letter
   } else if not ledger.may_write(writer, classmate) {
-    "{name} isn't to write to {ledger.name(classmate)}."
+    :not_allowed(writer, classmate)
   } else if ledger.posted_load(writer) > 0 {
-    "All of {name}'s letters are pinned or posted. Raise the offer to make room."
+    :all_pinned_or_posted(writer)
   } else {
-    "All of {name}'s letters are pinned. Unpin one, or raise the offer."
+    :all_pinned(writer)
   }
-}
-
-fn already_written(ledger: Ledger, writer: Id, classmate: Id) -> Text {
-  "{ledger.name(writer)} has already written to {ledger.name(classmate)}."
 }
 
 // Says so if a writer who takes over can't have every name. It doesn't mention a forbidden pair,
@@ -165,49 +168,4 @@ pub fn moved(before: Ledger, after: Ledger) -> List<Id> {
   }
 
   before.ids().filter(id => before.writers[id] != after.writers[id])
-}
-
-// Says what was done, and who else moved because of it.
-pub fn Change.report(self, before: Ledger, after: Ledger) -> Text {
-  others = moved(before, after).filter(id => not (self is :pin(_, pinned) and pinned == id))
-  ([@headline(after)] + describe_moves(after, others)).join(" ")
-}
-
-fn Change.headline(self, after: Ledger) -> Text {
-  match self {
-    :pin(writer, classmate) => "{after.name(classmate)} is pinned to {after.name(writer)}."
-    :unpin(classmate) => "{after.name(classmate)} is no longer pinned."
-    :post(classmate) => "The letter to {after.name(classmate)} is marked as posted."
-    :post_all(writer) => "All of {after.name(writer)}'s letters are marked as posted."
-    :unpost(classmate) => "The letter to {after.name(classmate)} is no longer marked as posted."
-    :forbid(_, _) => "Quietly noted."
-    :allow(_, _) => "That pair is allowed again."
-    :withdraw(writer, _) => "{after.name(writer)} has withdrawn."
-    :reinstate(writer) => "{after.name(writer)} is writing again."
-    :raise_offer(writer) | :lower_offer(writer) =>
-      "{after.name(writer)} offers {after.people[writer].offer.with_noun("letter", "letters")}."
-    :share_afresh => "Shared out afresh."
-  }
-}
-
-fn describe_moves(after: Ledger, names: [Id]) -> List<Text> {
-  if names.size <= 2 { return names.map(id => describe_move(after, id)) }
-
-  unplaced = names.count(id => after.writers[id] is none)
-  placed = names.size - unplaced
-  var sentences = List<Text>()
-  if placed > 0 {
-    sentences.push("{placed.with_noun("name has", "names have")} a new writer.")
-  }
-
-  if unplaced > 0 {
-    sentences.push("{unplaced.with_noun("name is", "names are")} now unplaced.")
-  }
-
-  sentences
-}
-
-fn describe_move(after: Ledger, id: Id) -> Text {
-  writer = after.writers[id] else return "{after.name(id)} is now unplaced."
-  "{after.name(id)} goes to {after.name(writer)}."
 }

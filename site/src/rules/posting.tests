@@ -3,11 +3,16 @@ import json
 import ./changes { Change }
 import ./histories { Step, played }
 import ./ledger { Ledger }
+import ./messages
 import ./people { Id }
 import ./plan { Plan }
 import ./revision
 import ./roster { Problem }
 import ./samples { Sketch, ann, bob, cat, class_of, dan, person, six }
+
+fn refusal_shown(change: Change, plan: Plan) -> Text? {
+  change.refusal(plan).map(why => messages.refusal(why, plan.ledger))
+}
 
 // This keeps its own note of who has posted to whom, in case the ledger forgets a letter.
 test "nobody who has been posted a letter is given another writer" (
@@ -32,7 +37,7 @@ test "nobody who has been posted a letter is given another writer" (
 test "a posted letter's pair can't be forbidden from either side" {
   plan = played(six(4), [:pin(ann, bob), :post(bob)])
   change = each(Change.forbid(ann, bob), :forbid(bob, ann))
-  expect change.refusal(plan) == "Ann has already written to Bob."
+  expect refusal_shown(change, plan) == "Ann has already written to Bob."
   expect change.applied_to(plan) == plan
 }
 
@@ -44,7 +49,7 @@ test "a posted letter can be pinned to its own writer, though that's their whole
 test "a withdrawal releases a posted letter's pin, and nobody else can be pinned to it" {
   plan = played(six(4), [:pin(ann, dan), :post(dan), :withdraw(ann)])
   expect plan.ledger.names_of(ann) == [dan] and plan.ledger.pinned.size == 0
-  expect Change.pin(cat, dan).refusal(plan) == "Ann has already written to Dan."
+  expect refusal_shown(:pin(cat, dan), plan) == "Ann has already written to Dan."
 }
 
 test "an inherited letter that's unmarked goes back to its first writer, whoever returns first" {
