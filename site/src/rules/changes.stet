@@ -132,35 +132,6 @@ fn why_not_pinned(ledger: Ledger, writer: Id, classmate: Id) -> Refusal {
   }
 }
 
-// Says so if a writer who takes over can't have every name. It doesn't mention a forbidden pair,
-// since the two volunteers may well be watching.
-pub fn Change.shortfall(self, before: Ledger, after: Ledger) -> Text? {
-  :withdraw(writer, some(successor)) = self else return none
-  names = before.unposted_names(writer)
-  allowed = names.count(id => before.may_write(successor, id))
-  spare = before.spare(successor)
-  taken = min(allowed, spare)
-  if taken == names.size { return none }
-
-  var text: Text = if taken == 0 {
-    "{before.name(successor)} can't take any"
-  } else {
-    "{before.name(successor)} can take only {taken} of the {names.size} names"
-  }
-
-  if names.all(id => after.writers[id] is not none) {
-    text.add(", so the {if taken == 0 { "names" } else { "rest" }} are shared out")
-  }
-
-  text.add(".")
-  if spare < allowed {
-    text.add(" Their offer is {(allowed - spare).with_noun("letter", "letters")} short.")
-  }
-
-  if names.has(successor) { text.add(" Nobody writes their own letter.") }
-  text
-}
-
 // The classmates whose writer differs between two sharings of one class.
 pub fn moved(before: Ledger, after: Ledger) -> List<Id> {
   claim every id: Id {

@@ -1,7 +1,6 @@
 // A writer who takes over from one who withdraws, but can't have every name.
 import ./changes { Change }
 import ./histories { Member, Step, played }
-import ./ledger { Ledger }
 import ./people { Offer }
 import ./plan { Plan }
 import ./samples { Sketch, ann, bob, cat, class_of, dan, eve, fay, need, person }
@@ -75,13 +74,14 @@ test "there's a note of how many names the successor gets just if that isn't all
 ) {
   plan = played(class_of(sketches), steps)
   for successor in plan.ledger.possible_successors(leaver) {
-    change = Change.withdraw(leaver, successor)
-    after = change.applied_to(plan).ledger
+    after = Change.withdraw(leaver, successor).applied_to(plan).ledger
     names = after.withdrawn[leaver]
-    taken = names.count(id => after.writers[id] == successor)
+    allowed = names.count(id => plan.ledger.may_write(successor, id))
+    taken = min(allowed, plan.ledger.spare(successor))
+    expect names.count(id => after.writers[id] == successor) == taken
     ending = if names.all(id => after.writers[id] is not none) { "," } else { "." }
     opening = if taken == 0 { "can't take any{ending}" } else { "can take only {taken} of" }
-    match change.shortfall(plan.ledger, after) {
+    match shortfall(plan.ledger, after, leaver, successor) {
       none => expect taken == names.size
       some(note) => expect taken < names.size and note.starts_with("P{successor} {opening}")
     }
@@ -95,9 +95,8 @@ test "the note says that names are shared out just if each of them gets a writer
 ) {
   plan = played(class_of(sketches), steps)
   for successor in plan.ledger.possible_successors(leaver) {
-    change = Change.withdraw(leaver, successor)
-    after = change.applied_to(plan).ledger
-    note = change.shortfall(plan.ledger, after) else continue
+    after = Change.withdraw(leaver, successor).applied_to(plan).ledger
+    note = shortfall(plan.ledger, after, leaver, successor) else continue
     expect note.contains("shared out") == (after.names_of(none) == plan.ledger.names_of(none))
     expect not note.contains("forbid")
   }

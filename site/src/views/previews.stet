@@ -6,6 +6,7 @@ import ../rules/changes { Change }
 import ../rules/figures { Figures }
 import ../rules/ledger { Ledger }
 import ../rules/people { Id }
+import ../rules/takeover
 import ./marks { Destinations }
 
 pub view Withdrawal(writer: Id) {
@@ -29,7 +30,10 @@ pub view Withdrawal(writer: Id) {
           </select>
         </label>
         <p class="shortfall" role="status">
-          if @change.shortfall(reunion.ledger, after) is some(note) { {note} }
+          if @successor is some(chosen)
+              and takeover.shortfall(reunion.ledger, after, writer, chosen) is some(note) {
+            {note}
+          }
         </p>
       }
     }
