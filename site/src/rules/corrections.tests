@@ -6,6 +6,7 @@ import ./people { Id, Person }
 import ./revision
 import ./roster { Roster }
 import ./samples { Few, Sketch, class_of, need, person }
+import ./warnings
 
 type Edit = unchanged | in_lower_case | new_offer(Few) | new_contact | respelled | dropped
 data Correction { place: Member, change: Edit }
@@ -45,7 +46,7 @@ fn Session.revised(self, keeps_pairs: Bool) -> Revised {
 
 fn Revised.follow(self, names: [Id]) -> List<Id> { names.filter_map(id => @ids[id]) }
 
-fn Revised.warns(self, text: Str) -> Bool { revision.warnings(@before, @after.people).has(text) }
+fn Revised.warns(self, text: Str) -> Bool { warnings.for_roster(@before, @after.people).has(text) }
 
 test "a forbidden pair stays apart or is warned of, and no other pair is forbidden" (
   session: Session,
@@ -135,8 +136,8 @@ test "a roster is refused at the first writer with too few letters, or warns of 
   }
 
   expect refusal is none
-  warnings = revision.warnings(before, people).filter(it => it.starts_with("Posted"))
-  expect warnings.map(it => it.replace(" and ", ", "))
+  found = warnings.for_roster(before, people).filter(it => it.starts_with("Posted"))
+  expect found.map(it => it.replace(" and ", ", "))
     == if lost.is_empty() {
       []
     } else {

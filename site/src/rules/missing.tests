@@ -2,8 +2,8 @@
 import random
 import ./ledger { Ledger }
 import ./people { Person }
-import ./revision
 import ./samples { person }
+import ./warnings
 
 test "a roster with some of the class names the first ten that it lacks, and counts the rest" (
   seed: u32,
@@ -17,15 +17,15 @@ test "a roster with some of the class names the first ten that it lacks, and cou
     kept = rows[..staying]
     retyped = kept.map(it => if rng.below(2) == 0 { it } else { person(it.name.lower_ascii()) })
     respelled = rows[staying..].filter(_ => rng.below(2) == 0).map(it => person("{it.name}e"))
-    warnings = revision.warnings(Ledger(class), respelled + retyped)
+    found = warnings.for_roster(Ledger(class), respelled + retyped)
     var lost: List<Text> = class.filter(it => not kept.has(it)).map(it => it.name)
     if lost.is_empty() or kept.is_empty() {
-      expect warnings == []
+      expect found == []
       continue
     }
 
     if lost.size > 10 { lost = lost[..10] + ["{lost.size - 10} more"] }
-    expect warnings.map(it => it.replace(" and ", ", "))
+    expect found.map(it => it.replace(" and ", ", "))
       == ["Missing from this roster: {lost.join(", ")}."]
   }
 }

@@ -9,6 +9,7 @@ import ./plan { Plan }
 import ./revision
 import ./roster { Problem }
 import ./samples { Sketch, ann, bob, cat, class_of, dan, person, six }
+import ./warnings
 
 fn refusal_shown(change: Change, plan: Plan) -> Text? {
   change.refusal(plan).map(why => messages.refusal(why, plan.ledger))
@@ -69,7 +70,7 @@ test "a withdrawn writer's posted letter lasts through a roster, which has to le
 
 test "a roster that forgets twelve posted letters names ten, even if it's a different class" {
   people = List.filled_by(13, i => person("P{i}", offer: if i == 0 { 12 } else { 0 }))
-  expect revision.warnings(played(people, [:post_all(0)]).ledger, six(1)) == [
+  expect warnings.for_roster(played(people, [:post_all(0)]).ledger, six(1)) == [
     "Posted letters that would be forgotten: P1, P2, P3, P4, P5, P6, P7, P8, P9, P10 and 2 more.",
   ]
 }

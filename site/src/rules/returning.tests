@@ -4,6 +4,7 @@ import ./ledger { Ledger }
 import ./people { Person }
 import ./revision
 import ./samples { Sketch, ann, bob, cat, class_of, person }
+import ./warnings
 
 test "however writers come and go, those who are writing have their own names" (
   sketches: [Sketch; 6],
@@ -38,5 +39,5 @@ test "a writer whose offer was lowered while they were away comes back to the lo
 }
 
 test "a roster that clears a withdrawn writer's offer warns that the withdrawal goes too" {
-  expect revision.warnings(without_ann(), three(0)).has("Ann's withdrawal would be forgotten.")
+  expect warnings.for_roster(without_ann(), three(0)).has("Ann's withdrawal would be forgotten.")
 }

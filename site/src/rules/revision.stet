@@ -6,13 +6,9 @@ import ./outcomes
 import ./people { Id, Person, has_no_namesakes, have_same_name, name_key }
 import ./plan { Plan }
 import ./roster { Problem, Roster }
-import ./wording
-
-// A warning names this many people, and counts the rest.
-const most_named = 10
 
 // Where each of the earlier people is in the new roster.
-fn new_ids(before: Ledger, people: [Person]) -> List<Id?> {
+pub fn new_ids(before: Ledger, people: [Person]) -> List<Id?> {
   claim follows_names(before.people, people, result)
 
   var by_name = Map<Text, Id>()
@@ -27,7 +23,7 @@ fn new_ids(before: Ledger, people: [Person]) -> List<Id?> {
   before.people.map(person => by_name.get(name_key(person.name)))
 }
 
-spec fn follows_names(earlier: [Person], people: [Person], ids: [Id?]) -> Bool {
+pub spec fn follows_names(earlier: [Person], people: [Person], ids: [Id?]) -> Bool {
   ids.size == earlier.size and every id, person in earlier {
     if ids[id] is some(now) {
       now < people.size and have_same_name(person, people[now])
@@ -57,7 +53,7 @@ pub fn refusal(before: Ledger, found: Roster) -> Problem? {
 }
 
 // Who has posted this classmate's letter, in the new roster, if both are still in it.
-fn kept_sender(before: Ledger, ids: [Id?], id: Id) -> Id? {
+pub fn kept_sender(before: Ledger, ids: [Id?], id: Id) -> Id? {
   if before.posted.has(id) and ids[id] is not none { ids[try before.writers[id]] } else { none }
 }
 
@@ -121,7 +117,7 @@ spec fn stay_withdrawn(before: Ledger, after: Ledger) -> Bool {
 }
 
 // Someone of the classmate's name has a posted letter, from someone of their writer's name.
-spec fn keeps_letter(before: Ledger, after: Ledger, id: Id) -> Bool {
+pub spec fn keeps_letter(before: Ledger, after: Ledger, id: Id) -> Bool {
   before.writers.get(id) is some(some(sender)) and any now in after.posted {
     have_same_name(before.people[id], after.people[now])
       and after.writers[now] is some(writer)
@@ -129,8 +125,8 @@ spec fn keeps_letter(before: Ledger, after: Ledger, id: Id) -> Bool {
   }
 }
 
-// plan_for keeps every letter of which this is true, and warnings names the others.
-spec fn carries_letter(before: Ledger, people: [Person], id: Id) -> Bool {
+// plan_for keeps every letter of which this is true, and a warning names the others.
+pub spec fn carries_letter(before: Ledger, people: [Person], id: Id) -> Bool {
   keeps_letter(before, carry_over(before, people), id)
 }
 
@@ -146,7 +142,7 @@ fn earlier_writers(before: Ledger, people: [Person]) -> List<Id?> {
 }
 
 // Keeps every forbidden pair, posted letter, withdrawal, pin and pair that the new roster allows.
-fn carry_over(before: Ledger, people: [Person]) -> Ledger {
+pub fn carry_over(before: Ledger, people: [Person]) -> Ledger {
   claim result.people == people
   claim if has_no_namesakes(people) { stay_apart(before, result) }
   claim if has_no_namesakes(people) { stay_withdrawn(before, result) }
@@ -219,128 +215,4 @@ fn carry_pairs(before: Ledger, ids: [Id?], edit after: Ledger) {
     after.try_place(writer, classmate)
     if before.pinned.has(id) { after.pin(classmate) }
   }
-}
-
-// The people that the new roster would drop, and the decisions that it would undo.
-pub fn warnings(before: Ledger, people: [Person]) -> List<Text> {
-  claim if has_only_some(before, people) {
-    any missing_warning returned warning { result.has(warning) }
-  }
-
-  claim before missing_warning(_, named) {
-    every id, person in before.people { named.has(id) == not is_listed(person, people) }
-  }
-
-  claim every id in before.posted {
-    carries_letter(before, people, id)
-      or any posted_warning(_, named) returned warning { named.has(id) and result.has(warning) }
-  }
-
-  claim warns_of_lost_pairs(before, people, result)
-  claim every id in 0..before.size() { warns_of_lost_withdrawal(before, id, people, result) }
-
-  ids = new_ids(before, people)
-  after = carry_over(before, people)
-  var found = List<Text>()
-  missing = missing_from(before, people)
-  if 0 < missing.size < before.size() { found.push(missing_warning(before, missing)) }
-  forgotten = forgotten_letters(before, ids, after)
-  if not forgotten.is_empty() { found.push(posted_warning(before, forgotten)) }
-
-  for (one, other) in before.forbidden {
-    invariant every pair in before.forbidden {
-      if not _rest.has(pair) and (ids[pair.0] is none or ids[pair.1] is none) {
-        found.has(pair_warning(before.people[pair.0], before.people[pair.1]))
-      }
-    }
-
-    if ids[one] is none or ids[other] is none {
-      found.push(pair_warning(before.people[one], before.people[other]))
-    }
-  }
-
-  for id, person in before.people {
-    invariant every done in 0..id { warns_of_lost_withdrawal(before, done, people, found) }
-
-    if before.pinned.has(id) and not (ids[id] is some(now) and after.pinned.has(now)) {
-      found.push("{person.name}'s pin would be lost.")
-    }
-
-    if before.withdrawn.has(id) and not (ids[id] is some(now) and people[now].offer > 0) {
-      found.push(withdrawal_warning(person))
-    }
-
-    if ids[id] is some(now) and people[now].offer != person.offer {
-      found.push("{person.name}'s offer would go from {person.offer} to {people[now].offer}.")
-    }
-  }
-
-  found
-}
-
-fn missing_from(before: Ledger, people: [Person]) -> List<Id> {
-  claim every id, person in before.people { result.has(id) == not is_listed(person, people) }
-  claim (result.size < before.size()) == any person in before.people { is_listed(person, people) }
-
-  ids = new_ids(before, people)
-  before.ids().filter(id => ids[id] is none)
-}
-
-// The classmates whose letter is posted, and hasn't been carried over.
-fn forgotten_letters(before: Ledger, ids: [Id?], after: Ledger) -> List<Id> {
-  proved require follows_names(before.people, after.people, ids)
-  claim every id in before.posted { keeps_letter(before, after, id) or result.has(id) }
-
-  before.ids().filter(id => before.posted.has(id) and not is_carried(before, ids, after, id))
-}
-
-fn is_carried(before: Ledger, ids: [Id?], after: Ledger, id: Id) -> Bool {
-  kept_sender(before, ids, id) is some(writer)
-    and ids[id] is some(classmate)
-    and after.has_written(writer, classmate)
-}
-
-fn missing_warning(before: Ledger, missing: [Id]) -> Text {
-  "Missing from this roster: {first_few(before, missing)}."
-}
-
-fn posted_warning(before: Ledger, forgotten: [Id]) -> Text {
-  "Posted letters that would be forgotten: {first_few(before, forgotten)}."
-}
-
-fn first_few(ledger: Ledger, names: [Id]) -> Text {
-  var parts: List<Text> = names[..min(names.size, most_named)].map(id => ledger.people[id].name)
-  if names.size > most_named { parts.push("{names.size - most_named} more") }
-  wording.listed(parts)
-}
-
-fn pair_warning(one: Person, other: Person) -> Text {
-  "{one.name} and {other.name} would no longer be kept apart."
-}
-
-fn withdrawal_warning(writer: Person) -> Text { "{writer.name}'s withdrawal would be forgotten." }
-
-spec fn has_only_some(before: Ledger, people: [Person]) -> Bool {
-  (any person in before.people { is_listed(person, people) })
-    and any person in before.people { not is_listed(person, people) }
-}
-
-// Each forbidden pair has both its names in the new roster, or else has a warning.
-spec fn warns_of_lost_pairs(before: Ledger, people: [Person], found: [Text]) -> Bool {
-  every pair in before.forbidden {
-    (one, other) = (before.people[pair.0], before.people[pair.1])
-    (is_listed(one, people) and is_listed(other, people)) or found.has(pair_warning(one, other))
-  }
-}
-
-// Someone who has withdrawn is a volunteer in the new roster, or else has a warning.
-spec fn warns_of_lost_withdrawal(before: Ledger, id: Id, people: [Person], found: [Text]) -> Bool {
-  if before.withdrawn.has(id) and before.people.get(id) is some(writer) {
-    found.has(withdrawal_warning(writer))
-      or any other in people { have_same_name(writer, other) and other.offer > 0 }
-  }
-}
-
-spec fn is_listed(person: Person, people: [Person]) -> Bool {
-  any other in people { have_same_name(person, other) }
 }

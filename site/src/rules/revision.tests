@@ -1,5 +1,6 @@
 import ./plan { Plan }
 import ./samples { Sketch, ann, bob, cat, class_of, dan, eve, fay, need, person, six }
+import ./warnings
 
 fn decided() -> Ledger {
   var plan = Plan(Ledger(six(4)))
@@ -15,7 +16,7 @@ test "decisions follow people through a reordered roster and back" {
   shouted = six(4).reversed().map(it => Person { ..it, name: it.name.upper_ascii() })
   between = carry_over(before, [person("New")] + shouted)
   expect between.is_forbidden(6 - ann, 6 - dan)
-  expect warnings(before, between.people) == []
+  expect warnings.for_roster(before, between.people) == []
   expect carry_over(between, six(4)) == before
 }
 
@@ -25,7 +26,7 @@ test "a decision that can't be kept is warned of" {
   people[bob].name = "Robert"
   people[cat].offer = 1
   expect carry_over(decided(), people).names_of(cat) == [eve]
-  expect warnings(decided(), people) == [
+  expect warnings.for_roster(decided(), people) == [
     "Missing from this roster: Bob and Dan.",
     "Ann and Dan would no longer be kept apart.",
     "Bob's withdrawal would be forgotten.",

@@ -5,9 +5,9 @@ import widgets/toasts
 import ../draft
 import ../reunion
 import ../rules/people { Kind }
-import ../rules/revision
 import ../rules/roster { Problem, Roster }
 import ../rules/titles
+import ../rules/warnings
 import ../rules/wording
 
 const example = """
@@ -96,7 +96,7 @@ view RosterField() {
 
 view Summary(found: Roster) {
   live offers = found.people.map(person => person.offer).filter(offer => offer > 0)
-  live warnings = revision.warnings(reunion.ledger, found.people)
+  live losses = warnings.for_roster(reunion.ledger, found.people)
 
   <p class="count">
     "{found.people.size.with_noun("classmate", "classmates")}, "
@@ -113,7 +113,7 @@ view Summary(found: Roster) {
       "no tie. The group needs naming."
     </p>
   }
-  for i, warning in @warnings key i { <p class="danger">{warning}</p> }
+  for i, warning in @losses key i { <p class="danger">{warning}</p> }
   <div class="row">
     <button
       class="primary"
