@@ -1,61 +1,18 @@
 // A card for each writer, with their names.
 import avatar { Avatar }
-import browser
 import icons { Icon }
 import extra/sortable
 import ../navigation
 import ../reunion
 import ../rules/people { Id }
 import ./marks { Letter, PageStanding }
-
-data Entry { id: Id, name: Text }
-
-fn entries(writer: Id) -> List<Entry> {
-  reunion.ledger.names_of(writer).map(id => Entry { id, name: reunion.ledger.name(id) })
-}
-
-// The writer whose card is on top at this point of the window.
-fn writer_at(x: F64, y: F64) -> Id? {
-  card = try document.element_from_point(x, y)?.closest("[data-writer]")
-  Id.of(try card.get_attribute("data-writer")?.to_int())
-}
+import ./moving { name_mover }
 
 pub view Board() {
   live writers = reunion.ledger.active_writers()
-  live lists = @writers.map(writer => entries(writer))
-  live board = sortable.board(@lists, entry => entry.id, entry => entry.name, on.move: drop(value))
+  live mover = name_mover(@writers)
 
-  // The writer and the name under a pointer that's being let go.
-  var landing: (Id, Id)? = none
-
-  // Names keep to the roster's order, so a move within one card means nothing.
-  fn move_to(writer: Id, classmate: Id) {
-    if reunion.ledger.writers[classmate] != writer { reunion.make(:pin(writer, classmate)) }
-  }
-
-  // This is only for the keys and for tapping. Of a drag, the board reports the nearest list,
-  // wherever the pointer is, and reports nothing if that's where the name began.
-  fn drop(move: sortable.Move<Id>) {
-    if not @board.is_pressed { move_to(@writers[move.to.list], move.id) }
-  }
-
-  fn landing_of(release: browser.PointerEvent) -> (Id, Id)? {
-    if not @board.is_pressed { return none }
-    dragged = try @board.planned?.id
-    (try writer_at(release.client_x, release.client_y), dragged)
-  }
-
-  // The card is found before the board hears of a release, while the name is still held. If it's
-  // held afterward too, the release was another finger's.
-  fn watch_releases() {
-    window.on_pointerup(release => @landing = landing_of(release), capture: true)
-    window.on_pointerup(_ => {
-      (writer, classmate) = @landing.take() else return
-      if not @board.is_pressed { move_to(writer, classmate) }
-    })
-  }
-
-  <section class="stack" on.mount={watch_releases()}>
+  <section class="stack" on.mount={@mover.listen_for_drops()}>
     <header class="row">
       <div>
         <h2>"The writers"</h2>
@@ -69,12 +26,12 @@ pub view Board() {
       for index, writer in @writers key writer {
         <WriterCard writer={writer}>
           <sortable.Column
-            board={@board}
+            board={@mover.board}
             index={index}
             label={reunion.ledger.name(writer)}
             class="names"
           >
-            view row(entry) { <Letter id={entry.id}/> }
+            view row(name) { <Letter id={name.id}/> }
           </sortable.Column>
         </WriterCard>
       }
