@@ -5,8 +5,8 @@ import extra/sortable
 import ../navigation
 import ../reunion
 import ../rules/people { Id }
-import ./marks { Letter, PageStanding }
 import ./moving { name_mover }
+import ./pieces { PageStanding, PlacedName }
 
 pub view Board() {
   live writers = reunion.ledger.active_writers()
@@ -31,7 +31,7 @@ pub view Board() {
             label={reunion.ledger.name(writer)}
             class="names"
           >
-            view row(name) { <Letter id={name.id}/> }
+            view row(name) { <PlacedName id={name.id}/> }
           </sortable.Column>
         </WriterCard>
       }

@@ -4,7 +4,7 @@ import icons { Icon }
 import extra/data_table { DataTable }
 import ../reunion
 import ../rules/register
-import ./marks { NameButton, Reason }
+import ./pieces { NameButton, ReasonText }
 
 fn download() {
   Files.download(File([register.as_csv(reunion.ledger)], "who-writes-to-whom.csv"))
@@ -26,7 +26,7 @@ pub view ClassList() {
       view cell(row, field) {
         match field {
           "name" => <NameButton id={row.id}/>
-          "reason" => <Reason plan={reunion.current} id={row.id}/>
+          "reason" => <ReasonText plan={reunion.current} id={row.id}/>
           else => "{@table.cell_text(row, field)}"
         }
       }

@@ -8,7 +8,7 @@ import ../rules/people { Id, Person }
 import ../rules/ties
 import ../rules/unplaced
 import ../rules/wording
-import ./marks { Seal }
+import ./pieces { Seal }
 
 pub view Classmate(id: Id) {
   person = reunion.ledger.people.get(id) else return

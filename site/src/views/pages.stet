@@ -7,7 +7,7 @@ import ../navigation { Selection }
 import ../reunion
 import ../rules/people { Id, Kind }
 import ../rules/sheet { Entry, Letter, Sheet }
-import ./marks { PageStanding, Seal }
+import ./pieces { PageStanding, Seal }
 
 fn sheet_for(writer: Id) -> Sheet {
   ledger = reunion.ledger

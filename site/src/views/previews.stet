@@ -7,7 +7,7 @@ import ../rules/figures { Figures }
 import ../rules/ledger { Ledger }
 import ../rules/people { Id }
 import ../rules/takeover
-import ./marks { Destinations }
+import ./pieces { Destinations }
 
 pub view Withdrawal(writer: Id) {
   var successor: Id? = none

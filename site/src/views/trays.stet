@@ -1,7 +1,7 @@
 // The parts of the desk that only show when there's something in them.
 import ../reunion
 import ../rules/people { Id }
-import ./marks { Destinations, Letter, NameButton, Reason }
+import ./pieces { Destinations, NameButton, PlacedName, ReasonText }
 
 pub view Unplaced() {
   live names = reunion.ledger.names_of(none)
@@ -14,7 +14,7 @@ pub view Unplaced() {
       for id in @names {
         <li class="entry">
           <NameButton id={id}/>
-          <Reason plan={reunion.current} id={id}/>
+          <ReasonText plan={reunion.current} id={id}/>
         </li>
       }
     </ul>
@@ -54,7 +54,7 @@ view AlreadyPosted(writer: Id) {
   if @names.is_empty() { return }
   <h4 class="sent">"{@names.size} already posted"</h4>
   <ul class="kept">
-    for id in @names { <li><Letter id={id}/></li> }
+    for id in @names { <li><PlacedName id={id}/></li> }
   </ul>
 }
 

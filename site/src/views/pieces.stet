@@ -32,7 +32,7 @@ pub view NameButton(id: Id) {
 }
 
 // A name that has a writer, with the reason, and a box to tick once its letter is posted.
-pub view Letter(id: Id) {
+pub view PlacedName(id: Id) {
   person = reunion.ledger.people.get(id) else return
 
   <div class="entry" class.moved={reunion.just_moved.has(id)}>
@@ -48,7 +48,7 @@ pub view Letter(id: Id) {
         />
       </label>
     </div>
-    <Reason plan={reunion.current} id={id}/>
+    <ReasonText plan={reunion.current} id={id}/>
   </div>
 }
 
@@ -60,7 +60,7 @@ pub view PageStanding(writer: Id) {
 }
 
 // Why a classmate has their writer, or has none.
-pub view Reason(plan: Plan, id: Id) {
+pub view ReasonText(plan: Plan, id: Id) {
   ledger = plan.ledger
   person = ledger.people.get(id) else return
 
@@ -87,7 +87,7 @@ pub view Destinations(plan: Plan, names: [Id]) {
           } else {
             <span class="heir danger">"Unplaced"</span>
           }
-          <Reason plan={plan} id={id}/>
+          <ReasonText plan={plan} id={id}/>
         </span>
       </li>
     }
