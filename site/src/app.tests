@@ -1,7 +1,8 @@
 import test_tabs { BrowserTab, css, open_tab }
+import ./classes { six_friends }
 import ./helpers {
-  cards, hand_out_every_page, open_class, open_small_class, reasons, successor_field, unplaced,
-  withdraw,
+  cards, hand_out_every_page, open_class, open_small_class, reasons, rows_field, successor_field,
+  title_field, unplaced, withdraw,
 }
 
 with test_tabs
@@ -11,6 +12,23 @@ test "the first visit shows the invented class, all shared out" {
   expect tab.count(css(".writer")) == 12
   expect Set.of(tab.texts(css(".writer .name"))).size == 96
   expect tab.texts(css(".totals dd")) == ["96 of 96", "94", "2–3", "13"]
+}
+
+test "the example in README.md goes from a pasted roster to the printed pages" {
+  set_time_limit(120s)
+  tab = open_tab("/")
+  tab.click("Paste in your own roster")
+  tab.paste(rows_field, six_friends)
+  tab.type(title_field, "Our year")
+  tab.click("Use this roster")
+  expect cards(tab) == ["Ann: Dan Eve Fay", "Bob: Ann Cat", "Cat: Bob"]
+  expect reasons(tab)
+    == List<Text>.filled(3, "same staircase from first to third year")
+      + ["read Law together", "sang together", "sang together"]
+  for button in ["Pages", "Every page", "Print"] { tab.click(button) }
+  tab.set_printing(true)
+  expect tab.texts(css(".leaf .eyebrow")) == List.filled(3, "Our year")
+  expect tab.texts(css(".leaf :is(h2, h3)")).join(" ") == "Ann Dan Eve Fay Bob Ann Cat Cat Bob"
 }
 
 test "the desk shows each writer's names, with reasons and totals" {
